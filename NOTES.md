@@ -1,0 +1,17 @@
+# Notes
+
+## Open questions
+SPEC.md is a brief, so these were decided here.
+- **What is an outcome?** The exchange's final state, and how each session ended. What the operators were told counts only with `--replies`, since a preview that's merely out of date would otherwise be reported in nearly every schedule.
+- **What is a step?** One line of a script, with its Enter. A terminal hands a console whole lines, so single keys have no order that it could see. Races inside one step aren't explored.
+- **When does a session open?** All of them open before the first step, in a serial run too. So a console that misbehaves merely because another is open does so in the serial runs as well, and isn't reported.
+- **What is the simplest schedule?** The one with the fewest turns, where a turn is a stretch of one operator's steps, and then the fewest steps. Of equals, the first found is kept.
+
+## Rules that must always hold
+1. My steps are typed in the order I wrote them, and none is skipped or typed twice.
+2. Nothing is typed into my session while it's blocked.
+3. No schedule is tried or counted twice.
+4. The report tells me truly how many schedules remain untried, and no more are tried than my budget.
+5. Every trial starts from the same clean state.
+6. An outcome is reported exactly when some trial had it and no serial run did.
+7. The schedule that I'm shown for an outcome is the simplest that was found, and replaying it gives that outcome.
