@@ -22,3 +22,37 @@ test "a damaged record is an error" with scenarios {
       == CommandResult { exit_code: 2, stderr: "keystrokes: the record of ACME is damaged\n" }
   })
 }
+
+// Types the lines into a console, and returns the state of ACME afterward.
+fn acme_after(lines: Str) -> Text {
+  expect run_command("toy console x", input: lines).exit_code == 0
+  copy run_command("toy show x").stdout.lines()[0]
+}
+
+test "a console asks its questions one at a time" with scenarios {
+  with_toy(() => {
+    expect run_command("toy console x", input: "halt ACME\nnews\nyes\nquit\nstatus ACME\n").stdout
+      == "exchange> Reason> Mark ACME as halted (news)? yes/no> Done: ACME halted 90..110\nexchange> "
+  })
+}
+
+test "each command changes only its own part of a stock" with scenarios {
+  with_toy(() => {
+    expect acme_after("halt ACME\nnews\nyes\n") == "ACME halted 90..110"
+    expect acme_after("limits ACME\n95\n120\nyes\n") == "ACME halted 95..120"
+    expect acme_after("resume ACME\nall clear\nyes\n") == "ACME trading 95..120"
+    expect acme_after("match ACME\nBOLT\nyes\n") == "ACME trading 40..60"
+  })
+}
+
+test "a command that's refused or left unfinished changes nothing" with scenarios {
+  lines = each(
+    "halt ACME\nnews\nno\n",
+    "halt ACME\nnews\n",
+    "halt NONE\nnews\nyes\n",
+    "limits ACME\n120\n95\nyes\n",
+    "match ACME\nACME\nyes\n",
+  )
+
+  with_toy(() => { expect acme_after(lines) == "ACME trading 90..110" })
+}
