@@ -1,0 +1,51 @@
+// A schedule says whose step comes next, from the first to the last. It's written by turns, as in
+// ann:1,bob:4,ann:2.
+import ./script { Script }
+
+pub type Operator = Size  // The position of their script.
+pub type Schedule = List<Operator>
+
+pub type Problem = not_a_turn(Text) | unknown_name(Text) | too_many_steps(Text)
+
+pub fn Problem.message(self) -> Text {
+  match self {
+    :not_a_turn(text) => "expected a turn such as ann:2, but found \"{text}\""
+    :unknown_name(name) => "no operator is called {name}"
+    :too_many_steps(name) => "{name}'s script doesn't have that many steps"
+  }
+}
+
+// A turn is a stretch of one operator's steps.
+pub fn count_turns(schedule: [Operator]) -> Int {
+  var turns = 0
+  for at, operator in schedule {
+    if at == 0 or schedule[at - 1] != operator { turns += 1 }
+  }
+
+  turns
+}
+
+pub fn format(schedule: [Operator], scripts: [Script]) -> Text {
+  var turns = List<Text>()
+  for turn in schedule.chunks_by(operator => operator) {
+    turns.push("{scripts[turn[0]].name}:{turn.size}")
+  }
+
+  turns.join(",")
+}
+
+pub fn parse(text: Str, scripts: [Script]) -> Schedule {
+  var schedule = Schedule()
+  for turn in text.split(',') {
+    (name, digits) = turn.cut(':')
+    steps = digits?.to_int() else fail Problem.not_a_turn(turn)
+    if steps < 1 { fail Problem.not_a_turn(turn) }
+    operator =
+      scripts.find_where(script => script.name == name) else fail Problem.unknown_name(name)
+    steps_left = scripts[operator].steps.size - schedule.count(each => each == operator)
+    if steps > steps_left { fail Problem.too_many_steps(name) }
+    schedule.grow_by(steps, operator)
+  }
+
+  schedule
+}

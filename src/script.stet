@@ -1,0 +1,66 @@
+// An operator's script: the lines that they type, in order.
+
+// A terminal drops whatever a line has beyond this, so a longer step couldn't be typed as written.
+const max_step_bytes = 4095
+
+pub data Script { name: Text, steps: List<Text> } where steps.size > 0
+
+pub type Problem = empty | too_long(line: Int) | control_character(line: Int)
+
+pub fn Problem.message(self) -> Text {
+  match self {
+    :empty => "it has no steps"
+    :too_long(line) => "line {line} is over {max_step_bytes} bytes, which a terminal can't take"
+    :control_character(line) => "line {line} has a control character, which a terminal may act on"
+  }
+}
+
+// Each line is a step, so a blank one presses Enter.
+pub fn parse(name: Str, text: Str) -> Script {
+  var steps = List<Text>()
+  for index, line in text.lines() {
+    if line.size > max_step_bytes { fail Problem.too_long(index + 1) }
+    if line.bytes.any(is_control) { fail Problem.control_character(index + 1) }
+    steps.push(line)
+  }
+
+  if steps.is_empty() { fail Problem.empty }
+  Script { name, steps }
+}
+
+fn is_control(byte: u8) -> Bool { byte < ' ' or byte == 0x7f }
+
+// Names an operator after their script's file. The name differs from those that are taken, and has
+// none of a schedule's punctuation.
+pub fn name_for(path: Str, taken: [Text]) -> Text {
+  claim not taken.has(result)
+
+  file = path.cut_last('/').1 else path
+  var stem = ""
+  for char in file.cut('.').0.chars {
+    stem.push_char(if char is ',' | ':' | ' ' or char.is_unsafe_to_print() { '_' } else { char })
+  }
+
+  if stem.is_empty() { stem = "operator" }
+  var name = stem, copies = 1
+  while taken.has(name) {
+    copies += 1
+    name = "{stem}-{copies}"
+  }
+
+  name
+}
+
+expect parse("ann", "halt ACME\r\n\nyes\n").steps == ["halt ACME", "", "yes"]
+expect parse("ann", "yes").steps == ["yes"]
+expect parse("ann", "") fails Problem.empty
+expect parse("ann", "a\nb\u{3}") fails Problem.control_character(2)
+expect parse("ann", "x".repeat(4095)).steps.size == 1
+expect parse("ann", "x".repeat(4096)) fails Problem.too_long(1)
+
+test name_for {
+  "desk/ann.txt", []         => "ann"
+  "ann", ["ann", "ann-2"]    => "ann-3"
+  "night shift:1,2.keys", [] => "night_shift_1_2"
+  "./.keys", []              => "operator"
+}
