@@ -1,0 +1,28 @@
+// What a trial needs from the operators' open consoles. Only one console runs at a time: each is
+// either at its prompt or held where it blocked, until it's sent a line or woken.
+import error
+import ./schedule { Operator }
+
+// Where a console came to rest.
+pub type Rest =
+  | prompt
+  | blocked(by: List<Operator>)
+  | exited(code: Int)
+  | killed(signal: Int)
+  | silent  // It did none of those in the time allowed.
+
+pub data Reply { output: Text, rest: Rest }
+
+pub trait Consoles {
+  // Types a line into a console that's at its prompt.
+  send(edit self, operator: Operator, line: Str) fails error.Error
+
+  // Waits for a console that was just opened, sent a line or woken to come to rest.
+  settle(edit self, operator: Operator) -> Reply fails error.Error
+
+  // Lets a blocked console try again if its lock has changed hands, and returns whether it did.
+  wake(edit self, operator: Operator) -> Bool fails error.Error
+
+  // Ends a session, which frees its locks.
+  hang_up(edit self, operator: Operator) fails error.Error
+}

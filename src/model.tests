@@ -1,0 +1,77 @@
+// A tiny exchange in memory, with one number and two locks.
+import ./consoles { Consoles, Reply, Rest }
+import ./schedule { Operator }
+import ./script { Script }
+
+pub type Step = read | write | lock_a | lock_b | unlock | quit
+
+pub fn scripts_of(team: [List<Step>]) -> List<Script> {
+  names = ["ann", "bob", "cy", "dee"]
+  List.filled_by(team.size, at => Script {
+    name: names[at],
+    steps: team[at].map(step => step.name),
+  })
+}
+
+pub data Desk { rest: Rest = :prompt, seen: Int = 0, wants: Int? = none, typed: List<Text> = [] }
+
+pub data Model { desks: List<Desk>, number: Int = 0, holders: [Operator?; 2] = [none, none] }
+
+pub fn Model.new(operators: Size) -> Model { Model { desks: List.filled(operators, Desk {}) } }
+
+fn Model.try_lock(edit self, operator: Operator, lock: Int) {
+  if @holders[lock] is some(holder) and holder != operator {
+    @desks[operator].rest = :blocked([holder])
+    @desks[operator].wants = lock
+  } else {
+    @holders[lock] = operator
+    @desks[operator].rest = :prompt
+    @desks[operator].wants = none
+  }
+}
+
+fn Model.unlock(edit self, operator: Operator) {
+  for edit holder in @holders {
+    if holder == operator { holder = none }
+  }
+}
+
+pub Model is Consoles {
+  fn send(edit self, operator: Operator, line: Str) {
+    if @desks[operator].rest is not :prompt { panic("a console that wasn't ready was sent a line") }
+    @desks[operator].typed.push(line)
+    match Step.from_name(line) else panic("a script has only steps") {
+      :read => @desks[operator].seen = @number
+      :write => @number = @desks[operator].seen * 5 + operator + 1
+      :lock_a => @try_lock(operator, 0)
+      :lock_b => @try_lock(operator, 1)
+      :unlock => @unlock(operator)
+      :quit => @desks[operator].rest = :exited(0)
+    }
+  }
+
+  fn settle(edit self, operator: Operator) -> Reply {
+    Reply { output: "", rest: @desks[operator].rest }
+  }
+
+  fn wake(edit self, operator: Operator) -> Bool {
+    lock = @desks[operator].wants else panic("a console that wasn't blocked was woken")
+    if @holders[lock] is some(holder) and @desks[operator].rest == :blocked([holder]) {
+      return false
+    }
+
+    @try_lock(operator, lock)
+    true
+  }
+
+  fn hang_up(edit self, operator: Operator) {
+    @desks[operator].rest = :killed(1)
+    @unlock(operator)
+  }
+}
+
+// A generated team is small enough that all of its interleavings can be listed.
+pub type Steps = List<Step> where 1 <= it.size <= 3
+pub type Team = List<Steps> where 1 <= it.size <= 3
+
+pub fn scripts_for(team: Team) -> List<Script> { scripts_of(team.map(steps => copy steps[..])) }

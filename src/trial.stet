@@ -1,0 +1,114 @@
+// Plays the scripts once, in one order.
+import ./consoles { Consoles }
+import ./schedule { Operator, Schedule }
+import ./script { Script }
+import ./seat { Ending, Seat }
+
+// A step that was typed, and everyone whose step could have been typed then.
+pub data Move { operator: Operator, ready: List<Operator> }
+
+pub type Happening = typed(Text) | said(Text) | blocked(by: List<Operator>) | woken | ended(Ending)
+
+pub data Event { operator: Operator, happening: Happening }
+pub data Trial { moves: List<Move>, events: List<Event>, endings: List<Ending> }
+
+// A console didn't show its first prompt. `output` is what it printed instead.
+pub data NoPrompt { operator: Operator, output: Text }
+
+// The schedule gave a step, counted from 1, to a session that couldn't take it.
+pub data NotReady { operator: Operator, step: Int }
+
+pub fn Trial.schedule(self) -> Schedule { @moves.map(move => move.operator) }
+
+// Follows `prefix`, and from there stays with each operator for as long as they can go on.
+pub fn play<C: Consoles>(edit consoles: C, scripts: [Script], prefix: [Operator]) -> Trial {
+  var room = Room { seats: scripts.map(Seat.new) }
+  for operator in 0..scripts.size { room.await_first_prompt(edit consoles, operator) }
+
+  var moves = List<Move>()
+  loop {
+    ready = room.ready()
+    operator = choose(prefix, moves, ready) else break
+    if room.seats[operator].state is not :ready { fail NotReady { operator, step: moves.size + 1 } }
+    room.type_step(edit consoles, operator)
+    room.wake_waiters(edit consoles)
+    moves.push(Move { operator, ready })
+  }
+
+  // Nobody is left to free a session that's still blocked.
+  endings = room.seats.map(seat => if seat.state is :ended(ending) { ending } else { :deadlocked })
+  for operator in copy room.waiting { room.note(operator, :ended(:deadlocked)) }
+  Trial { moves, events: room.events, endings }
+}
+
+fn choose(prefix: [Operator], moves: [Move], ready: [Operator]) -> Operator? {
+  if moves.size < prefix.size { return prefix[moves.size] }
+  if moves.last() is some(last) and ready.has(last.operator) { return last.operator }
+  ready.first()
+}
+
+type Room {
+  seats: List<Seat>,
+  waiting: List<Operator> = [],  // The blocked sessions, with the longest wait first.
+  events: List<Event> = [],
+}
+
+fn Room.ready(self) -> List<Operator> {
+  var ready = List<Operator>()
+  for operator, seat in @seats {
+    if seat.state is :ready { ready.push(operator) }
+  }
+
+  ready
+}
+
+fn Room.await_first_prompt<C: Consoles>(edit self, edit consoles: C, operator: Operator) {
+  reply = consoles.settle(operator)
+  if reply.rest is not :prompt { fail NoPrompt { operator, output: reply.output } }
+  @seats[operator].come_to_rest(reply.rest)
+  @note(operator, :said(reply.output))
+}
+
+fn Room.type_step<C: Consoles>(edit self, edit consoles: C, operator: Operator) {
+  proved require operator < @seats.size and @seats[operator].state is :ready
+
+  line = @seats[operator].take_step()
+  consoles.send(operator, line)
+  @note(operator, :typed(line))
+  @watch(edit consoles, operator)
+}
+
+fn Room.watch<C: Consoles>(edit self, edit consoles: C, operator: Operator) {
+  reply = consoles.settle(operator)
+  @seats[operator].come_to_rest(reply.rest)
+  @note(operator, :said(reply.output))
+  if reply.rest is :blocked(holders) {
+    @waiting.push_unique(operator)
+    @note(operator, :blocked(holders))
+  } else {
+    @waiting.retain(waiter => waiter != operator)
+  }
+
+  if @seats[operator].state is :ended(ending) {
+    consoles.hang_up(operator)
+    @note(operator, :ended(ending))
+  }
+}
+
+// A session that wakes may free one that's ahead of it, so each wake starts again from the front.
+fn Room.wake_waiters<C: Consoles>(edit self, edit consoles: C) {
+  var place = 0
+  while place < @waiting.size {
+    operator = @waiting[place]
+    place += 1
+    if consoles.wake(operator) {
+      @note(operator, :woken)
+      @watch(edit consoles, operator)
+      place = 0
+    }
+  }
+}
+
+fn Room.note(edit self, operator: Operator, take happening: Happening) {
+  @events.push(Event { operator, happening })
+}
