@@ -2,5 +2,9 @@ stet 55 sha384:26ddffcae810c9e652173bd82c143449b901fbec22662ef3d37be99e9c436ea6b
 
 // All that this program may access. If its code needs more, stet check says what to add.
 limits src/main.stet
-  may edit args
-  may run flock 3 *
+  may read /proc
+  may edit args, $TMPDIR, /tmp
+  // The user names the exchange to test. Under a narrower line, one in /tmp would be refused.
+  may run anything
+  only src/main, src/exchange, src/toy/ may use files except files.read
+  only src/sessions may use src/session.stet

@@ -14,6 +14,9 @@ pub type Rest =
 pub data Reply { output: Text, rest: Rest }
 
 pub trait Consoles {
+  // Starts the next operator's console.
+  open(edit self) fails error.Error
+
   // Types a line into a console that's at its prompt.
   send(edit self, operator: Operator, line: Str) fails error.Error
 

@@ -47,6 +47,12 @@ pub fn family_of(root: Int) -> List<Thread> {
   threads
 }
 
+// Whether none of a process's own threads can run.
+pub fn has_stopped(process: Int) -> Bool {
+  if not io.exists("/proc/{process}") { return true }
+  family_of(process).all(thread => thread.process != process or thread.state is :stopped | :dead)
+}
+
 // Returns the lock that one of the threads is asleep waiting for.
 pub fn find_lock_wait(threads: [Thread], processor: Processor) -> LockWait? {
   for thread in threads {

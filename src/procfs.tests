@@ -40,6 +40,7 @@ test "a child's wait for a lock is traced to its holder"
 
   holders = family_of(20)
   expect holders == [Thread { process: 20, id: 20, state: :stopped, switches: (4, 2) }]
+  expect has_stopped(20) and has_stopped(30) and not has_stopped(11)
   expect find_lock_wait(holders, :x86_64) is none
   expect locks_against(holders, wait) == [held]
   expect locks_against(holders, LockWait { ..wait, kind: :fcntl }).is_empty()

@@ -11,7 +11,7 @@ pub fn Problem.message(self) -> Text {
   match self {
     :not_a_turn(text) => "expected a turn such as ann:2, but found \"{text}\""
     :unknown_name(name) => "no operator is called {name}"
-    :too_many_steps(name) => "{name}'s script doesn't have that many steps"
+    :too_many_steps(name) => "{name} doesn't have that many steps"
   }
 }
 

@@ -1,4 +1,6 @@
 // Plays the scripts once, in one order.
+import error
+import system
 import ./consoles { Consoles }
 import ./schedule { Operator, Schedule }
 import ./script { Script }
@@ -12,9 +14,6 @@ pub type Happening = typed(Text) | said(Text) | blocked(by: List<Operator>) | wo
 pub data Event { operator: Operator, happening: Happening }
 pub data Trial { moves: List<Move>, events: List<Event>, endings: List<Ending> }
 
-// A console didn't show its first prompt. `output` is what it printed instead.
-pub data NoPrompt { operator: Operator, output: Text }
-
 // The schedule gave a step, counted from 1, to a session that couldn't take it.
 pub data NotReady { operator: Operator, step: Int }
 
@@ -23,7 +22,7 @@ pub fn Trial.schedule(self) -> Schedule { @moves.map(move => move.operator) }
 // Follows `prefix`, and from there stays with each operator for as long as they can go on.
 pub fn play<C: Consoles>(edit consoles: C, scripts: [Script], prefix: [Operator]) -> Trial {
   var room = Room { seats: scripts.map(Seat.new) }
-  for operator in 0..scripts.size { room.await_first_prompt(edit consoles, operator) }
+  for operator in 0..scripts.size { room.open(edit consoles, operator) }
 
   var moves = List<Move>()
   loop {
@@ -62,9 +61,14 @@ fn Room.ready(self) -> List<Operator> {
   ready
 }
 
-fn Room.await_first_prompt<C: Consoles>(edit self, edit consoles: C, operator: Operator) {
+fn Room.open<C: Consoles>(edit self, edit consoles: C, operator: Operator) {
+  consoles.open()
   reply = consoles.settle(operator)
-  if reply.rest is not :prompt { fail NoPrompt { operator, output: reply.output } }
+  if reply.rest is not :prompt {
+    printed = system.unquoted_line(reply.output.last_bytes(200).trim())
+    fail error.other("console {operator + 1} didn't open at a prompt. It printed: {printed}")
+  }
+
   @seats[operator].come_to_rest(reply.rest)
   @note(operator, :said(reply.output))
 }

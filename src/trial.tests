@@ -42,7 +42,7 @@ test "a console that exits gets no more steps" {
 test "a console has to open at a prompt" {
   var model = Model.new(2)
   model.desks[1].rest = :silent
-  expect play(edit model, scripts_of([[:read], [:read]]), []) fails NoPrompt { operator: 1, .. }
+  expect play(edit model, scripts_of([[:read], [:read]]), []) fails error.Error { .. }
 }
 
 // The model panics if it's sent a line while it's blocked.

@@ -1,0 +1,3 @@
+halt ACME
+news pending
+yes

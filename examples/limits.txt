@@ -1,0 +1,4 @@
+limits ACME
+95
+120
+yes

@@ -1,0 +1,104 @@
+// One console, running on a pseudo-terminal of its own.
+import error
+import exec
+import net
+import tasks
+import ./procfs { LockWait, Processor, Thread }
+
+const prompt_end = "> "
+
+pub type Session {
+  child: exec.Child,
+  process: Int,
+  terminal: net.ConnId,
+  answer: List<u8> = [],  // All that it has printed since it was last sent a line.
+  reported: Size = 0,     // How much of that `take_output` has returned.
+}
+
+// What a console was doing at one moment.
+pub type Activity = busy | at_prompt | waiting(LockWait) | exited(Int) | killed(Int)
+
+pub fn Session.open(command: Command) -> Session {
+  // With no echo, all that we read is the console's own, so a step can't pass for a prompt.
+  var modes = exec.TerminalModes {}
+  modes.set([:echo, :opost], false)
+  options = exec.Start {
+    input: :terminal,
+    output: :terminal,
+    error: :terminal,
+    rows: 24,
+    columns: 80,
+    terminal_modes: modes,
+    settings: [exec.EnvVar { name: "TERM", value: "dumb" }],
+    group: :tree(0s),  // Nothing that it starts survives into the next trial.
+    input_permit: exec.any_input(),
+  }
+
+  child = match exec.start(command, options) {
+    :started(started) => started
+    :not_runnable => fail error.other("the console isn't a program")
+    :failed(reason) => fail error.other("the console didn't start: {reason}")
+  }
+
+  terminal = Exec.stream(child, :input) else panic("the console's input is a terminal")
+  process = Exec.pid(child)
+  Session { child, process, terminal }
+}
+
+// Types a line and presses Enter. If the console has gone, the next `look` says so.
+pub fn Session.send(edit self, line: Str, patience: Duration) {
+  @answer.clear()
+  @reported = 0
+  if tasks.limit_waits(patience, () => Net.write(@terminal, "{line}\r")) is not :sent | :closed {
+    fail error.other("a console's terminal wouldn't take a line")
+  }
+}
+
+pub fn Session.look(edit self, processor: Processor) -> Activity {
+  if Exec.has_ended(@child) {
+    while @read_output() {}
+    return @exit_status()
+  }
+
+  // If no thread ran while we found nothing to read, then we have all that it's going to say.
+  threads = @threads()
+  is_asleep = threads.all(thread => thread.state is :asleep | :dead)
+    and threads.any(thread => thread.state is :asleep)
+  if @read_output() or not is_asleep { return :busy }
+  lock_wait = procfs.find_lock_wait(threads, processor)
+  if @threads() != threads { return :busy }
+  if lock_wait is some(wait) { return :waiting(wait) }
+  if @answer.ends_with(prompt_end) { :at_prompt } else { :busy }
+}
+
+pub fn Session.threads(self) -> List<Thread> { procfs.family_of(@process) }
+
+// Returns what it has printed since the last call.
+pub fn Session.take_output(edit self) -> Text {
+  output = @answer[@reported..].utf8_lossy()
+  @reported = @answer.size
+  output
+}
+
+// Drops the line, as when an operator closes their window, and kills a console that stays on.
+pub fn Session.hang_up(take self, patience: Duration) {
+  Net.close(@terminal)
+  if tasks.limit_waits(patience, () => exec.wait_for_end(@child)) is :timed_out { @kill() }
+}
+
+pub fn Session.kill(take self) {
+  if exec.stop(@child, :kill, 0s) is :timed_out { fail error.other("a console couldn't be killed") }
+}
+
+// Reads what has arrived, and returns whether there was any.
+fn Session.read_output(edit self) -> Bool {
+  Net.read_some(@terminal, edit @answer, 1 << 16) is :ok(count) and count > 0
+}
+
+fn Session.exit_status(self) -> Activity {
+  match exec.wait_for_end(@child) {
+    :exited(code) => :exited(code)
+    :killed(signal) => :killed(signal)
+    :gone | :timed_out => fail error.other("a console's exit status was lost")
+  }
+}

@@ -1,0 +1,78 @@
+#!/bin/sh
+# Replays single schedules on real terminals, to see that each state of a session is told apart.
+set -eu
+. "$(dirname "$0")/helpers"
+
+replay() { expect_exit 0 "$PROGRAM" replay --exchange ./shell-exchange "$@"; }
+
+# The toy's halt waits for the amendment, and then undoes it.
+expect_exit 0 "$PROGRAM" replay halt:1,limits:1,halt:2 "$examples/halt.txt" "$examples/limits.txt"
+expect_text out 'halt   | [blocked by limits]'
+expect_text out 'ACME halted 90..110'
+
+# Each session has a terminal of its own, which takes the longest step whole.
+steps ann 'test -t 0 && tty >> state' "x=$(printf '%04093d' 0)" 'echo "size ${#x}"'
+replay ann:1,ann-2:1 ann ann
+test "$(grep '^  /dev/pts/' out | sort -u | wc -l)" = 2
+expect_text out 'size 4093'
+
+# A blocked session has no input waiting when it wakes, and can't be given a step.
+steps ann 'flock 9' 'echo ann >> state'
+steps bob 'flock 9; read -t 0 && echo early >> state' 'echo bob >> state'
+replay ann:1,bob:1 ann bob
+expect_text out 'bob | [blocked by ann]'
+test "$(tail -n 3 out | tr -d ' \n')" = Finalstate:annbob
+expect_exit 2 "$PROGRAM" replay --exchange ./shell-exchange ann:1,bob:2 ann bob
+expect_text err "bob can't take step 3"
+
+# Printing a prompt doesn't hide a wait.
+steps bob 'printf "ok> "; flock 9' ':'
+replay ann:1,bob:1 ann bob
+expect_text out 'bob | [blocked by ann]'
+
+# A session that's slow or busy isn't blocked, and nor is one that waits for its own child.
+steps bob 'sleep 0.2' 'for i in $(seq 20000); do :; done' \
+  'flock 8; (sleep 0.2; flock -u 8) & flock lock8 true' 'echo bob >> state'
+replay ann:1,bob:4 ann bob
+refuse_text out blocked
+
+# Readers don't block each other, and both are in a writer's way.
+steps reader 'flock -s 9' ':'
+steps writer 'flock 9'
+replay reader:1,reader-2:1,writer:1 reader reader writer
+expect_text out '[blocked by reader and reader-2]'
+test "$(grep -c 'reader.*\[blocked' out)" = 0
+
+# A waiter doesn't run until the step that frees it has ended, and waiters wake in order.
+steps ann 'flock 9' 'flock -u 9; sleep 0.1; echo ann >> state' ':'
+steps bob 'flock 9; echo bob >> state'
+steps cy 'flock 9; echo cy >> state'
+replay ann:1,cy:1,bob:1 ann bob cy
+test "$(tail -n 3 out | tr -d ' \n')" = anncybob
+
+steps ann 'flock 8' 'flock 9' 'echo ann >> state'
+steps bob 'flock 9' 'flock 8; echo bob >> state'
+replay ann:1,bob:1,ann:1 ann bob
+expect_text out 'ann | [deadlocked]'
+expect_text out 'bob | [deadlocked]'
+test "$(tail -n 1 out)" = 'Final state:'
+
+steps ann 'echo bye; exit 3' ':'
+steps bob 'kill -SEGV $$'
+steps cy 'sleep 600' ':'
+replay --patience 2s ann:1 ann bob cy
+expect_text out 'ann | bye'
+expect_text out 'ann | [exited with code 3 and 1 step left]'
+expect_text out 'bob | [killed by signal 11]'
+expect_text out 'cy  | [gave no prompt in time]'
+
+# Nothing that a console starts outlives the trial.
+steps ann "(setsid sh -c 'echo \$\$ > $PWD/stray; exec sleep 600' &)" \
+  "until test -s $PWD/stray; do sleep 0.01; done"
+replay ann:1 ann
+test ! -e "/proc/$(cat stray)"
+
+expect_exit 2 "$PROGRAM" replay --exchange ./missing ann:1 ann
+expect_text err "the exchange's init failed"
+expect_exit 2 "$PROGRAM" replay --exchange true ann:1 ann
+expect_text err "console 1 didn't open at a prompt"
