@@ -1,0 +1,77 @@
+// A slow and obvious account of the model exchange, which shares no code with the tester. It lists
+// every interleaving, and plays each for as long as that can be done.
+import ./model { Step, Team }
+
+// `typed` is the part of an interleaving that could be typed. If the next step couldn't be, though
+// somebody else's could, then `is_possible` is false.
+pub data Played { typed: List<Int>, is_possible: Bool, number: Int, stuck: List<Bool> }
+
+pub fn interleavings(left: List<Int>) -> List<List<Int>> {
+  if left.sum() == 0 { return [List<Int>()] }
+  var all = List<List<Int>>()
+  for operator in 0..left.size {
+    if left[operator] == 0 { continue }
+    var rest = copy left
+    rest[operator] -= 1
+    for tail in interleavings(rest) { all.push([operator] + tail) }
+  }
+
+  all
+}
+
+pub fn play_all(team: Team) -> List<Played> {
+  interleavings(team.map(steps => steps.size)).map(order => play(team, order))
+}
+
+const nobody = -1
+
+fn play(team: Team, order: [Int]) -> Played {
+  var next = List.filled(team.size, 0), seen = List.filled(team.size, 0), number = 0
+  var owners = [nobody, nobody], queue = List<(Int, Int)>(), typed = List<Int>()
+  for operator in order {
+    if queue.any(wait => wait.0 == operator) or next[operator] == team[operator].size { break }
+    typed.push(operator)
+    step: Step = team[operator][next[operator]]
+    next[operator] += 1
+    match step {
+      :read => seen[operator] = number
+      :write => number = seen[operator] * 5 + operator + 1
+      :lock_a => queue.push((operator, 0))
+      :lock_b => queue.push((operator, 1))
+      :unlock => for edit owner in owners {
+        if owner == operator { owner = nobody }
+      }
+      :quit => next[operator] = team[operator].size
+    }
+
+    // Free the locks of those who are done, and grant each lock that can be granted.
+    loop {
+      for edit owner in owners {
+        if owner != nobody
+            and next[owner] == team[owner].size
+            and queue.all(wait => wait.0 != owner) {
+          owner = nobody
+        }
+      }
+
+      at = queue.find_where(wait => owners[wait.1] == nobody or owners[wait.1] == wait.0) else break
+      (waiter, lock) = queue.remove(at)
+      owners[lock] = waiter
+    }
+  }
+
+  stuck = List.filled_by(team.size, operator => queue.any(wait => wait.0 == operator))
+  var is_possible = true
+  for operator, steps in team {
+    if not stuck[operator] and next[operator] < steps.size { is_possible = false }
+  }
+
+  Played { typed, is_possible, number, stuck }
+}
+
+// Whether each operator's steps all come together.
+pub fn is_serial(order: [Int]) -> Bool {
+  var turns = copy order
+  turns.dedup()
+  turns.size == Set.of(order).size
+}

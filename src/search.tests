@@ -1,0 +1,46 @@
+import ./model { Model, Team, scripts_for }
+import ./reference
+import ./tally { Tally }
+import ./trial
+
+fn as_ints(schedule: [Operator]) -> List<Int> { schedule.map(operator => Int(operator)) }
+
+// Searches to the end, and compares it with a list of all the interleavings.
+fn check_search(team: Team) {
+  all = reference.play_all(team)
+  possible = Set.of(all.filter(played => played.is_possible).map(played => played.typed))
+  serial_runs = possible.count(order => reference.is_serial(order))
+
+  var search = Search.new(team.size), tally = Tally.new(team.map(steps => steps.size))
+  while search.plan() is some(plan) {
+    // What's untried is what begins with an open branch.
+    prefixes = search.open.map(branch => as_ints(branch.prefix()))
+    if search.tried.size % 50 < 8 {
+      orders = reference.interleavings(team.map(steps => steps.size))
+      open = orders.count(order => prefixes.any(prefix => order.starts_with(prefix)))
+      expect "{tally.untried()}" == "{open}"
+    }
+
+    var model = Model.new(team.size)
+    played = trial.play(edit model, scripts_for(team), plan.prefix)
+    expect plan.is_serial == reference.is_serial(as_ints(played.schedule()))
+    expect plan.is_serial == (search.tried.size < serial_runs)
+    search.record(played.moves)
+    tally.record(played.moves, plan.prefix.size)
+  }
+
+  expect Set.of(search.tried.map(schedule => as_ints(schedule))) == possible
+  expect search.tried.size == possible.size and tally.tried == possible.size
+  expect "{tally.total}" == "{all.size}" and tally.untried().is_zero()
+}
+
+test "the search tries each possible schedule once, and the serial runs first" (team: Team) {
+  set_time_limit(120s)
+  check_search(team)
+}
+
+test "the search copes with deadlocks, queues and early exits" {
+  check_search([[:lock_a, :lock_b, :write], [:lock_b, :lock_a, :write], [:lock_a]])
+  check_search([[:lock_a, :read, :write], [:lock_a, :write], [:lock_a, :write]])
+  check_search([[:lock_a, :quit, :write], [:quit, :read], [:lock_a, :write]])
+}
