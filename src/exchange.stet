@@ -7,7 +7,7 @@ import system
 import ./schedule { Operator }
 import ./script { Script }
 import ./sessions { Sessions }
-import ./trial { Trial }
+import ./trial { Run }
 
 pub type Exchange {
   program: Command,
@@ -15,8 +15,6 @@ pub type Exchange {
   patience: Duration,
   clean_state: Text? = none,  // What `show` printed before the first trial.
 }
-
-pub data Run { trial: Trial, final_state: Text }
 
 // Every trial uses the same path, so that an exchange may print it.
 pub fn Exchange.new(take program: Command, scratch: Path, patience: Duration) -> Exchange {
@@ -37,8 +35,13 @@ pub fn Exchange.run(edit self, scripts: [Script], prefix: [Operator]) -> Run {
 }
 
 fn Exchange.reset(edit self) {
-  io.remove_tree(@folder, durable: false)
-  io.make_folders(@folder, durable: false)
+  {
+    io.remove_tree(@folder, durable: false)
+    io.make_folders(@folder, durable: false)
+  } catch e {
+    fail error.other("can't clear the exchange's folder: {e}")
+  }
+
   _ = @call("init", "{@program} init {any_argument(@folder)}")
   state = @show()
   if @clean_state is some(first) and first != state {

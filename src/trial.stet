@@ -13,6 +13,7 @@ pub type Happening = typed(Text) | said(Text) | blocked(by: List<Operator>) | wo
 
 pub data Event { operator: Operator, happening: Happening }
 pub data Trial { moves: List<Move>, events: List<Event>, endings: List<Ending> }
+pub data Run { trial: Trial, final_state: Text }
 
 // The schedule gave a step, counted from 1, to a session that couldn't take it.
 pub data NotReady { operator: Operator, step: Int }

@@ -1,0 +1,107 @@
+// Runs trials until the schedules or the budget run out, and keeps what they showed.
+import error
+import system
+import ./outcomes { Example, Outcome, Outcomes }
+import ./schedule { Operator }
+import ./script { Script }
+import ./search { Plan, Search }
+import ./tally { Tally }
+import ./trial { NotReady, Run, Trial }
+
+pub data Blocking { waiter: Operator, holder: Operator }
+
+pub type Exploration {
+  pub readonly scripts: List<Script>,
+  budget: Size,
+  compares_replies: Bool,
+  search: Search,
+  pub readonly tally: Tally,
+  pub readonly outcomes: Outcomes = Outcomes.new(),
+  pub readonly blockings: Map<Blocking, Int> = Map(),  // In how many trials each happened.
+}
+
+// An outcome can't be judged until every serial run has been played, so the budget has to cover
+// them.
+pub fn Exploration.new(
+  take scripts: List<Script>,
+  budget: Size,
+  compares_replies: Bool,
+) -> Exploration {
+  if not covers_serial_runs(budget, scripts.size) {
+    fail error.other("a budget of {budget} doesn't cover the {scripts.size}! serial runs")
+  }
+
+  search = Search.new(scripts.size)
+  tally = Tally.new(scripts.map(script => script.steps.size))
+  Exploration { scripts, budget, compares_replies, search, tally }
+}
+
+fn covers_serial_runs(budget: Size, operators: Size) -> Bool {
+  var orders = 1
+  for count in 1..=operators { orders = orders.checked_mul(count) else return false }
+  orders <= budget
+}
+
+// `play` runs one trial on a clean exchange. If this fails, the trials before the failure still
+// stand.
+pub fn Exploration.run(edit self, play: fn([Operator]) -> Run fails error.Error | NotReady) {
+  while @search.tried.size < @budget and @search.plan() is some(plan) {
+    run = play(plan.prefix) catch NotReady(_) {
+      turns = system.unquoted_line(schedule.format(plan.prefix, @scripts))
+      fail error.other(
+        "the exchange doesn't repeat itself: {turns} was possible once, but not again"
+      )
+    }
+
+    if plan.is_serial { @check_serial(run.trial) }
+    @record(plan, run)
+  }
+}
+
+// A run in which a session had to wait isn't one at a time, so nothing can be compared with it.
+fn Exploration.check_serial(self, played: Trial) {
+  for event in played.events {
+    trouble = match event.happening {
+      :blocked(_) => "was blocked"
+      :ended(:silent) => "gave no prompt in time"
+      else => continue
+    }
+
+    name = @scripts[event.operator].name
+    turns = schedule.format(played.schedule(), @scripts)
+    fail error.other(system.unquoted_line("{name} {trouble} in the serial run {turns}"))
+  }
+}
+
+fn Exploration.record(edit self, plan: Plan, run: Run) {
+  played = run.trial
+  @search.record(played.moves)
+  @tally.record(played.moves, plan.prefix.size)
+
+  replies = if @compares_replies { replies_in(played) } else { List<Text>() }
+  outcome = Outcome { final_state: run.final_state, endings: played.endings, replies }
+  example = Example { schedule: played.schedule(), events: played.events }
+  @outcomes.record(outcome, example, plan.is_serial)
+  for blocking in blockings_in(played) { @blockings.increment(blocking) }
+}
+
+fn replies_in(played: Trial) -> List<Text> {
+  var replies = List.filled(played.endings.size, Text())
+  for event in played.events {
+    if event.happening is :said(output) { replies[event.operator].add(output) }
+  }
+
+  replies
+}
+
+fn blockings_in(played: Trial) -> Set<Blocking> {
+  var blockings = Set<Blocking>()
+  for event in played.events {
+    :blocked(holders) = event.happening else continue
+    for holder in holders {
+      _ = blockings.add(Blocking { waiter: event.operator, holder })
+    }
+  }
+
+  blockings
+}

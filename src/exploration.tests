@@ -1,0 +1,103 @@
+import ./model { Model, Team, scripts_for }
+import ./reference { Played }
+
+fn run_model(scripts: [Script], prefix: [Operator], take model: Model) -> Run {
+  played = trial.play(edit model, scripts, prefix)
+  Run { trial: played, final_state: "{model.number}" }
+}
+
+fn explore(team: Team, budget: Size = 10_000) -> Exploration {
+  scripts = scripts_for(team)
+  var exploration = Exploration.new(scripts, budget, compares_replies: false)
+  exploration.run(prefix => run_model(scripts, prefix, Model.new(team.size)))
+  exploration
+}
+
+fn turns_and_steps(order: [Int]) -> (Int, Int) {
+  var turns = copy order
+  turns.dedup()
+  (turns.size, order.size)
+}
+
+// The reference's view of an outcome: the number, who is stuck, and how many steps each had left
+// if they weren't.
+fn outcome_of(played: Played) -> (Int, List<Bool>, List<Int>) {
+  steps = List.filled_by(played.stuck.size, operator => {
+    if played.stuck[operator] { 0 } else { played.typed.count(each => each == operator) }
+  })
+
+  (played.number, played.stuck, steps)
+}
+
+fn check_findings(team: Team, budget: Size) {
+  exploration = explore(team, budget)
+  possible = Map.of(
+    reference.play_all(team).filter(played => played.is_possible),
+    played => (played.typed, played),
+  )
+  expect exploration.tally.tried == min(budget, possible.size)
+
+  all = possible.values()
+  serial = Set.of(all.filter(played => reference.is_serial(played.typed)).map(outcome_of))
+  tried = exploration.search.tried.map(order => possible[order.map(each => Int(each))])
+  odd = tried.filter(played => not serial.has(outcome_of(played)))
+  anomalies = exploration.outcomes.anomalies()
+  expect exploration.outcomes.serial().size == serial.size
+  expect anomalies.size == Set.of(odd.map(outcome_of)).size
+
+  for anomaly in anomalies {
+    shown = possible[anomaly.sightings.simplest.schedule.map(each => Int(each))]
+    alike = odd.filter(played => outcome_of(played) == outcome_of(shown))
+    expect anomaly.outcome.final_state == "{shown.number}"
+    expect anomaly.sightings.count == alike.size
+    expect alike.all(played => turns_and_steps(shown.typed) <= turns_and_steps(played.typed))
+  }
+}
+
+test "the anomalies are just the tried outcomes that no serial run has" (team: Team, spare: u8) {
+  set_time_limit(120s)
+  check_findings(team, 6 + Int(spare))
+}
+
+test "lost updates and deadlocks are found among three operators" {
+  budget = each(6, 20, 10_000)
+  check_findings([[:read, :write], [:read, :write], [:read, :write]], budget)
+  check_findings([[:lock_a, :lock_b, :write], [:lock_b, :lock_a, :write], [:read, :write]], budget)
+}
+
+test "updates under a lock have no anomalies, and their waits are counted" {
+  exploration = explore([[:lock_a, :read, :write], [:lock_a, :read, :write]])
+  expect exploration.outcomes.anomalies().is_empty()
+  expect exploration.blockings[Blocking { waiter: 1, holder: 0 }] == 2
+  expect exploration.blockings[Blocking { waiter: 0, holder: 1 }] == 2
+}
+
+test "the budget has to cover the serial runs" {
+  expect explore([[:read], [:read], [:read]], 5) fails error.Error { .. }
+  expect covers_serial_runs(24, 4) and not covers_serial_runs(23, 4)
+  expect not covers_serial_runs(1 << 56, 30)
+}
+
+test "a serial run that's blocked stops the search" {
+  scripts = scripts_for([[:lock_a], [:read]])
+  var exploration = Exploration.new(scripts, 10, compares_replies: false)
+  locked_at_login = Model { ..Model.new(2), holders: [1, none] }
+  expect exploration.run(prefix => run_model(scripts, prefix, locked_at_login)) fails error.Error {
+    ..,
+  }
+
+  expect exploration.tally.tried == 0
+}
+
+test "an exchange that doesn't repeat itself stops the search, and keeps what was found" {
+  scripts = scripts_for([[:read, :write], [:read, :write]])
+  var exploration = Exploration.new(scripts, 10, compares_replies: false), trials = 0
+  expect exploration.run(prefix => {
+    trials += 1
+    if trials == 4 { fail NotReady { operator: 0, step: 1 } }
+    run_model(scripts, prefix, Model.new(2))
+  }) fails error.Error { .. }
+
+  expect exploration.tally.tried == 3 and "{exploration.tally.untried()}" == "3"
+  expect exploration.outcomes.anomalies().size == 1
+}

@@ -1,0 +1,49 @@
+// The distinct outcomes that the trials have had.
+import ./schedule { Schedule, count_turns }
+import ./seat { Ending }
+import ./trial { Event }
+
+// `replies` has all that each console printed, or is empty if that isn't being compared.
+pub data Outcome { final_state: Text, endings: List<Ending>, replies: List<Text> }
+
+// One trial that had an outcome.
+pub data Example { schedule: Schedule, events: List<Event> }
+
+pub data Sightings { count: Size, has_serial_run: Bool, simplest: Example }
+pub data Finding { outcome: Outcome, sightings: Sightings }
+
+pub type Outcomes { seen: Map<Outcome, Sightings> = Map() }
+
+pub fn Outcomes.new() -> Outcomes { Outcomes {} }
+
+pub fn Outcomes.record(edit self, outcome: Outcome, example: Example, is_serial: Bool) {
+  first = Sightings { count: 0, has_serial_run: false, simplest: example }
+  edit sightings = @seen.get_or_insert(outcome, first)
+  sightings.count += 1
+  if is_serial { sightings.has_serial_run = true }
+  if is_simpler(example.schedule, sightings.simplest.schedule) { sightings.simplest = example }
+}
+
+// The outcomes that a serial run had.
+pub fn Outcomes.serial(self) -> List<Finding> { @select(has_serial_run: true) }
+
+// The outcomes that no serial run had, with the simplest first.
+pub fn Outcomes.anomalies(self) -> List<Finding> {
+  @select(has_serial_run: false)
+    .sorted_by(finding => complexity(finding.sightings.simplest.schedule))
+}
+
+fn Outcomes.select(self, has_serial_run: Bool) -> List<Finding> {
+  var findings = List<Finding>()
+  for outcome, sightings in @seen {
+    if sightings.has_serial_run == has_serial_run { findings.push(Finding { outcome, sightings }) }
+  }
+
+  findings
+}
+
+fn complexity(schedule: Schedule) -> (Int, Int) { (count_turns(schedule), schedule.size) }
+
+fn is_simpler(schedule: Schedule, other: Schedule) -> Bool {
+  complexity(schedule) < complexity(other)
+}
