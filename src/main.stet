@@ -3,20 +3,29 @@ import error
 import io
 import system
 import ./exchange { Exchange }
+import ./exploration { Exploration }
+import ./report
 import ./schedule
 import ./script { Script }
 import ./toy/console
 import ./toy/engine { Engine }
-import ./transcript
 import ./trial { NotReady }
 
 // Tries operators' console scripts in every order, and reports what no serial run produces.
 type Action =
+  | explore(scripts: ScriptFiles, Explore)                // try the scripts' interleavings
   | replay(schedule: Text, scripts: ScriptFiles, Replay)  // play one schedule, such as ann:1,bob:4
   | toy(Toy)                                              // the toy exchange
 
 type ScriptFiles = List<cli.File> where it.size > 0, "give a script for each operator"
 type Patience = Duration where it > 0s, "has to be more than 0s"
+
+data Explore {
+  budget: Size = 1000,       // the most trials to run, including the serial ones
+  replies: Bool,             // also compare what each console printed
+  exchange: cli.Setting?,    // test this program in place of the toy exchange
+  patience: Patience = 10s,  // how long a console may take over a step
+}
 
 data Replay {
   exchange: cli.Setting?,    // test this program in place of the toy exchange
@@ -29,9 +38,11 @@ type Toy =
   | show(folder: cli.File)     // print its state
 
 Action is cli.Cli
+Explore is cli.Cli { exchange as "--exchange PROGRAM" }
 Replay is cli.Cli { exchange as "--exchange PROGRAM" }
 Toy is cli.Cli
 
+const exit_anomalies: u8 = 1
 const exit_trouble: u8 = 2
 
 fn read_scripts(files: [cli.File]) -> List<Script> {
@@ -52,6 +63,21 @@ fn exchange_program(chosen: cli.Setting?) -> Command {
   if chosen is some(program) { "{program.setting()}" } else { "/proc/self/exe toy" }
 }
 
+fn explore(scripts: List<Script>, options: Explore) -> u8 {
+  var explored = Exploration.new(scripts, options.budget, options.replies)
+  io.with_temp_folder(scratch => {
+    var exchange = Exchange.new(exchange_program(options.exchange), scratch, options.patience)
+    explored.run(prefix => exchange.run(scripts, prefix))
+  }) catch e {
+    // What was found before the search had to stop is still true.
+    if explored.tally.tried > 0 { io.write_stdout(report.of_exploration(explored)) }
+    fail e
+  }
+
+  io.write_stdout(report.of_exploration(explored))
+  if explored.outcomes.anomalies().is_empty() { 0 } else { exit_anomalies }
+}
+
 fn replay(turns: Str, scripts: [Script], options: Replay) {
   prefix = schedule.parse(turns, scripts) catch problem {
     fail error.other("{system.unquoted_line(problem.message())}")
@@ -65,9 +91,7 @@ fn replay(turns: Str, scripts: [Script], options: Replay) {
     }
   })
 
-  for line in transcript.lines(played.trial.events, scripts) { Console.print(line) }
-  Console.print("\nFinal state:")
-  for line in played.final_state.lines() { Console.print("  {transcript.printable(line)}") }
+  io.write_stdout(report.of_trial(played.trial.events, played.final_state, scripts))
 }
 
 fn run_toy(action: Toy) {
@@ -80,6 +104,7 @@ fn run_toy(action: Toy) {
 
 fn run(action: Action) -> u8 {
   match action {
+    :explore(files, options) => return explore(read_scripts(files), options)
     :replay(turns, files, options) => replay(turns, read_scripts(files), options)
     :toy(toy) => run_toy(toy)
   }

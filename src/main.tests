@@ -56,3 +56,22 @@ test "a command that's refused or left unfinished changes nothing" with scenario
 
   with_toy(() => { expect acme_after(lines) == "ACME trading 90..110" })
 }
+
+fn refusal(arguments: Str) -> Text {
+  result = run_command(arguments)
+  expect result.exit_code == 2 and result.stdout == ""
+  result.stderr
+}
+
+test "bad scripts, schedules and budgets are refused before anything runs" with scenarios {
+  files = [("ann", "halt ACME\n"), ("empty", ""), ("tabbed", "a\nb\tc\n")]
+  scenarios.run(main, autostart: false, files: files.map(x => (x.0, x.1.bytes)), () => {
+    expect refusal("explore").contains("give a script for each operator")
+    expect refusal("explore ann bob") == "keystrokes: \"bob\": no such file or folder\n"
+    expect refusal("explore ann empty") == "keystrokes: \"empty\": it has no steps\n"
+    expect refusal("explore ann tabbed").contains("line 2 has a control character")
+    expect refusal("explore --patience 0s ann").contains("has to be more than 0s")
+    expect refusal("explore --budget 5 ann ann ann").contains("doesn't cover the 3! serial runs")
+    expect refusal("replay bob:1 ann") == "keystrokes: no operator is called bob\n"
+  })
+}

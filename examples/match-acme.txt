@@ -1,0 +1,3 @@
+match ACME
+BOLT
+yes

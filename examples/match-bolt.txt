@@ -1,0 +1,3 @@
+match BOLT
+ACME
+yes
