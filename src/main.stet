@@ -1,7 +1,9 @@
 import cli
 import error
 import io
+import sockets
 import system
+import tasks
 import ./exchange { Exchange }
 import ./exploration { Exploration }
 import ./report
@@ -70,7 +72,10 @@ fn explore(scripts: List<Script>, options: Explore) -> u8 {
     explored.run(prefix => exchange.run(scripts, prefix))
   }) catch e {
     // What was found before the search had to stop is still true.
-    if explored.tally.tried > 0 { io.write_stdout(report.of_exploration(explored)) }
+    if explored.tally.tried > 0 {
+      as_cleanup(() => io.write_stdout(report.of_exploration(explored)))
+    }
+
     fail e
   }
 
@@ -78,7 +83,7 @@ fn explore(scripts: List<Script>, options: Explore) -> u8 {
   if explored.outcomes.anomalies().is_empty() { 0 } else { exit_anomalies }
 }
 
-fn replay(turns: Str, scripts: [Script], options: Replay) {
+fn replay(turns: Str, scripts: [Script], options: Replay) -> u8 {
   prefix = schedule.parse(turns, scripts) catch problem {
     fail error.other("{system.unquoted_line(problem.message())}")
   }
@@ -92,24 +97,39 @@ fn replay(turns: Str, scripts: [Script], options: Replay) {
   })
 
   io.write_stdout(report.of_trial(played.trial.events, played.final_state, scripts))
+  0
 }
 
-fn run_toy(action: Toy) {
+fn run_toy(action: Toy) -> u8 {
   match action {
     :init(folder) => Engine { folder: folder.path() }.init()
     :console(folder) => console.run(Engine { folder: folder.path() })
     :show(folder) => Engine { folder: folder.path() }.show()
   }
+
+  0
+}
+
+// A signal cancels `test`, which then ends its consoles, removes their folder and reports.
+fn until_interrupted(test: fn() -> u8 fails error.Error | io.Error) -> u8 {
+  (exit_code, received) = sockets.until_signal([:int, :term, :hup], 10s, () => {
+    test() catch e {
+      if tasks.is_canceled() { fail error.other("interrupted") }
+      fail e
+    }
+  })
+
+  if received is some(signal) { Signals.exit_with_signal(signal) }
+  exit_code
 }
 
 fn run(action: Action) -> u8 {
   match action {
-    :explore(files, options) => return explore(read_scripts(files), options)
-    :replay(turns, files, options) => replay(turns, read_scripts(files), options)
+    :explore(files, options) => until_interrupted(() => explore(read_scripts(files), options))
+    :replay(turns, files, options) =>
+      until_interrupted(() => replay(turns, read_scripts(files), options))
     :toy(toy) => run_toy(toy)
   }
-
-  0
 }
 
 fn main() -> u8 {
