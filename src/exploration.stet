@@ -19,6 +19,9 @@ pub type Exploration {
   pub readonly outcomes: Outcomes = Outcomes.new(),
   pub readonly blockings: Map<Blocking, Int> = Map(),  // In how many trials each happened.
 }
+  // The number that's reported as tried is that of the distinct schedules, and is within the
+  // budget.
+  claim @tally.tried == @search.tried.size and @tally.tried <= @budget
 
 // An outcome can't be judged until every serial run has been played, so the budget has to cover
 // them.
@@ -74,6 +77,9 @@ fn Exploration.check_serial(self, played: Trial) {
 }
 
 fn Exploration.record(edit self, plan: Plan, run: Run) {
+  proved require @search.tried.size < @budget
+  claim @tally.tried == old @tally.tried + 1 and @budget == old @budget
+
   played = run.trial
   @search.record(played.moves)
   @tally.record(played.moves, plan.prefix.size)

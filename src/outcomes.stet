@@ -1,5 +1,5 @@
 // The distinct outcomes that the trials have had.
-import ./schedule { Schedule, count_turns }
+import ./schedule { Schedule, count_turns, turns }
 import ./seat { Ending }
 import ./trial { Event }
 
@@ -14,9 +14,26 @@ pub data Finding { outcome: Outcome, sightings: Sightings }
 
 pub type Outcomes { seen: Map<Outcome, Sightings> = Map() }
 
+spec fn is_no_harder(a: Schedule, b: Schedule) -> Bool {
+  turns(a) < turns(b) or (turns(a) == turns(b) and a.size <= b.size)
+}
+
 pub fn Outcomes.new() -> Outcomes { Outcomes {} }
 
 pub fn Outcomes.record(edit self, outcome: Outcome, example: Example, is_serial: Bool) {
+  claim every other: Outcome {
+    other == outcome or @seen.get(other) == (old @seen).get(other)
+  }
+
+  claim @seen.get(outcome) is some(now) and match (old @seen).get(outcome) {
+    none => now.count == 1 and now.has_serial_run == is_serial and now.simplest == example
+    some(before) => now.count == before.count + 1
+      and now.has_serial_run == (before.has_serial_run or is_serial)
+      and (now.simplest == example or now.simplest == before.simplest)
+      and is_no_harder(now.simplest.schedule, example.schedule)
+      and is_no_harder(now.simplest.schedule, before.simplest.schedule)
+  }
+
   first = Sightings { count: 0, has_serial_run: false, simplest: example }
   edit sightings = @seen.get_or_insert(outcome, first)
   sightings.count += 1
@@ -29,6 +46,12 @@ pub fn Outcomes.serial(self) -> List<Finding> { @select(has_serial_run: true) }
 
 // The outcomes that no serial run had, with the simplest first.
 pub fn Outcomes.anomalies(self) -> List<Finding> {
+  claim every finding in result { @seen.get(finding.outcome) == finding.sightings }
+  claim every finding in result { not finding.sightings.has_serial_run }
+  claim every outcome, sightings in @seen {
+    sightings.has_serial_run or result.has(Finding { outcome, sightings })
+  }
+
   @select(has_serial_run: false)
     .sorted_by(finding => complexity(finding.sightings.simplest.schedule))
 }

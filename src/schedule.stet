@@ -16,22 +16,32 @@ pub fn Problem.message(self) -> Text {
 }
 
 // A turn is a stretch of one operator's steps.
+pub spec fn turns(schedule: [Operator]) -> Int {
+  if schedule.size <= 1 { return schedule.size }
+  earlier = schedule[..schedule.size - 1]
+  turns(earlier) + if earlier.last() == schedule.last() { 0 } else { 1 }
+}
+
 pub fn count_turns(schedule: [Operator]) -> Int {
-  var turns = 0
+  claim result == turns(schedule)
+
+  var count = 0
   for at, operator in schedule {
-    if at == 0 or schedule[at - 1] != operator { turns += 1 }
+    invariant count == turns(schedule[..at])
+
+    if at == 0 or schedule[at - 1] != operator { count += 1 }
   }
 
-  turns
+  count
 }
 
 pub fn format(schedule: [Operator], scripts: [Script]) -> Text {
-  var turns = List<Text>()
+  var parts = List<Text>()
   for turn in schedule.chunks_by(operator => operator) {
-    turns.push("{scripts[turn[0]].name}:{turn.size}")
+    parts.push("{scripts[turn[0]].name}:{turn.size}")
   }
 
-  turns.join(",")
+  parts.join(",")
 }
 
 pub fn parse(text: Str, scripts: [Script]) -> Schedule {

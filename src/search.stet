@@ -13,17 +13,53 @@ type Branch { along: Frozen<Schedule>, depth: Size, operator: Operator, is_seria
 
 fn Branch.prefix(self) -> Schedule { @along[..@depth] + [@operator] }
 
+// Whether two schedules have the same first `steps`.
+spec fn agree(a: [Operator], b: [Operator], steps: Int) -> Bool {
+  0 <= steps <= min(a.size, b.size) and a[..steps] == b[..steps]
+}
+
+spec fn goes_on_with(schedule: [Operator], along: [Operator], depth: Int, operator: Int) -> Bool {
+  agree(schedule, along, depth) and depth < schedule.size and schedule[depth] == operator
+}
+
+// How many times a schedule has been tried, plus the number of branches that lead to it.
+spec fn chances(schedule: [Operator], open: [Branch], tried: [Frozen<Schedule>]) -> Int {
+  open.count(branch => goes_on_with(schedule, branch.along, branch.depth, branch.operator))
+    + tried.count(done => done[..] == schedule)
+}
+
+proof fn agree_one_more(a: [Operator], b: [Operator], steps: Int) {
+  require 0 <= steps < b.size
+  claim agree(a, b, steps + 1) == goes_on_with(a, b, steps, b[steps])
+}
+
 pub data Plan { prefix: Schedule, is_serial: Bool }
 
-pub type Search { open: Deque<Branch>, pub readonly tried: List<Frozen<Schedule>> = [] }
+pub type Search {
+  operators: Size,
+  open: Deque<Branch>,
+  pub readonly tried: List<Frozen<Schedule>> = [],
+}
+  // No schedule is counted twice.
+  claim every schedule: Schedule { @tried.count(done => done[..] == schedule) <= 1 }
+
+  // That holds because a schedule is in at most one branch, and in none once it has been tried.
+  claim every schedule: Schedule { chances(schedule, @open.items(), @tried) <= 1 }
 
 pub fn Search.new(operators: Size) -> Search {
+  claim result.tried.is_empty()
+
   var open = Deque<Branch>()
   for operator in 0..operators {
+    invariant every schedule: Schedule {
+      chances(schedule, open.items(), [])
+        <= if schedule.first() is some(first) and first < operator { 1 } else { 0 }
+    }
+
     open.push_back(Branch { along: Frozen.of(Schedule()), depth: 0, operator, is_serial: true })
   }
 
-  Search { open }
+  Search { operators, open }
 }
 
 // Returns how the next trial has to begin, or none if no schedule is left.
@@ -34,16 +70,49 @@ pub fn Search.plan(self) -> Plan? {
 
 // Takes note of the trial that followed `plan`.
 pub fn Search.record(edit self, moves: [Move]) {
+  claim @tried.size == old @tried.size + 1
+
   followed = @open.pop_front() else panic("a trial was planned")
   along = Frozen.of(moves.map(move => move.operator))
-  if not along.starts_with(followed.prefix()) { panic("a trial follows its plan") }
+  fork = followed.depth
+  if along.get(fork) != followed.operator or along[..fork] != followed.along[..fork] {
+    panic("a trial follows its plan")
+  }
 
-  for depth in followed.depth + 1..moves.size {
+  prove every schedule: Schedule {
+    agree(schedule, along, fork + 1)
+      == goes_on_with(schedule, followed.along, fork, followed.operator)
+  } by {
+    agree_one_more(schedule, along, fork)
+  }
+
+  for depth in fork + 1..moves.size {
+    invariant every schedule: Schedule {
+      chances(schedule, @open.items(), @tried) <= if agree(schedule, along, depth) { 0 } else { 1 }
+    }
+
     interrupts = moves[depth].ready.has(along[depth - 1])
-    for operator in moves[depth].ready {
-      if operator == along[depth] { continue }
+    for operator in 0..@operators {
+      invariant every schedule: Schedule {
+        chances(schedule, @open.items(), @tried)
+          <= if agree(schedule, along, depth)
+              and depth < schedule.size
+              and (schedule[depth] >= operator or schedule[depth] == along[depth]) {
+                0
+              } else {
+                1
+              }
+      }
+
+      if operator == along[depth] or not moves[depth].ready.has(operator) { continue }
       branch = Branch { along, depth, operator, is_serial: followed.is_serial and not interrupts }
       if interrupts { @open.push_back(branch) } else { @open.push_front(branch) }
+    }
+
+    prove every schedule: Schedule {
+      agree(schedule, along, depth + 1) == goes_on_with(schedule, along, depth, along[depth])
+    } by {
+      agree_one_more(schedule, along, depth)
     }
   }
 
