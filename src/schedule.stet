@@ -27,8 +27,6 @@ pub fn count_turns(schedule: [Operator]) -> Int {
 
   var count = 0
   for at, operator in schedule {
-    invariant count == turns(schedule[..at])
-
     if at == 0 or schedule[at - 1] != operator { count += 1 }
   }
 

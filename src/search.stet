@@ -28,6 +28,13 @@ spec fn chances(schedule: [Operator], open: [Branch], tried: [Frozen<Schedule>])
     + tried.count(done => done[..] == schedule)
 }
 
+// The schedule is with the trial at `depth`, and doesn't leave it there for anyone below
+// `operator`.
+spec fn awaits_branch(schedule: [Operator], along: [Operator], depth: Int, operator: Int) -> Bool {
+  agree(schedule, along, depth + 1)
+    or (agree(schedule, along, depth) and depth < schedule.size and schedule[depth] >= operator)
+}
+
 proof fn agree_one_more(a: [Operator], b: [Operator], steps: Int) {
   require 0 <= steps < b.size
   claim agree(a, b, steps + 1) == goes_on_with(a, b, steps, b[steps])
@@ -87,32 +94,27 @@ pub fn Search.record(edit self, moves: [Move]) {
   }
 
   for depth in fork + 1..moves.size {
+    // The schedules that are still with this trial are in no branch.
     invariant every schedule: Schedule {
       chances(schedule, @open.items(), @tried) <= if agree(schedule, along, depth) { 0 } else { 1 }
-    }
-
-    interrupts = moves[depth].ready.has(along[depth - 1])
-    for operator in 0..@operators {
-      invariant every schedule: Schedule {
-        chances(schedule, @open.items(), @tried)
-          <= if agree(schedule, along, depth)
-              and depth < schedule.size
-              and (schedule[depth] >= operator or schedule[depth] == along[depth]) {
-                0
-              } else {
-                1
-              }
-      }
-
-      if operator == along[depth] or not moves[depth].ready.has(operator) { continue }
-      branch = Branch { along, depth, operator, is_serial: followed.is_serial and not interrupts }
-      if interrupts { @open.push_back(branch) } else { @open.push_front(branch) }
     }
 
     prove every schedule: Schedule {
       agree(schedule, along, depth + 1) == goes_on_with(schedule, along, depth, along[depth])
     } by {
       agree_one_more(schedule, along, depth)
+    }
+
+    interrupts = moves[depth].ready.has(along[depth - 1])
+    for operator in 0..@operators {
+      invariant every schedule: Schedule {
+        chances(schedule, @open.items(), @tried)
+          <= if awaits_branch(schedule, along, depth, operator) { 0 } else { 1 }
+      }
+
+      if operator == along[depth] or not moves[depth].ready.has(operator) { continue }
+      branch = Branch { along, depth, operator, is_serial: followed.is_serial and not interrupts }
+      if interrupts { @open.push_back(branch) } else { @open.push_front(branch) }
     }
   }
 
