@@ -72,15 +72,17 @@ fn explore(scripts: List<Script>, options: Explore) -> u8 {
     explored.run(prefix => exchange.run(scripts, prefix))
   }) catch e {
     // What was found before the search had to stop is still true.
-    if explored.tally.tried > 0 {
-      as_cleanup(() => io.write_stdout(report.of_exploration(explored)))
-    }
-
+    if explored.tally.tried > 0 { print_report(explored) }
     fail e
   }
 
-  io.write_stdout(report.of_exploration(explored))
+  print_report(explored)
   if explored.outcomes.anomalies().is_empty() { 0 } else { exit_anomalies }
+}
+
+// It's printed even after a signal.
+fn print_report(explored: Exploration) {
+  as_cleanup(() => io.write_stdout(report.of_exploration(explored)))
 }
 
 fn replay(turns: Str, scripts: [Script], options: Replay) -> u8 {

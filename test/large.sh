@@ -1,0 +1,18 @@
+#!/bin/sh
+# Long scripts and large teams have more schedules than 64 bits can count.
+set -eu
+. "$(dirname "$0")/helpers"
+
+yes 'status ACME' | head -n 50 > long
+expect_exit 0 "$PROGRAM" explore --budget 20 long long
+expect_text out '20 tried, 0 impossible, 100,891,344,545,564,193,334,812,497,236 untried.'
+
+yes 'status ACME' | head -n 1000 > longer
+expect_exit 0 "$PROGRAM" explore --budget 3 longer longer
+expect_text out '3 tried'
+
+# Five operators have 120 serial runs, and all of them come before any other.
+steps amend 'limits ACME' 1 2 yes
+expect_exit 0 "$PROGRAM" explore --budget 120 amend amend amend amend amend
+refuse_text out blocked
+expect_text out 'Schedules: 305,540,235,000 in all, 120 tried, '
