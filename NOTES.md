@@ -15,3 +15,15 @@ SPEC.md is a brief, so these were decided here.
 5. Every trial starts from the same clean state.
 6. An outcome is reported exactly when some trial had it and no serial run did.
 7. The schedule that I'm shown for an outcome is the simplest that was found, and replaying it gives that outcome.
+
+## Other rules that a user would notice
+- A session is hung up as soon as its last step is answered, which frees its locks. A console that stays on is killed after `--patience`.
+- A session that gives no prompt in time is hung up too, and the others go on. That ending is part of the outcome.
+- Blocked sessions are woken one at a time, with the longest wait first.
+- A trial that ends with steps left over, as in a deadlock, counts as one schedule, and the others that begin with it count as impossible.
+- A budget that doesn't cover the serial runs is refused.
+- The search stops with code 2, and reports what it has, if a serial run is blocked or gives no prompt, if a console doesn't open at a prompt, or if a step that was possible once isn't when the same schedule is played again.
+- A blank line in a script presses Enter. A script is refused if it's empty, or has a control character (even a tab) or a line of over 4,095 bytes.
+- An operator's name is the file's name up to its first dot, with `_` for a space, a comma or a colon. A repeated name gets -2, -3 and so on.
+- `replay` takes the start of a schedule too. After it, each operator goes on for as long as they can.
+- A console's terminal is 80 by 24, has TERM=dumb, and doesn't echo.

@@ -1,3 +1,82 @@
 # Every Order of Keystrokes
 
-Runs a few operators' console scripts in different interleavings against a test exchange, and reports the outcomes that no one-at-a-time run produces.
+Runs a few operators' console scripts in different interleavings against a test exchange, and reports the outcomes that no one-at-a-time run produces, each with the simplest schedule that it found.
+
+It needs Linux 5.14 or later on x86-64 or ARM64, and the right to inspect its own children in /proc. The toy exchange needs `flock`, from util-linux.
+
+## Running it
+    stet build -o tmp/keystrokes
+    tmp/keystrokes explore examples/halt.txt examples/limits.txt
+
+A script is a file with one step on each line, typed just as it's written, and its operator is named after the file. Here one halts a stock while another amends its limits, and the amendment is lost:
+
+    Serial outcome 1, from 2 schedules. Simplest: halt:3,limits:4
+      ACME halted 95..120
+      BOLT trading 40..60
+      CRUX trading 200..250
+
+    Anomaly 1, from 33 schedules. Simplest: halt:1,limits:4,halt:2
+      halt   | exchange> halt ACME
+      limits | exchange> limits ACME
+      limits | Lower limit> 95
+      limits | Upper limit> 120
+      limits | Set the limits of ACME to 95..120? yes/no> yes
+      limits | Done: ACME trading 95..120
+      halt   | Reason> news pending
+      halt   | Mark ACME as halted (news pending)? yes/no> yes
+      halt   | Done: ACME halted 90..110
+      Final state:
+        ACME halted 90..110
+        BOLT trading 40..60
+        CRUX trading 200..250
+
+    halt was blocked by limits in 19 schedules.
+    Schedules: 35 in all, 35 tried, 0 impossible, 0 untried.
+    1 outcome differs from every serial run.
+
+`halt:1,limits:4,halt:2` means one step of halt's, four of limits', and two more of halt's. A schedule is *impossible* if a trial has shown that it gives a step to a session that's blocked or has ended. Some of the untried may turn out to be impossible too.
+
+These two find a deadlock, and play one schedule:
+
+    tmp/keystrokes explore examples/match-acme.txt examples/match-bolt.txt
+    tmp/keystrokes replay halt:1,limits:1,halt:2 examples/halt.txt examples/limits.txt
+
+| Option | Meaning |
+|-|-|
+| `--budget N` | The most trials that `explore` runs, 1,000 by default. The serial runs come first, and then the schedules with the fewest interruptions |
+| `--replies` | Has `explore` compare all that each console printed, as well as the final state and how each session ended |
+| `--patience TIME` | How long a console may take over a step, not counting time spent blocked. 10s by default |
+| `--exchange PROGRAM` | Tests this program in place of the toy |
+
+`explore` exits with 0 if it found no anomaly, 1 if it found some, and 2 if it couldn't go on. After Ctrl-C it reports what it has.
+
+## The exchange
+The toy has the stocks ACME, BOLT and CRUX, and the commands `status`, `halt`, `resume`, `limits`, `match` and `quit`. Its two faults are there on purpose. To try it by hand:
+
+    tmp/keystrokes toy init tmp/exchange
+    tmp/keystrokes toy console tmp/exchange
+
+Any program can take its place if it keeps all its state in a folder, and has these commands:
+
+| Command | What it does |
+|-|-|
+| `PROGRAM init FOLDER` | Fills an empty folder with the clean state |
+| `PROGRAM console FOLDER` | Talks on a terminal, and prints a prompt that ends in `> ` whenever it wants a line |
+| `PROGRAM show FOLDER` | Prints the state, with nothing that varies by itself, such as the time |
+
+A session is *blocked* when /proc shows one of its processes waiting for an flock or fcntl lock that another session holds. That process is stopped until the lock changes hands, so only one console runs at a time, and a schedule repeats exactly. This has two costs:
+- A console that waits in some other way, as by polling, is reported as giving no prompt in time.
+- A stopped process can't time out, or be rescued by the kernel's check for fcntl deadlocks. So every cycle of waits is reported as a deadlock, even if the console would have backed out of it.
+
+## What's proved, and what's tested
+Proved:
+- No schedule is counted twice. The count of tried schedules is the number of different ones, and is never over the budget.
+- A step is taken from a script only if its session was last seen at a prompt, and it's always the next step. Typing it, and telling a prompt from a wait, are only tested.
+- Each outcome that's recorded keeps a schedule with the fewest turns, and then steps, of those recorded for it. The anomalies are exactly the recorded outcomes that no trial marked as serial had. Marking the trials, and printing the report, are only tested.
+
+Checked at run time:
+- Each trial gets an emptied folder and a new `init`, and the search stops unless `show` prints the same as it did before the first.
+
+Tested:
+- On a model exchange, against a plain list of every interleaving: each possible schedule is tried, the serial runs come first, and the untried count and the anomalies are right.
+- On real terminals: blocked, slow, silent, crashed and deadlocked sessions, replaying a finding, getting the same report twice, and leaving no process behind. Those have only been run on x86-64, as root.
