@@ -61,7 +61,7 @@ Any program can take its place if it keeps all its state in a folder, and has th
 | Command | What it does |
 |-|-|
 | `PROGRAM init FOLDER` | Fills an empty folder with the clean state |
-| `PROGRAM console FOLDER` | Talks on a terminal, and prints a prompt that ends in `> ` whenever it wants a line |
+| `PROGRAM console FOLDER` | Talks on a terminal, and whenever it wants a line, prints a prompt that ends in `> ` and waits for that terminal |
 | `PROGRAM show FOLDER` | Prints the state, with nothing that varies by itself, such as the time |
 
 A session is *blocked* when /proc shows one of its processes waiting for an flock or fcntl lock that another session holds. That process is stopped until the lock changes hands, so only one console runs at a time, and a schedule repeats exactly. This has two costs:

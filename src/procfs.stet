@@ -17,11 +17,28 @@ pub type LockKind = flock | fcntl
 pub data FileId { mount: Int, inode: Text }
 pub data LockWait { process: Int, file: FileId, kind: LockKind }
 
+// The system call that a thread is asleep in. `input` is one that could wait for a terminal, though
+// it may be for a pipe or a socket.
+pub type Call = lock(LockKind, descriptor: Int) | input(number: Int, first_argument: Int) | other
+pub data Sleeper { thread: Thread, call: Call }
+
 // The system call numbers of each processor that's supported.
 pub table Processor | flock: Int | fcntl: Int {
   x86_64            | 73         | 72
   aarch64           | 32         | 25
 }
+
+table input_call(processor: Processor, number: Int) -> InputCall? {
+  // read, readv, splice, io_uring_enter and restart_syscall, by which a stopped poll goes on.
+  :x86_64  | 0 or 19 or 275 or 426 or 219 => :reads
+  :aarch64 | 63 or 65 or 76 or 426 or 128 => :reads
+  // Each form of select, poll and epoll_wait.
+  :x86_64  | 23 or 270 or 7 or 271 or 232 or 281 or 441 => :watches
+  :aarch64 | 72 or 73 or 22 or 441        => :watches
+  _        | _                            => none
+}
+
+type InputCall = reads | watches
 
 const set_lock_and_wait = 7        // F_SETLKW
 const set_file_lock_and_wait = 38  // F_OFD_SETLKW
@@ -53,14 +70,37 @@ pub fn has_stopped(process: Int) -> Bool {
   family_of(process).all(thread => thread.process != process or thread.state is :stopped | :dead)
 }
 
-// Returns the lock that one of the threads is asleep waiting for.
-pub fn find_lock_wait(threads: [Thread], processor: Processor) -> LockWait? {
-  for thread in threads {
-    if thread.state is not :asleep { continue }
-    call = read("/proc/{thread.process}/task/{thread.id}/syscall")
-    (kind, descriptor) = parse_lock_call(call, processor) else continue
-    file = parse_file_id(read("/proc/{thread.process}/fdinfo/{descriptor}"))
-    return LockWait { process: thread.process, file, kind }
+pub fn is_asleep(threads: [Thread]) -> Bool {
+  threads.all(thread => thread.state is :asleep | :dead)
+    and threads.any(thread => thread.state is :asleep)
+}
+
+pub fn sleepers_in(threads: [Thread], processor: Processor) -> List<Sleeper> {
+  threads.filter(thread => thread.state is :asleep).map(thread => {
+    call = parse_call(read("/proc/{thread.process}/task/{thread.id}/syscall"), processor)
+    Sleeper { thread, call: call else :other }
+  })
+}
+
+// Whether a thread that waits for input woke and went back to the same wait, and no other ran.
+pub fn only_readers_stirred(before: [Sleeper], after: [Sleeper]) -> Bool {
+  if before.size != after.size or before == after { return false }
+  for at, was in before {
+    now = after[at]
+    is_same_wait = now.thread.id == was.thread.id and now.call == was.call
+    if now != was and not (is_same_wait and was.call is :input(_, _)) { return false }
+  }
+
+  true
+}
+
+// Returns the lock that one of the threads is waiting for.
+pub fn find_lock_wait(sleepers: [Sleeper]) -> LockWait? {
+  for sleeper in sleepers {
+    :lock(kind, descriptor) = sleeper.call else continue
+    process = sleeper.thread.process
+    file = parse_file_id(read("/proc/{process}/fdinfo/{descriptor}"))
+    return LockWait { process, file, kind }
   }
 
   none
@@ -98,15 +138,19 @@ fn parse_status(process: Int, id: Int, status: Str) -> Thread {
   Thread { process, id, state, switches: (yielded, preempted) }
 }
 
-// Returns the kind of lock that a system call asks for, and the descriptor of its file.
-fn parse_lock_call(call: Str, processor: Processor) -> (LockKind, Int)? {
-  [number_text, first, second, ..] = call.words().list() else return none
+// Returns none for a call that waits for neither a lock nor input.
+fn parse_call(call: Str, processor: Processor) -> Call? {
+  [number_text, first_text, second_text, ..] = call.words().list() else return none
   call_number = try number_text.to_int()
-  descriptor = try int_argument(first)
-  if call_number == processor.flock { return (:flock, descriptor) }
-  command = try int_argument(second)
-  waits = command == set_lock_and_wait or command == set_file_lock_and_wait
-  if call_number == processor.fcntl and waits { (:fcntl, descriptor) } else { none }
+  first = try int_argument(first_text)
+  second = try int_argument(second_text)
+  if call_number == processor.flock { return :lock(:flock, first) }
+  waits = second == set_lock_and_wait or second == set_file_lock_and_wait
+  if call_number == processor.fcntl and waits { return :lock(:fcntl, first) }
+
+  // To watch nothing is a way to sleep.
+  kind = try input_call(processor, call_number)
+  if kind is :watches and first_text == "0x0" { none } else { :input(call_number, first) }
 }
 
 // An argument of C's type int is the low half of its register.

@@ -3,9 +3,11 @@ import error
 import exec
 import net
 import tasks
-import ./procfs { LockWait, Processor, Thread }
+import ./procfs { LockWait, Processor, Sleeper, Thread }
 
 const prompt_end = "> "
+const pause_after_nudge = 50us
+const max_looks_after_nudge = 100
 
 pub type Session {
   child: exec.Child,
@@ -62,13 +64,35 @@ pub fn Session.look(edit self, processor: Processor) -> Activity {
 
   // If no thread ran while we found nothing to read, then we have all that it's going to say.
   threads = @threads()
-  is_asleep = threads.all(thread => thread.state is :asleep | :dead)
-    and threads.any(thread => thread.state is :asleep)
-  if @read_output() or not is_asleep { return :busy }
-  lock_wait = procfs.find_lock_wait(threads, processor)
+  if @read_output() or not procfs.is_asleep(threads) { return :busy }
+  sleepers = procfs.sleepers_in(threads, processor)
+  lock_wait = procfs.find_lock_wait(sleepers)
   if @threads() != threads { return :busy }
   if lock_wait is some(wait) { return :waiting(wait) }
-  if @answer.ends_with(prompt_end) { :at_prompt } else { :busy }
+  if not @answer.ends_with(prompt_end) { return :busy }
+  if @awaits_terminal(sleepers, processor) and not @read_output() { :at_prompt } else { :busy }
+}
+
+// Tells a prompt from a pause after output that only looks like one. /proc doesn't list the files
+// that a poll or a select waits for, so this nudges the terminal and sees who stirs.
+fn Session.awaits_terminal(self, sleepers: [Sleeper], processor: Processor) -> Bool {
+  if not sleepers.any(sleeper => sleeper.call is :input(_, _)) or not @nudge() { return false }
+  for _ in 0..max_looks_after_nudge {
+    threads = @threads()
+    if procfs.is_asleep(threads) {
+      return procfs.only_readers_stirred(sleepers, procfs.sleepers_in(threads, processor))
+    }
+
+    if tasks.sleep(pause_after_nudge) is not :woke { break }
+  }
+
+  false
+}
+
+// Sets the terminal's modes to what they are. Linux then wakes each thread that's waiting for it,
+// which finds nothing to read and sleeps again. Returns false if the terminal has gone.
+fn Session.nudge(self) -> Bool {
+  Exec.modes(@terminal) is :ok(modes) and Exec.set_modes(@terminal, modes) is :done
 }
 
 pub fn Session.threads(self) -> List<Thread> { procfs.family_of(@process) }

@@ -21,6 +21,14 @@ refuse_text() {
   if grep -qF -- "$2" "$1"; then echo "didn't expect '$2' in $1: $(cat "$1")"; exit 1; fi
 }
 
+# Checks the final state of the replay in the file out, whose lines are the arguments.
+expect_state() {
+  if [ "$(sed '1,/^Final state:$/d; s/^  //' out)" != "$(printf '%s\n' "$@")" ]; then
+    echo "expected the final state '$*', but got: $(cat out)"
+    exit 1
+  fi
+}
+
 # Writes an operator's script: its name, and then its steps.
 steps() {
   name=$1
@@ -42,3 +50,24 @@ case $1 in
 esac
 END
 chmod +x shell-exchange
+
+# The same in Python, with a file named book to lock. Without Python, the script ends here.
+make_python_exchange() {
+  python=$(python3 -c 'import sys; print(sys.executable)') || {
+    echo "it needs python3" > "$SKIP_FILE"
+    exit 0
+  }
+
+  cat > python-exchange <<END
+#!$python
+import sys
+if sys.argv[1] == "console":
+    import os, struct, threading
+    from fcntl import *
+    from select import *
+    def say(text): print(text, end="", flush=True)
+    book = open(sys.argv[2] + "/book", "w+")
+    while True: exec(input("py> "))
+END
+  chmod +x python-exchange
+}
