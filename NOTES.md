@@ -19,7 +19,7 @@ SPEC.md is a brief, so these were decided here.
 ## Other rules that a user would notice
 - A session is hung up as soon as its last step is answered, which frees its locks. A console that stays on is killed after `--patience`.
 - A session that gives no prompt in time is hung up too, and the others go on. That ending is part of the outcome.
-- Blocked sessions are woken one at a time, with the longest wait first.
+- Blocked sessions are woken one at a time, with the longest wait first, and only when there's a change in who is in their way. A lock on other bytes of the file isn't in the way, and nor is a reader's in a reader's.
 - A trial that ends with steps left over, as in a deadlock, counts as one schedule, and the others that begin with it count as impossible.
 - A budget that doesn't cover the serial runs is refused.
 - The search stops with code 2, and reports what it has, if a serial run is blocked or gives no prompt, if a console doesn't open at a prompt, or if a step that was possible once isn't when the same schedule is played again.

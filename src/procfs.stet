@@ -15,11 +15,25 @@ pub type LockKind = flock | fcntl
 
 // An inode's number may not fit an Int.
 pub data FileId { mount: Int, inode: Text }
-pub data LockWait { process: Int, file: FileId, kind: LockKind }
+
+// What a system call's arguments say of the lock that it's waiting for.
+pub type Request = flock(is_exclusive: Bool) | fcntl
+pub data LockWait { process: Int, file: FileId, request: Request }
+
+// A lock on the bytes `first..=last` of a file, which is held or asked for. It has no process if it
+// belongs to an open file instead.
+pub data Lock {
+  kind: LockKind,
+  process: Int?,
+  inode: Text,
+  is_exclusive: Bool,
+  first: Int,
+  last: Int,
+}
 
 // The system call that a thread is asleep in. `input` is one that could wait for a terminal, though
 // it may be for a pipe or a socket.
-pub type Call = lock(LockKind, descriptor: Int) | input(number: Int, first_argument: Int) | other
+pub type Call = lock(Request, descriptor: Int) | input(number: Int, first_argument: Int) | other
 pub data Sleeper { thread: Thread, call: Call }
 
 // The system call numbers of each processor that's supported.
@@ -40,8 +54,10 @@ table input_call(processor: Processor, number: Int) -> InputCall? {
 
 type InputCall = reads | watches
 
+const exclusive_flock = 2          // LOCK_EX
 const set_lock_and_wait = 7        // F_SETLKW
 const set_file_lock_and_wait = 38  // F_OFD_SETLKW
+const end_of_file = Int.max_value()
 
 pub fn Processor.of_this_machine() -> Processor {
   :ok(name) = Process.uname(:machine) else fail error.other("can't tell what processor this is")
@@ -97,29 +113,49 @@ pub fn only_readers_stirred(before: [Sleeper], after: [Sleeper]) -> Bool {
 // Returns the lock that one of the threads is waiting for.
 pub fn find_lock_wait(sleepers: [Sleeper]) -> LockWait? {
   for sleeper in sleepers {
-    :lock(kind, descriptor) = sleeper.call else continue
+    :lock(request, descriptor) = sleeper.call else continue
     process = sleeper.thread.process
     file = parse_file_id(read("/proc/{process}/fdinfo/{descriptor}"))
-    return LockWait { process, file, kind }
+    return LockWait { process, file, request }
   }
 
   none
 }
 
-// Returns the kernel's description of each lock that the threads hold in the way of `wait`. This
-// asks each open file, since /proc/locks names the process that took a lock, which may be long
-// gone.
-pub fn locks_against(threads: [Thread], wait: LockWait) -> List<Text> {
-  var locks = List<Text>()
+// Returns what a wait is for. It's empty if the wait has just ended.
+pub fn wanted_by(wait: LockWait) -> List<Lock> {
+  // An flock covers its whole file, which saves the milliseconds that /proc/locks takes to read.
+  if wait.request is :flock(is_exclusive) {
+    (process, inode) = (wait.process, wait.file.inode)
+    return [Lock { kind: :flock, process, inode, is_exclusive, first: 0, last: end_of_file }]
+  }
+
+  read("/proc/locks")
+    .lines()
+    .filter_map(line => parse_lock(try line.cut_text("->").1))
+    .filter(lock => lock.kind is :fcntl and lock.inode == wait.file.inode)
+    .filter(lock => lock.process is none or lock.process == wait.process)
+}
+
+// Returns the locks that the threads hold on a file. This asks each open file, since /proc/locks
+// names the process that took a lock, which may be long gone.
+pub fn held_by(threads: [Thread], file: FileId) -> List<Lock> {
+  var locks = List<Lock>()
   for thread in threads {
     if thread.id != thread.process or thread.state is :dead { continue }
     for descriptor in io.list_names("/proc/{thread.process}/fdinfo") {
       info = read("/proc/{thread.process}/fdinfo/{descriptor}")
-      if parse_file_id(info) == wait.file { locks.append(parse_locks(info, wait.kind)) }
+      if parse_file_id(info) == file { locks.append(parse_held_locks(info)) }
     }
   }
 
   locks
+}
+
+pub fn Lock.keeps_out(self, wanted: Lock) -> Bool {
+  @kind == wanted.kind
+    and (@is_exclusive or wanted.is_exclusive)
+    and max(@first, wanted.first) <= min(@last, wanted.last)
 }
 
 // A process's name needn't be UTF-8.
@@ -144,7 +180,7 @@ fn parse_call(call: Str, processor: Processor) -> Call? {
   call_number = try number_text.to_int()
   first = try int_argument(first_text)
   second = try int_argument(second_text)
-  if call_number == processor.flock { return :lock(:flock, first) }
+  if call_number == processor.flock { return :lock(:flock(second == exclusive_flock), first) }
   waits = second == set_lock_and_wait or second == set_file_lock_and_wait
   if call_number == processor.fcntl and waits { return :lock(:fcntl, first) }
 
@@ -162,14 +198,21 @@ fn parse_file_id(info: Str) -> FileId {
   FileId { mount: number(field(info, "mnt_id:")), inode: field(info, "ino:") }
 }
 
-fn parse_locks(info: Str, kind: LockKind) -> List<Text> {
-  var locks = List<Text>()
-  for line in info.lines() {
-    ["lock:", _, family, ..] = line.words().list() else continue
-    if lock_kind(family) == kind { locks.push(line) }
-  }
+fn parse_held_locks(info: Str) -> List<Lock> {
+  info.lines().filter_map(line => parse_lock(try (try line.strip_prefix("lock:")).cut(':').1))
+}
 
-  locks
+// Reads a text such as "POSIX ADVISORY WRITE 2475 fe:00:977 0 EOF".
+fn parse_lock(text: Str) -> Lock? {
+  [family, _, mode, process, file, first, last] = text.words().list() else return none
+  Lock {
+    kind: try lock_kind(family),
+    process: if family == "OFDLCK" { none } else { process.to_int() },
+    inode: try file.cut_last(':').1,
+    is_exclusive: mode == "WRITE",
+    first: try first.to_int(),
+    last: if last == "EOF" { end_of_file } else { try last.to_int() },
+  }
 }
 
 table lock_kind(family: Str) -> LockKind? {

@@ -7,9 +7,20 @@ fn status(state: Str) -> Text {
 const lock_file = "pos:\t0\nflags:\t0100001\nmnt_id:\t32\nino:\t977\n"
 const held = "lock:\t1: FLOCK  ADVISORY  WRITE 2475 fe:00:977 0 EOF"
 
+const all_locks = """
+  1: POSIX  ADVISORY  WRITE 11 fe:00:977 0 0
+  2: POSIX  ADVISORY  WRITE 20 fe:00:977 1 9
+  2: -> POSIX  ADVISORY  WRITE 30 fe:00:977 1 9
+  2:  -> POSIX  ADVISORY  READ 11 fe:00:977 3 4
+  2: -> OFDLCK ADVISORY  WRITE -1 fe:00:977 5 EOF
+  3: -> POSIX  ADVISORY  WRITE 11 fe:00:978 0 EOF
+  4: -> FLOCK  ADVISORY  WRITE 11 fe:00:977 0 EOF
+  """
+
 // The shell 10 waits for its child 11, which waits for a lock that process 20 holds.
 fn machine() -> FakeDisk {
   files = [
+    ("locks", all_locks),
     ("10/task/10/status", status("S (sleeping)")),
     ("10/task/10/children", "11 "),
     ("10/task/10/syscall", "61 0xffffffff 0x7ffcfa7c9c3c 0x0 0x0 0x3 0x1 0x7ffc 0x7f40\n"),
@@ -36,19 +47,50 @@ test "a child's wait for a lock is traced to its holder"
   waiters = family_of(10)
   expect waiters.map(thread => thread.id) == [10, 11]
   wait = find_lock_wait(sleepers_in(waiters, :x86_64)) else panic("11 is waiting")
-  expect wait == LockWait { process: 11, file: FileId { mount: 32, inode: "977" }, kind: :flock }
+  expect wait
+    == LockWait { process: 11, file: FileId { mount: 32, inode: "977" }, request: :flock(true) }
 
   holders = family_of(20)
   expect holders == [Thread { process: 20, id: 20, state: :stopped, switches: (4, 2) }]
   expect has_stopped(20) and has_stopped(30) and not has_stopped(11)
   expect find_lock_wait(sleepers_in(holders, :x86_64)) is none
-  expect locks_against(holders, wait) == [held]
-  expect locks_against(holders, LockWait { ..wait, kind: :fcntl }).is_empty()
+
+  whole_file = Lock { ..record_lock(0, end_of_file), kind: :flock, process: 2475 }
+  expect held_by(holders, wait.file) == [whole_file]
+  expect wanted_by(wait) == [Lock { ..whole_file, process: 11 }]
+  expect not whole_file.keeps_out(record_lock(0, end_of_file))
+}
+
+fn record_lock(first: Int, last: Int, is_exclusive: Bool = true) -> Lock {
+  Lock { kind: :fcntl, process: 11, inode: "977", is_exclusive, first, last }
+}
+
+test "a wait for some bytes is told from others' waits, and from what's held"
+    with Fs, Disk, FileInfo, FileControl = machine() {
+  wait = LockWait { process: 11, file: FileId { mount: 32, inode: "977" }, request: :fcntl }
+  expect wanted_by(wait) == [
+    record_lock(3, 4, is_exclusive: false),
+    Lock { ..record_lock(5, end_of_file), process: none },
+  ]
+}
+
+test "locks clash just if they share a byte, and aren't both for reading" {
+  ranges = [(0, 0), (0, 1), (0, 2), (1, 1), (1, end_of_file), (2, 2)]
+  locks =
+    ranges.flat_map(((first, last)) => [true, false].map(mode => record_lock(first, last, mode)))
+  for a in locks {
+    for b in locks {
+      shares_a_byte = [0, 1, 2].any(byte => a.first <= byte <= a.last and b.first <= byte <= b.last)
+      both_read = not a.is_exclusive and not b.is_exclusive
+      expect a.keeps_out(b) == (shares_a_byte and not both_read)
+    }
+  }
 }
 
 test parse_call {
-  "73 0x3 0x2 0x0", :x86_64                => :lock(:flock, 3)
-  "73 0xffffffff00000003 0x2 0x0", :x86_64 => :lock(:flock, 3)
+  "73 0x3 0x1 0x0", :x86_64                => :lock(:flock(false), 3)
+  "73 0x3 0x2 0x0", :x86_64                => :lock(:flock(true), 3)
+  "73 0xffffffff00000003 0x2 0x0", :x86_64 => :lock(:flock(true), 3)
   "72 0x1a 0x7 0x7ffc", :x86_64            => :lock(:fcntl, 26)
   "25 0x3 0x26 0x7ffc", :aarch64           => :lock(:fcntl, 3)
   "72 0x3 0x6 0x7ffc", :x86_64             => none

@@ -8,7 +8,7 @@ import io
 import tasks
 import unix
 import ./consoles { Consoles, Reply, Rest }
-import ./procfs { LockWait, Processor }
+import ./procfs { Lock, LockWait, Processor }
 import ./schedule { Operator }
 import ./session { Session }
 
@@ -16,8 +16,7 @@ const shortest_pause = 50us
 const longest_pause = 5ms
 const max_failed_looks = 10_000
 
-data HeldLock { holder: Operator, description: Text }
-data Block { wait: LockWait, locks: List<HeldLock> }
+data Block { wait: LockWait, wanted: List<Lock>, holders: List<Operator> }
 
 type Line {
   session: Session?,
@@ -51,7 +50,7 @@ pub Sessions is Consoles {
 
   fn wake(edit self, operator: Operator) -> Bool {
     block = @lines[operator].block else panic("only a blocked session is woken")
-    if retry(() => @locks_against(operator, block.wait)) == block.locks { return false }
+    if retry(() => @holders(operator, block.wait, block.wanted)) == block.holders { return false }
     @lines[operator].block = none
     signal(block.wait.process, :cont)
     true
@@ -83,30 +82,29 @@ fn Sessions.find_rest(edit self, operator: Operator) -> Rest? {
 
 // Returns none if no other console is in the way, since the wait may then end by itself.
 fn Sessions.hold(edit self, operator: Operator, wait: LockWait) -> Rest? {
-  locks = @locks_against(operator, wait)
-  if locks.is_empty() { return none }
+  wanted = procfs.wanted_by(wait)
+  holders = @holders(operator, wait, wanted)
+  if holders.is_empty() { return none }
 
   signal(wait.process, :stop)
   _ = poll(@patience, () => if procfs.has_stopped(wait.process) { some(true) } else { none })
     else fail error.other("a blocked console couldn't be stopped")
 
-  var holders = locks.map(lock => lock.holder)
-  holders.dedup()
-  @lines[operator].block = Block { wait, locks }
+  @lines[operator].block = Block { wait, wanted, holders }
   :blocked(holders)
 }
 
-fn Sessions.locks_against(self, waiter: Operator, wait: LockWait) -> List<HeldLock> {
-  var locks = List<HeldLock>()
+// Returns the other operators whose locks are in the way.
+fn Sessions.holders(self, waiter: Operator, wait: LockWait, wanted: [Lock]) -> List<Operator> {
+  var holders = List<Operator>()
   for holder, line in @lines {
     session = line.session else continue
     if holder == waiter { continue }
-    for description in procfs.locks_against(session.threads(), wait) {
-      locks.push(HeldLock { holder, description })
-    }
+    held = procfs.held_by(session.threads(), wait.file)
+    if held.any(lock => wanted.any(each => lock.keeps_out(each))) { holders.push(holder) }
   }
 
-  locks
+  holders
 }
 
 // A process that has gone needs no signal, and its console is then seen to go on or to end.

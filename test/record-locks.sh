@@ -1,26 +1,42 @@
 #!/bin/sh
-# A wait for an fcntl lock is noticed too, even in a console's second thread.
+# A wait for an fcntl lock is noticed too, and is put down to just those who are in its way.
 set -eu
 . "$(dirname "$0")/helpers"
-python=$(python3 -c 'import sys; print(sys.executable)') || {
-  echo "it needs python3" > "$SKIP_FILE"
-  exit 0
+make_python_exchange
+
+# Replays a schedule, and checks all of the tester's remarks in it.
+expect_remarks() {
+  expected=$1
+  shift
+  expect_exit 0 "$PROGRAM" replay --exchange ./python-exchange "$@"
+  remarks=$(sed -n 's/ *| \[\(.*\)\]$/ \1/p' out | paste -s -d ,)
+  test "$remarks" = "$expected" || { echo "expected '$expected', but got: $(cat out)"; exit 1; }
 }
 
-cat > python-exchange <<END
-#!$python
-import fcntl, sys, threading
-if sys.argv[1] == "console":
-    book = open(sys.argv[2] + "/book", "w")
-    while True:
-        if input("py> ") == "lock":
-            locker = threading.Thread(target=fcntl.lockf, args=(book, fcntl.LOCK_EX))
-            locker.start()
-            locker.join()
-END
-chmod +x python-exchange
+# The wait is in a console's second thread.
+steps ann 't = threading.Thread(target=lockf, args=(book, LOCK_EX)); t.start(); t.join()' pass
+expect_remarks 'ann-2 blocked by ann,ann-2 woken' ann:1,ann-2:1 ann ann
+expect_text out 'ann-2 | py> pass'
 
-steps ann lock wait
-expect_exit 0 "$PROGRAM" replay --exchange ./python-exchange ann:1,ann-2:1 ann ann
-expect_text out 'ann-2 | [blocked by ann]'
-expect_text out 'ann-2 | py> wait'
+# Only a has the byte that c wants, and c sleeps on while either takes others.
+steps a 'lockf(book, LOCK_EX, 1, 3)' 'lockf(book, LOCK_EX, 1, 2); os.dup(book.fileno())' pass
+steps b 'lockf(book, LOCK_EX, 1, 4)' 'lockf(book, LOCK_EX, 1, 8)' pass
+for lock in 'lockf(book, LOCK_EX, 1, 3)' 'book.seek(2); lockf(book, LOCK_EX, 1, 1, os.SEEK_CUR)' \
+  'fcntl(book, 38, struct.pack("hhqqq", F_WRLCK, 0, 3, 1, 0))  # F_OFD_SETLKW'; do
+  steps c "$lock"
+  expect_remarks 'c blocked by a,c woken' a:1,b:1,c:1,b:1,a:2 a b c
+done
+
+# A reader isn't in a reader's way, though it's in a writer's.
+steps a 'lockf(book, LOCK_SH, 1, 3)' pass
+steps c 'lockf(book, LOCK_SH)'
+expect_remarks 'c blocked by b,c woken' a:1,b:1,c:1,a:1 a b c
+steps c 'lockf(book, LOCK_EX)'
+expect_remarks 'c blocked by a and b,c woken,c blocked by b,c woken' a:1,b:1,c:1,a:1 a b c
+
+# To give up a part of a lock, or to share it, frees a waiter at once.
+steps c 'lockf(book, LOCK_SH, 1, 3)' pass
+for release in 'lockf(book, LOCK_UN, 1, 3)' 'lockf(book, LOCK_SH)'; do
+  steps a 'lockf(book, LOCK_EX)' "$release" pass
+  expect_remarks 'c blocked by a,c woken' a:1,c:1,a:1,c:1 a c
+done

@@ -43,6 +43,11 @@ replay reader:1,reader-2:1,writer:1 reader reader writer
 expect_text out '[blocked by reader and reader-2]'
 test "$(grep -c 'reader.*\[blocked' out)" = 0
 
+# A writer who turns into a reader lets a waiting reader in.
+steps writer 'flock 9' 'flock -s 9' ':'
+replay writer:1,reader:1,writer:1,reader:1 reader writer
+expect_text out 'reader | [blocked by writer]'
+
 # A waiter doesn't run until the step that frees it has ended, and waiters wake in order.
 steps ann 'flock 9' 'flock -u 9; sleep 0.1; echo ann >> state' ':'
 steps bob 'flock 9; echo bob >> state'
