@@ -64,7 +64,7 @@ Any program can take its place if it keeps all its state in a folder, and has th
 | `PROGRAM console FOLDER` | Talks on a terminal, and whenever it wants a line, prints a prompt that ends in `> ` and waits for that terminal |
 | `PROGRAM show FOLDER` | Prints the state, with nothing that varies by itself, such as the time |
 
-A session is *blocked* when /proc shows one of its processes waiting for an flock or fcntl lock that another session holds. That process is stopped until the lock changes hands, so only one console runs at a time, and a schedule repeats exactly. This has two costs:
+A session is *blocked* when /proc shows one of its processes waiting for an flock or fcntl lock that another session holds. Each such process is stopped until the lock changes hands, so only one console runs at a time, and a schedule repeats exactly. This has two costs:
 - A console that waits in some other way, as by polling, is reported as giving no prompt in time.
 - A stopped process can't time out, or be rescued by the kernel's check for fcntl deadlocks. So every cycle of waits is reported as a deadlock, even if the console would have backed out of it.
 

@@ -110,16 +110,17 @@ pub fn only_readers_stirred(before: [Sleeper], after: [Sleeper]) -> Bool {
   true
 }
 
-// Returns the lock that one of the threads is waiting for.
-pub fn find_lock_wait(sleepers: [Sleeper]) -> LockWait? {
+// Returns the locks that the threads are waiting for.
+pub fn lock_waits(sleepers: [Sleeper]) -> List<LockWait> {
+  var waits = List<LockWait>()
   for sleeper in sleepers {
     :lock(request, descriptor) = sleeper.call else continue
     process = sleeper.thread.process
     file = parse_file_id(read("/proc/{process}/fdinfo/{descriptor}"))
-    return LockWait { process, file, request }
+    waits.push(LockWait { process, file, request })
   }
 
-  none
+  waits
 }
 
 // Returns what a wait is for. It's empty if the wait has just ended.

@@ -46,14 +46,14 @@ test "a child's wait for a lock is traced to its holder"
     with Fs, Disk, FileInfo, FileControl = machine() {
   waiters = family_of(10)
   expect waiters.map(thread => thread.id) == [10, 11]
-  wait = find_lock_wait(sleepers_in(waiters, :x86_64)) else panic("11 is waiting")
+  [wait] = lock_waits(sleepers_in(waiters, :x86_64)) else panic("11 is waiting")
   expect wait
     == LockWait { process: 11, file: FileId { mount: 32, inode: "977" }, request: :flock(true) }
 
   holders = family_of(20)
   expect holders == [Thread { process: 20, id: 20, state: :stopped, switches: (4, 2) }]
   expect has_stopped(20) and has_stopped(30) and not has_stopped(11)
-  expect find_lock_wait(sleepers_in(holders, :x86_64)) is none
+  expect lock_waits(sleepers_in(holders, :x86_64)).is_empty()
 
   whole_file = Lock { ..record_lock(0, end_of_file), kind: :flock, process: 2475 }
   expect held_by(holders, wait.file) == [whole_file]

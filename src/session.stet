@@ -18,7 +18,7 @@ pub type Session {
 }
 
 // What a console was doing at one moment.
-pub type Activity = busy | at_prompt | waiting(LockWait) | exited(Int) | killed(Int)
+pub type Activity = busy | at_prompt | waiting(List<LockWait>) | exited(Int) | killed(Int)
 
 pub fn Session.open(command: Command) -> Session {
   // With no echo, all that we read is the console's own, so a step can't pass for a prompt.
@@ -66,9 +66,9 @@ pub fn Session.look(edit self, processor: Processor) -> Activity {
   threads = @threads()
   if @read_output() or not procfs.is_asleep(threads) { return :busy }
   sleepers = procfs.sleepers_in(threads, processor)
-  lock_wait = procfs.find_lock_wait(sleepers)
+  waits = procfs.lock_waits(sleepers)
   if @threads() != threads { return :busy }
-  if lock_wait is some(wait) { return :waiting(wait) }
+  if not waits.is_empty() { return :waiting(waits) }
   if not @answer.ends_with(prompt_end) { return :busy }
   if @awaits_terminal(sleepers, processor) and not @read_output() { :at_prompt } else { :busy }
 }

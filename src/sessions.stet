@@ -1,7 +1,7 @@
 // The real consoles of one trial.
 //
 // A console is blocked when the kernel has it waiting for a lock that another console holds. Its
-// waiting process is then stopped until `wake`. Otherwise it would run as soon as the lock was
+// waiting processes are then stopped until `wake`. Otherwise they'd run as soon as the lock was
 // free, alongside the step that freed it, and a schedule wouldn't always have the same outcome.
 import error
 import io
@@ -21,7 +21,7 @@ data Block { wait: LockWait, wanted: List<Lock>, holders: List<Operator> }
 type Line {
   session: Session?,
   time_used: Duration = 0s,  // How long it has run since its last step. Time spent blocked is free.
-  block: Block? = none,
+  blocks: List<Block> = [],  // One for each thread that another console is holding up.
 }
 
 pub type Sessions { command: Command, patience: Duration, processor: Processor, lines: List<Line> }
@@ -49,10 +49,14 @@ pub Sessions is Consoles {
   }
 
   fn wake(edit self, operator: Operator) -> Bool {
-    block = @lines[operator].block else panic("only a blocked session is woken")
-    if retry(() => @holders(operator, block.wait, block.wanted)) == block.holders { return false }
-    @lines[operator].block = none
-    signal(block.wait.process, :cont)
+    blocks = @lines[operator].blocks
+    if blocks.is_empty() { panic("only a blocked session is woken") }
+    is_unchanged = retry(
+      () => blocks.all(block => @holders(operator, block.wait, block.wanted) == block.holders)
+    )
+    if is_unchanged { return false }
+    for block in blocks { signal(block.wait.process, :cont) }
+    @lines[operator].blocks.clear()
     true
   }
 
@@ -76,21 +80,25 @@ fn Sessions.find_rest(edit self, operator: Operator) -> Rest? {
     :at_prompt => :prompt
     :exited(code) => :exited(code)
     :killed(number) => :killed(number)
-    :waiting(wait) => @hold(operator, wait)
+    :waiting(waits) => @hold(operator, waits)
   }
 }
 
-// Returns none if no other console is in the way, since the wait may then end by itself.
-fn Sessions.hold(edit self, operator: Operator, wait: LockWait) -> Rest? {
-  wanted = procfs.wanted_by(wait)
-  holders = @holders(operator, wait, wanted)
-  if holders.is_empty() { return none }
+// Returns none if no other console is in the way, since the waits may then end by themselves.
+fn Sessions.hold(edit self, operator: Operator, waits: [LockWait]) -> Rest? {
+  var blocks = List<Block>()
+  for wait in waits {
+    wanted = procfs.wanted_by(wait)
+    holders = @holders(operator, wait, wanted)
+    if not holders.is_empty() { blocks.push(Block { wait, wanted, holders }) }
+  }
 
-  signal(wait.process, :stop)
-  _ = poll(@patience, () => if procfs.has_stopped(wait.process) { some(true) } else { none })
-    else fail error.other("a blocked console couldn't be stopped")
+  if blocks.is_empty() { return none }
+  for block in blocks { stop(block.wait.process, @patience) }
 
-  @lines[operator].block = Block { wait, wanted, holders }
+  var holders = blocks.flat_map(block => block.holders).sorted()
+  holders.dedup()
+  @lines[operator].blocks = blocks
   :blocked(holders)
 }
 
@@ -105,6 +113,12 @@ fn Sessions.holders(self, waiter: Operator, wait: LockWait, wanted: [Lock]) -> L
   }
 
   holders
+}
+
+fn stop(process: Int, patience: Duration) {
+  signal(process, :stop)
+  _ = poll(patience, () => if procfs.has_stopped(process) { some(true) } else { none })
+    else fail error.other("a blocked console couldn't be stopped")
 }
 
 // A process that has gone needs no signal, and its console is then seen to go on or to end.

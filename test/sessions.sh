@@ -55,6 +55,19 @@ steps cy 'flock 9; echo cy >> state'
 replay ann:1,cy:1,bob:1 ann bob cy
 test "$(tail -n 3 out | tr -d ' \n')" = anncybob
 
+# That goes for each of a session's waiting processes.
+steps ann 'flock 8; flock 9' 'flock -u 8; flock -u 9; sleep 0.2; echo ann >> state' ':'
+steps bob '(flock 8; echo bob >> state) & (flock 9; echo bob >> state) & wait'
+replay ann:1,bob:1 ann bob
+expect_state ann bob bob
+
+# A wait for the session's own lock doesn't hide one for somebody else's.
+steps ann 'flock 9' ':'
+steps bob 'flock 8; (flock 9; flock -u 8) & flock lock8 true; echo bob >> state'
+replay ann:1,bob:1 ann bob
+expect_text out 'bob | [blocked by ann]'
+expect_state bob
+
 steps ann 'flock 8' 'flock 9' 'echo ann >> state'
 steps bob 'flock 9' 'flock 8; echo bob >> state'
 replay ann:1,bob:1,ann:1 ann bob
