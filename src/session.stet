@@ -2,6 +2,7 @@
 import error
 import exec
 import net
+import system
 import tasks
 import ./procfs { LockWait, Processor, Sleeper, Thread }
 
@@ -97,9 +98,10 @@ fn Session.nudge(self) -> Bool {
 
 pub fn Session.threads(self) -> List<Thread> { procfs.family_of(@process) }
 
-// Returns what it has printed since the last call.
+// Returns what it has printed since the last call. Bytes that aren't UTF-8 are kept apart, since
+// replies may be compared.
 pub fn Session.take_output(edit self) -> Text {
-  output = @answer[@reported..].utf8_lossy()
+  output = system.decode_file_name(@answer[@reported..])
   @reported = @answer.size
   output
 }

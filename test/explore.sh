@@ -45,6 +45,20 @@ explore 0 ann ann
 explore 1 --replies ann ann
 test "$(grep -c '| won' out)" = 2
 
+# States that differ only in bytes that aren't UTF-8 are different outcomes.
+steps ann 'printf "\376" >> state' 'printf "\376" >> state'
+steps bob 'printf "\377" >> state'
+explore 1 ann bob
+expect_text out 'Serial outcome 2'
+expect_text out 'Anomaly 1, from 1 schedule. Simplest: ann:1,bob:1,ann:1'
+
+# So are such replies.
+steps ann 'printf "\376" > state' 'cat state; : > state'
+steps bob 'if test -s state; then printf "\377" > state; fi'
+explore 0 ann bob
+explore 1 --replies ann bob
+expect_text out 'Anomaly 1, from 1 schedule. Simplest: ann:1,bob:1,ann:1'
+
 # No trial sees a file from an earlier one, and the terminals get each order of steps just once.
 for name in a b c; do
   steps $name "printf $name >> state; printf $name >> $PWD/log" \
