@@ -52,6 +52,12 @@ pub fn Outcomes.anomalies(self) -> List<Finding> {
     sightings.has_serial_run or result.has(Finding { outcome, sightings })
   }
 
+  claim every j in 0..result.size {
+    every i in 0..j {
+      is_no_harder(result[i].sightings.simplest.schedule, result[j].sightings.simplest.schedule)
+    }
+  }
+
   @select(has_serial_run: false)
     .sorted_by(finding => complexity(finding.sightings.simplest.schedule))
 }
