@@ -22,7 +22,7 @@ SPEC.md is a brief, so these were decided here.
 - Blocked sessions are woken one at a time, with the longest wait first, and only when there's a change in who is in their way. A lock on other bytes of the file isn't in the way, and nor is a reader's in a reader's.
 - A trial that ends with steps left over, as in a deadlock, counts as one schedule, and the others that begin with it count as impossible.
 - A budget that doesn't cover the serial runs is refused.
-- The search stops with code 2, and reports what it has, if a serial run is blocked or gives no prompt, if a console doesn't open at a prompt, or if a step that was possible once isn't when the same schedule is played again.
+- The search stops with code 2, and reports what it has, if a serial run is blocked or gives no prompt, if a console doesn't open at a prompt, or if the start of a schedule is played again and the sessions that are ready for each step aren't the same as before.
 - A blank line in a script presses Enter. A script is refused if it's empty, or has a control character (even a tab) or a line of over 4,095 bytes.
 - An operator's name is the file's name up to its first dot, with `_` for a space, a comma or a colon. A repeated name gets -2, -3 and so on.
 - `replay` takes the start of a schedule too. After it, each operator goes on for as long as they can.

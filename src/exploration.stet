@@ -1,6 +1,7 @@
 // Runs trials until the schedules or the budget run out, and keeps what they showed.
 import error
 import system
+import ./course
 import ./outcomes { Example, Outcome, Outcomes }
 import ./schedule { Operator }
 import ./script { Script }
@@ -49,16 +50,24 @@ fn covers_serial_runs(budget: Size, operators: Size) -> Bool {
 // stand.
 pub fn Exploration.run(edit self, play: fn([Operator]) -> Run fails error.Error | NotReady) {
   while @search.tried.size < @budget and @search.plan() is some(plan) {
-    run = play(plan.prefix) catch NotReady(_) {
-      turns = system.unquoted_line(schedule.format(plan.prefix, @scripts))
-      fail error.other(
-        "the exchange doesn't repeat itself: {turns} was possible once, but not again"
-      )
+    prefix = course.schedule_of(plan.start)
+    run = play(prefix) catch NotReady(_) {
+      fail @unrepeatable(prefix, "was possible once, but not again")
+    }
+
+    // What's counted as impossible or as serial rests on who was ready the first time.
+    if not run.trial.moves.starts_with(plan.start) {
+      fail @unrepeatable(prefix, "found other sessions ready than before")
     }
 
     if plan.is_serial { @check_serial(run.trial) }
     @record(plan, run)
   }
+}
+
+fn Exploration.unrepeatable(self, prefix: [Operator], how: Str) -> error.Error {
+  turns = schedule.format(prefix, @scripts)
+  error.other(system.unquoted_line("the exchange doesn't repeat itself: {turns} {how}"))
 }
 
 // A run in which a session had to wait isn't one at a time, so nothing can be compared with it.
@@ -82,7 +91,7 @@ fn Exploration.record(edit self, plan: Plan, run: Run) {
 
   played = run.trial
   @search.record(played.moves)
-  @tally.record(played.moves, plan.prefix.size)
+  @tally.record(played.moves, plan.start.size)
 
   replies = if @compares_replies { replies_in(played) } else { List<Text>() }
   outcome = Outcome { final_state: run.final_state, endings: played.endings, replies }

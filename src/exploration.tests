@@ -39,7 +39,7 @@ fn check_findings(team: Team, budget: Size) {
 
   all = possible.values()
   serial = Set.of(all.filter(played => reference.is_serial(played.typed)).map(outcome_of))
-  tried = exploration.search.tried.map(order => possible[order.map(each => Int(each))])
+  tried = exploration.search.tried.map(moves => possible[moves.map(move => Int(move.operator))])
   odd = tried.filter(played => not serial.has(outcome_of(played)))
   anomalies = exploration.outcomes.anomalies()
   expect exploration.outcomes.serial().size == serial.size
@@ -100,4 +100,18 @@ test "an exchange that doesn't repeat itself stops the search, and keeps what wa
 
   expect exploration.tally.tried == 3 and "{exploration.tally.untried()}" == "3"
   expect exploration.outcomes.anomalies().size == 1
+}
+
+// Otherwise the second trial, ann:1,cy:1,ann:1,bob:1, would pass for a serial run.
+test "a session that ended once, but not when that's played again, stops the search" {
+  scripts = scripts_for([[:read, :write], [:read], [:write]])
+  crashing = scripts_for([[:quit, :write], [:read], [:write]])
+  var exploration = Exploration.new(scripts, 100, compares_replies: false), trials = 0
+  expect exploration.run(prefix => {
+    trials += 1
+    run_model(if trials == 1 { crashing } else { scripts }, prefix, Model.new(3))
+  }) fails error.Error { .. }
+
+  expect trials == 2 and exploration.tally.tried == 1
+  expect exploration.outcomes.serial().size == 1
 }

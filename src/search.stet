@@ -4,51 +4,49 @@
 // each trial follows one open branch to its end, and opens a branch for every other step that could
 // have been taken on the way. Branches that interrupt fewer operators are tried first, where to
 // interrupt is to switch from someone who could have gone on. The serial runs interrupt nobody.
+import ./course { Course, Move, agree, is_schedule_of }
 import ./schedule { Operator, Schedule }
-import ./trial { Move }
 
 // All the schedules that follow `along` for `depth` steps, and then give a step to `operator`.
-type Branch { along: Frozen<Schedule>, depth: Size, operator: Operator, is_serial: Bool }
-  where depth <= along.size
+type Branch { along: Frozen<Course>, depth: Size, operator: Operator, is_serial: Bool }
+  where depth < along.size
 
-fn Branch.prefix(self) -> Schedule { @along[..@depth] + [@operator] }
-
-// Whether two schedules have the same first `steps`.
-spec fn agree(a: [Operator], b: [Operator], steps: Int) -> Bool {
-  0 <= steps <= min(a.size, b.size) and a[..steps] == b[..steps]
+fn Branch.start(self) -> Course {
+  @along[..@depth] + [Move { ..@along[@depth], operator: @operator }]
 }
 
-spec fn goes_on_with(schedule: [Operator], along: [Operator], depth: Int, operator: Int) -> Bool {
+spec fn goes_on_with(schedule: [Operator], along: [Move], depth: Int, operator: Int) -> Bool {
   agree(schedule, along, depth) and depth < schedule.size and schedule[depth] == operator
 }
 
 // How many times a schedule has been tried, plus the number of branches that lead to it.
-spec fn chances(schedule: [Operator], open: [Branch], tried: [Frozen<Schedule>]) -> Int {
+spec fn chances(schedule: [Operator], open: [Branch], tried: [Frozen<Course>]) -> Int {
   open.count(branch => goes_on_with(schedule, branch.along, branch.depth, branch.operator))
-    + tried.count(done => done[..] == schedule)
+    + tried.count(done => is_schedule_of(schedule, done))
 }
 
 // The schedule is with the trial at `depth`, and doesn't leave it there for anyone below
 // `operator`.
-spec fn awaits_branch(schedule: [Operator], along: [Operator], depth: Int, operator: Int) -> Bool {
+spec fn awaits_branch(schedule: [Operator], along: [Move], depth: Int, operator: Int) -> Bool {
   agree(schedule, along, depth + 1)
     or (agree(schedule, along, depth) and depth < schedule.size and schedule[depth] >= operator)
 }
 
-proof fn agree_one_more(a: [Operator], b: [Operator], steps: Int) {
+proof fn agree_one_more(a: [Operator], b: [Move], steps: Int) {
   require 0 <= steps < b.size
-  claim agree(a, b, steps + 1) == goes_on_with(a, b, steps, b[steps])
+  claim agree(a, b, steps + 1) == goes_on_with(a, b, steps, b[steps].operator)
 }
 
-pub data Plan { prefix: Schedule, is_serial: Bool }
+// `start` has the moves that a trial has to begin with, if the exchange repeats itself.
+pub data Plan { start: Course, is_serial: Bool }
 
 pub type Search {
   operators: Size,
   open: Deque<Branch>,
-  pub readonly tried: List<Frozen<Schedule>> = [],
+  pub readonly tried: List<Frozen<Course>> = [],
 }
   // No schedule is counted twice.
-  claim every schedule: Schedule { @tried.count(done => done[..] == schedule) <= 1 }
+  claim every schedule: Schedule { @tried.count(done => is_schedule_of(schedule, done)) <= 1 }
 
   // That holds because a schedule is in at most one branch, and in none once it has been tried.
   claim every schedule: Schedule { chances(schedule, @open.items(), @tried) <= 1 }
@@ -56,6 +54,7 @@ pub type Search {
 pub fn Search.new(operators: Size) -> Search {
   claim result.tried.is_empty()
 
+  everyone = Frozen.of(List.filled_by(operators, operator => Operator(operator)))
   var open = Deque<Branch>()
   for operator in 0..operators {
     invariant every schedule: Schedule {
@@ -63,7 +62,8 @@ pub fn Search.new(operators: Size) -> Search {
         <= if schedule.first() is some(first) and first < operator { 1 } else { 0 }
     }
 
-    open.push_back(Branch { along: Frozen.of(Schedule()), depth: 0, operator, is_serial: true })
+    along = Frozen<Course>.of([Move { operator, ready: everyone }])
+    open.push_back(Branch { along, depth: 0, operator, is_serial: true })
   }
 
   Search { operators, open }
@@ -72,7 +72,7 @@ pub fn Search.new(operators: Size) -> Search {
 // Returns how the next trial has to begin, or none if no schedule is left.
 pub fn Search.plan(self) -> Plan? {
   branch = try @open.first()
-  Plan { prefix: branch.prefix(), is_serial: branch.is_serial }
+  Plan { start: branch.start(), is_serial: branch.is_serial }
 }
 
 // Takes note of the trial that followed `plan`.
@@ -80,11 +80,9 @@ pub fn Search.record(edit self, moves: [Move]) {
   claim @tried.size == old @tried.size + 1
 
   followed = @open.pop_front() else panic("a trial was planned")
-  along = Frozen.of(moves.map(move => move.operator))
+  if not moves.starts_with(followed.start()) { panic("a trial follows its plan") }
+  along = Frozen.of(copy moves)
   fork = followed.depth
-  if along.get(fork) != followed.operator or along[..fork] != followed.along[..fork] {
-    panic("a trial follows its plan")
-  }
 
   prove every schedule: Schedule {
     agree(schedule, along, fork + 1)
@@ -100,19 +98,20 @@ pub fn Search.record(edit self, moves: [Move]) {
     }
 
     prove every schedule: Schedule {
-      agree(schedule, along, depth + 1) == goes_on_with(schedule, along, depth, along[depth])
+      agree(schedule, along, depth + 1)
+        == goes_on_with(schedule, along, depth, along[depth].operator)
     } by {
       agree_one_more(schedule, along, depth)
     }
 
-    interrupts = moves[depth].ready.has(along[depth - 1])
+    interrupts = moves[depth].ready.has(moves[depth - 1].operator)
     for operator in 0..@operators {
       invariant every schedule: Schedule {
         chances(schedule, @open.items(), @tried)
           <= if awaits_branch(schedule, along, depth, operator) { 0 } else { 1 }
       }
 
-      if operator == along[depth] or not moves[depth].ready.has(operator) { continue }
+      if operator == moves[depth].operator or not moves[depth].ready.has(operator) { continue }
       branch = Branch { along, depth, operator, is_serial: followed.is_serial and not interrupts }
       if interrupts { @open.push_back(branch) } else { @open.push_front(branch) }
     }

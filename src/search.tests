@@ -3,7 +3,7 @@ import ./reference
 import ./tally { Tally }
 import ./trial
 
-fn as_ints(schedule: [Operator]) -> List<Int> { schedule.map(operator => Int(operator)) }
+fn as_ints(moves: [Move]) -> List<Int> { moves.map(move => Int(move.operator)) }
 
 // Searches to the end, and compares it with a list of all the interleavings.
 fn check_search(team: Team) {
@@ -14,7 +14,7 @@ fn check_search(team: Team) {
   var search = Search.new(team.size), tally = Tally.new(team.map(steps => steps.size))
   while search.plan() is some(plan) {
     // What's untried is what begins with an open branch.
-    prefixes = search.open.map(branch => as_ints(branch.prefix()))
+    prefixes = search.open.map(branch => as_ints(branch.start()))
     if search.tried.size % 50 < 8 {
       orders = reference.interleavings(team.map(steps => steps.size))
       open = orders.count(order => prefixes.any(prefix => order.starts_with(prefix)))
@@ -22,14 +22,14 @@ fn check_search(team: Team) {
     }
 
     var model = Model.new(team.size)
-    played = trial.play(edit model, scripts_for(team), plan.prefix)
-    expect plan.is_serial == reference.is_serial(as_ints(played.schedule()))
+    played = trial.play(edit model, scripts_for(team), course.schedule_of(plan.start))
+    expect plan.is_serial == reference.is_serial(as_ints(played.moves))
     expect plan.is_serial == (search.tried.size < serial_runs)
     search.record(played.moves)
-    tally.record(played.moves, plan.prefix.size)
+    tally.record(played.moves, plan.start.size)
   }
 
-  expect Set.of(search.tried.map(schedule => as_ints(schedule))) == possible
+  expect Set.of(search.tried.map(moves => as_ints(moves))) == possible
   expect search.tried.size == possible.size and tally.tried == possible.size
   expect "{tally.total}" == "{all.size}" and tally.untried().is_zero()
 }

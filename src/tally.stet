@@ -4,7 +4,7 @@
 // blocked or has ended. A trial that ends with steps left over, as in a deadlock, counts as one of
 // the interleavings that begin with it, and rules out the others.
 import big { Nat }
-import ./trial { Move }
+import ./course { Move }
 
 pub type Tally {
   sizes: List<Size>,  // The number of steps in each script.

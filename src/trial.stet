@@ -2,32 +2,30 @@
 import error
 import system
 import ./consoles { Consoles }
+import ./course { Course, Move }
 import ./schedule { Operator, Schedule }
 import ./script { Script }
 import ./seat { Ending, Seat }
 
-// A step that was typed, and everyone whose step could have been typed then.
-pub data Move { operator: Operator, ready: List<Operator> }
-
 pub type Happening = typed(Text) | said(Text) | blocked(by: List<Operator>) | woken | ended(Ending)
 
 pub data Event { operator: Operator, happening: Happening }
-pub data Trial { moves: List<Move>, events: List<Event>, endings: List<Ending> }
+pub data Trial { moves: Course, events: List<Event>, endings: List<Ending> }
 pub data Run { trial: Trial, final_state: Text }
 
 // The schedule gave a step, counted from 1, to a session that couldn't take it.
 pub data NotReady { operator: Operator, step: Int }
 
-pub fn Trial.schedule(self) -> Schedule { @moves.map(move => move.operator) }
+pub fn Trial.schedule(self) -> Schedule { course.schedule_of(@moves) }
 
 // Follows `prefix`, and from there stays with each operator for as long as they can go on.
 pub fn play<C: Consoles>(edit consoles: C, scripts: [Script], prefix: [Operator]) -> Trial {
   var room = Room { seats: scripts.map(Seat.new) }
   for operator in 0..scripts.size { room.open(edit consoles, operator) }
 
-  var moves = List<Move>()
+  var moves = Course()
   loop {
-    ready = room.ready()
+    ready = share(room.ready(), moves)
     operator = choose(prefix, moves, ready) else break
     if room.seats[operator].state is not :ready { fail NotReady { operator, step: moves.size + 1 } }
     room.type_step(edit consoles, operator)
@@ -39,6 +37,11 @@ pub fn play<C: Consoles>(edit consoles: C, scripts: [Script], prefix: [Operator]
   endings = room.seats.map(seat => if seat.state is :ended(ending) { ending } else { :deadlocked })
   for operator in copy room.waiting { room.note(operator, :ended(:deadlocked)) }
   Trial { moves, events: room.events, endings }
+}
+
+// The search keeps every course, and who is ready seldom changes from one move to the next.
+fn share(take ready: List<Operator>, moves: [Move]) -> Frozen<List<Operator>> {
+  if moves.last() is some(last) and last.ready[..] == ready { last.ready } else { Frozen.of(ready) }
 }
 
 fn choose(prefix: [Operator], moves: [Move], ready: [Operator]) -> Operator? {

@@ -12,7 +12,7 @@ test "after the prefix, each operator goes on for as long as they can" {
 
 test "a blocked session sits out until its lock is free" {
   trial = play_model([[:lock_a, :read, :unlock, :read], [:lock_a, :write]], [0, 1])
-  expect trial.moves.map(move => move.ready) == [[0, 1], [0, 1], [0], [0], [0, 1], [1]]
+  expect trial.moves.map(move => copy move.ready[..]) == [[0, 1], [0, 1], [0], [0], [0, 1], [1]]
   expect trial.events.has(Event { operator: 1, happening: :blocked([0]) })
   expect trial.endings == [:finished, :finished]
 }
