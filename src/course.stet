@@ -16,3 +16,103 @@ pub spec fn agree(schedule: [Operator], moves: [Move], steps: Int) -> Bool {
 pub spec fn is_schedule_of(schedule: [Operator], moves: [Move]) -> Bool {
   schedule.size == moves.size and agree(schedule, moves, moves.size)
 }
+
+// Whether an operator could have taken a step after the first `steps`. At the end nobody can.
+pub spec fn was_ready(moves: [Move], steps: Int, operator: Operator) -> Bool {
+  0 <= steps < moves.size and moves[steps].ready.has(operator)
+}
+
+// The schedule gives its next step to a session that was blocked or had ended.
+pub spec fn overruns(schedule: [Operator], moves: [Move], steps: Int) -> Bool {
+  0 <= steps < schedule.size and not was_ready(moves, steps, schedule[steps])
+}
+
+// The schedule gives no more steps to a session that was waiting for one.
+pub spec fn abandons(schedule: [Operator], moves: [Move], steps: Int) -> Bool {
+  0 <= steps < moves.size and any operator in moves[steps].ready {
+    every at in steps..schedule.size { schedule[at] != operator }
+  }
+}
+
+// Whether a trial shows that a schedule is impossible.
+pub spec fn rules_out(moves: [Move], schedule: [Operator]) -> Bool {
+  any steps in 0..=moves.size {
+    agree(schedule, moves, steps)
+      and (overruns(schedule, moves, steps) or abandons(schedule, moves, steps))
+  }
+}
+
+// Each step goes to a session that's ready, and the others stay ready until they get theirs.
+pub spec fn is_whole(moves: [Move]) -> Bool {
+  every at, move in moves {
+    move.ready.has(move.operator)
+      and every other in move.ready { other == move.operator or was_ready(moves, at + 1, other) }
+  }
+}
+
+// Whether a step is taken from someone other than the last operator, who could have gone on.
+pub spec fn interrupts(moves: [Move], at: Int, operator: Operator) -> Bool {
+  0 < at < moves.size
+    and operator != moves[at - 1].operator
+    and was_ready(moves, at, moves[at - 1].operator)
+}
+
+pub spec fn is_uninterrupted(moves: [Move], from: Int, to: Int) -> Bool {
+  every at, move in moves {
+    if from <= at < to { not interrupts(moves, at, move.operator) }
+  }
+}
+
+// Nobody who wasn't ready is ready later, as they would be after a wait.
+pub spec fn nobody_returns(moves: [Move]) -> Bool {
+  every at in 1..moves.size {
+    every operator in moves[at].ready { moves[at - 1].ready.has(operator) }
+  }
+}
+
+// How many of the first `steps` went to an operator.
+pub spec fn steps_of(moves: [Move], steps: Int, operator: Int) -> Int {
+  if 0 <= steps <= moves.size { moves[..steps].count(move => move.operator == operator) } else { 0 }
+}
+
+// Whoever is ready has a step left, in scripts of these sizes.
+pub spec fn fits(moves: [Move], sizes: [Int]) -> Bool {
+  every at, move in moves {
+    every operator in move.ready {
+      operator < sizes.size and steps_of(moves, at, operator) < sizes[operator]
+    }
+  }
+}
+
+// Two trials of an exchange that repeats itself have the same sessions ready after the same steps.
+spec fn are_consistent(a: [Move], b: [Move], schedule: [Operator]) -> Bool {
+  every steps in 0..=schedule.size {
+    if agree(schedule, a, steps) and agree(schedule, b, steps) {
+      every operator: Operator {
+        was_ready(a, steps, operator) == was_ready(b, steps, operator)
+      }
+    }
+  }
+}
+
+// No schedule that could be played is ever called impossible, if the exchange repeats itself.
+pub proof fn only_the_impossible_is_ruled_out(seen: [Move], other: [Move], schedule: [Operator]) {
+  require is_whole(other), is_schedule_of(schedule, other), are_consistent(seen, other, schedule)
+  claim not rules_out(seen, schedule)
+
+  prove every steps in 0..other.size {
+    every operator in other[steps].ready {
+      any at in steps..other.size { other[at].operator == operator }
+    }
+  } by {
+    gets_a_step(other, steps, operator)
+  }
+}
+
+proof fn gets_a_step(moves: [Move], steps: Int, operator: Operator) {
+  require is_whole(moves), was_ready(moves, steps, operator)
+  claim any at in steps..moves.size { moves[at].operator == operator }
+  decreases moves.size - steps
+
+  if moves[steps].operator != operator { gets_a_step(moves, steps + 1, operator) }
+}

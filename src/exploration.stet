@@ -4,7 +4,7 @@ import system
 import ./course
 import ./outcomes { Example, Outcome, Outcomes }
 import ./schedule { Operator }
-import ./script { Script }
+import ./script { Script, sizes_of }
 import ./search { Plan, Search }
 import ./tally { Tally }
 import ./trial { NotReady, Run, Trial }
@@ -23,6 +23,7 @@ pub type Exploration {
   // The number that's reported as tried is that of the distinct schedules, and is within the
   // budget.
   claim @tally.tried == @search.tried.size and @tally.tried <= @budget
+  claim @search.sizes == sizes_of(@scripts)
 
 // An outcome can't be judged until every serial run has been played, so the budget has to cover
 // them.
@@ -35,8 +36,9 @@ pub fn Exploration.new(
     fail error.other("a budget of {budget} doesn't cover the {scripts.size}! serial runs")
   }
 
-  search = Search.new(scripts.size)
-  tally = Tally.new(scripts.map(script => script.steps.size))
+  sizes = scripts.map(script => Size(script.steps.size))
+  search = Search.new(sizes)
+  tally = Tally.new(sizes)
   Exploration { scripts, budget, compares_replies, search, tally }
 }
 
@@ -48,10 +50,15 @@ fn covers_serial_runs(budget: Size, operators: Size) -> Bool {
 
 // `play` runs one trial on a clean exchange. If this fails, the trials before the failure still
 // stand.
-pub fn Exploration.run(edit self, play: fn([Operator]) -> Run fails error.Error | NotReady) {
+pub fn Exploration.run(
+  edit self,
+  play: fn([Script], [Operator]) -> Run fails error.Error | NotReady,
+) {
+  claim if succeeds { @tally.tried == @budget or @search.is_complete() }
+
   while @search.tried.size < @budget and @search.plan() is some(plan) {
     prefix = course.schedule_of(plan.start)
-    run = play(prefix) catch NotReady(_) {
+    run = play(@scripts, prefix) catch NotReady(_) {
       fail @unrepeatable(prefix, "was possible once, but not again")
     }
 
@@ -87,6 +94,7 @@ fn Exploration.check_serial(self, played: Trial) {
 
 fn Exploration.record(edit self, plan: Plan, run: Run) {
   proved require @search.tried.size < @budget
+  proved require run.trial.is_play_of(@scripts, plan.start.size)
   claim @tally.tried == old @tally.tried + 1 and @budget == old @budget
 
   played = run.trial

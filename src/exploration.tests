@@ -9,7 +9,7 @@ fn run_model(scripts: [Script], prefix: [Operator], take model: Model) -> Run {
 fn explore(team: Team, budget: Size = 10_000) -> Exploration {
   scripts = scripts_for(team)
   var exploration = Exploration.new(scripts, budget, compares_replies: false)
-  exploration.run(prefix => run_model(scripts, prefix, Model.new(team.size)))
+  exploration.run((_, prefix) => run_model(scripts, prefix, Model.new(team.size)))
   exploration
 }
 
@@ -82,9 +82,9 @@ test "a serial run that's blocked stops the search" {
   scripts = scripts_for([[:lock_a], [:read]])
   var exploration = Exploration.new(scripts, 10, compares_replies: false)
   locked_at_login = Model { ..Model.new(2), holders: [1, none] }
-  expect exploration.run(prefix => run_model(scripts, prefix, locked_at_login)) fails error.Error {
-    ..,
-  }
+  expect exploration.run(
+    (_, prefix) => run_model(scripts, prefix, locked_at_login)
+  ) fails error.Error { .. }
 
   expect exploration.tally.tried == 0
 }
@@ -92,7 +92,7 @@ test "a serial run that's blocked stops the search" {
 test "an exchange that doesn't repeat itself stops the search, and keeps what was found" {
   scripts = scripts_for([[:read, :write], [:read, :write]])
   var exploration = Exploration.new(scripts, 10, compares_replies: false), trials = 0
-  expect exploration.run(prefix => {
+  expect exploration.run((_, prefix) => {
     trials += 1
     if trials == 4 { fail NotReady { operator: 0, step: 1 } }
     run_model(scripts, prefix, Model.new(2))
@@ -107,7 +107,7 @@ test "a session that ended once, but not when that's played again, stops the sea
   scripts = scripts_for([[:read, :write], [:read], [:write]])
   crashing = scripts_for([[:quit, :write], [:read], [:write]])
   var exploration = Exploration.new(scripts, 100, compares_replies: false), trials = 0
-  expect exploration.run(prefix => {
+  expect exploration.run((_, prefix) => {
     trials += 1
     run_model(if trials == 1 { crashing } else { scripts }, prefix, Model.new(3))
   }) fails error.Error { .. }

@@ -69,7 +69,7 @@ fn explore(scripts: List<Script>, options: Explore) -> u8 {
   var explored = Exploration.new(scripts, options.budget, options.replies)
   io.with_temp_folder(scratch => {
     var exchange = Exchange.new(exchange_program(options.exchange), scratch, options.patience)
-    explored.run(prefix => exchange.run(scripts, prefix))
+    explored.run((team, prefix) => exchange.run(team, prefix))
   }) catch e {
     // What was found before the search had to stop is still true.
     if explored.tally.tried > 0 { print_report(explored) }

@@ -4,7 +4,7 @@ import ./trial { Run }
 fn report_on(team: Team, budget: Size) -> Text {
   scripts = scripts_for(team)
   var explored = Exploration.new(scripts, budget, compares_replies: false)
-  explored.run(prefix => {
+  explored.run((_, prefix) => {
     var model = Model.new(team.size)
     played = trial.play(edit model, scripts, prefix)
     Run { trial: played, final_state: "{model.number}" }

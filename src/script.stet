@@ -5,6 +5,8 @@ const max_step_bytes = 4095
 
 pub data Script { name: Text, steps: List<Text> } where steps.size > 0
 
+pub spec fn sizes_of(scripts: [Script]) -> [Int] { scripts.map(script => script.steps.size) }
+
 pub type Problem = empty | too_long(line: Int) | control_character(line: Int)
 
 pub fn Problem.message(self) -> Text {

@@ -4,7 +4,7 @@
 // each trial follows one open branch to its end, and opens a branch for every other step that could
 // have been taken on the way. Branches that interrupt fewer operators are tried first, where to
 // interrupt is to switch from someone who could have gone on. The serial runs interrupt nobody.
-import ./course { Course, Move, agree, is_schedule_of }
+import ./course { Course, Move, agree, is_schedule_of, rules_out }
 import ./schedule { Operator, Schedule }
 
 // All the schedules that follow `along` for `depth` steps, and then give a step to `operator`.
@@ -25,6 +25,18 @@ spec fn chances(schedule: [Operator], open: [Branch], tried: [Frozen<Course>]) -
     + tried.count(done => is_schedule_of(schedule, done))
 }
 
+spec fn can_start(schedule: [Operator], operators: Int) -> Bool {
+  schedule.size > 0 and schedule[0] < operators
+}
+
+spec fn is_settled(schedule: [Operator], tried: [Frozen<Course>]) -> Bool {
+  any done in tried { is_schedule_of(schedule, done) or rules_out(done, schedule) }
+}
+
+spec fn is_accounted_for(schedule: [Operator], open: [Branch], tried: [Frozen<Course>]) -> Bool {
+  chances(schedule, open, []) > 0 or is_settled(schedule, tried)
+}
+
 // The schedule is with the trial at `depth`, and doesn't leave it there for anyone below
 // `operator`.
 spec fn awaits_branch(schedule: [Operator], along: [Move], depth: Int, operator: Int) -> Bool {
@@ -41,7 +53,7 @@ proof fn agree_one_more(a: [Operator], b: [Move], steps: Int) {
 pub data Plan { start: Course, is_serial: Bool }
 
 pub type Search {
-  operators: Size,
+  pub readonly sizes: List<Size>,  // The number of steps in each script.
   open: Deque<Branch>,
   pub readonly tried: List<Frozen<Course>> = [],
 }
@@ -51,33 +63,47 @@ pub type Search {
   // That holds because a schedule is in at most one branch, and in none once it has been tried.
   claim every schedule: Schedule { chances(schedule, @open.items(), @tried) <= 1 }
 
-pub fn Search.new(operators: Size) -> Search {
-  claim result.tried.is_empty()
+  // No schedule is forgotten.
+  claim every schedule: Schedule {
+    if can_start(schedule, @sizes.size) { is_accounted_for(schedule, @open.items(), @tried) }
+  }
 
-  everyone = Frozen.of(List.filled_by(operators, operator => Operator(operator)))
+// Whether every schedule has been tried, or shown to be impossible.
+pub spec fn Search.is_complete(self) -> Bool {
+  every schedule: Schedule {
+    if can_start(schedule, @sizes.size) { is_settled(schedule, @tried) }
+  }
+}
+
+pub fn Search.new(sizes: [Size]) -> Search {
+  claim result.tried.is_empty() and result.sizes == sizes
+
+  everyone = Frozen.of(List.filled_by(sizes.size, operator => Operator(operator)))
   var open = Deque<Branch>()
-  for operator in 0..operators {
+  for operator in 0..sizes.size {
     invariant every schedule: Schedule {
-      chances(schedule, open.items(), [])
-        <= if schedule.first() is some(first) and first < operator { 1 } else { 0 }
+      chances(schedule, open.items(), []) == if can_start(schedule, operator) { 1 } else { 0 }
     }
 
     along = Frozen<Course>.of([Move { operator, ready: everyone }])
     open.push_back(Branch { along, depth: 0, operator, is_serial: true })
   }
 
-  Search { operators, open }
+  Search { sizes, open }
 }
 
 // Returns how the next trial has to begin, or none if no schedule is left.
 pub fn Search.plan(self) -> Plan? {
+  claim if result is none { @is_complete() }
+
   branch = try @open.first()
   Plan { start: branch.start(), is_serial: branch.is_serial }
 }
 
 // Takes note of the trial that followed `plan`.
 pub fn Search.record(edit self, moves: [Move]) {
-  claim @tried.size == old @tried.size + 1
+  proved require course.is_whole(moves) and course.fits(moves, @sizes)
+  claim @tried.size == old @tried.size + 1 and @sizes == old @sizes
 
   followed = @open.pop_front() else panic("a trial was planned")
   if not moves.starts_with(followed.start()) { panic("a trial follows its plan") }
@@ -97,6 +123,14 @@ pub fn Search.record(edit self, moves: [Move]) {
       chances(schedule, @open.items(), @tried) <= if agree(schedule, along, depth) { 0 } else { 1 }
     }
 
+    invariant every schedule: Schedule {
+      if can_start(schedule, @sizes.size) {
+        is_accounted_for(schedule, @open.items(), @tried)
+          or rules_out(moves, schedule)
+          or agree(schedule, along, depth)
+      }
+    }
+
     prove every schedule: Schedule {
       agree(schedule, along, depth + 1)
         == goes_on_with(schedule, along, depth, along[depth].operator)
@@ -105,10 +139,18 @@ pub fn Search.record(edit self, moves: [Move]) {
     }
 
     interrupts = moves[depth].ready.has(moves[depth - 1].operator)
-    for operator in 0..@operators {
+    for operator in 0..@sizes.size {
       invariant every schedule: Schedule {
         chances(schedule, @open.items(), @tried)
           <= if awaits_branch(schedule, along, depth, operator) { 0 } else { 1 }
+      }
+
+      invariant every schedule: Schedule {
+        if can_start(schedule, @sizes.size) {
+          is_accounted_for(schedule, @open.items(), @tried)
+            or rules_out(moves, schedule)
+            or awaits_branch(schedule, along, depth, operator)
+        }
       }
 
       if operator == moves[depth].operator or not moves[depth].ready.has(operator) { continue }

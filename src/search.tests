@@ -11,7 +11,8 @@ fn check_search(team: Team) {
   possible = Set.of(all.filter(played => played.is_possible).map(played => played.typed))
   serial_runs = possible.count(order => reference.is_serial(order))
 
-  var search = Search.new(team.size), tally = Tally.new(team.map(steps => steps.size))
+  sizes = team.map(steps => Size(steps.size))
+  var search = Search.new(sizes), tally = Tally.new(sizes)
   while search.plan() is some(plan) {
     // What's untried is what begins with an open branch.
     prefixes = search.open.map(branch => as_ints(branch.start()))

@@ -4,7 +4,7 @@ import system
 import ./consoles { Consoles }
 import ./course { Course, Move }
 import ./schedule { Operator, Schedule }
-import ./script { Script }
+import ./script { Script, sizes_of }
 import ./seat { Ending, Seat }
 
 pub type Happening = typed(Text) | said(Text) | blocked(by: List<Operator>) | woken | ended(Ending)
@@ -18,13 +18,49 @@ pub data NotReady { operator: Operator, step: Int }
 
 pub fn Trial.schedule(self) -> Schedule { course.schedule_of(@moves) }
 
+pub spec fn has_wait(events: [Event]) -> Bool {
+  any event in events { event.happening is :blocked(_) }
+}
+
+// What the search relies on in a trial, whatever the consoles do. Its first `planned` steps were
+// chosen for it.
+pub spec fn Trial.is_play_of(self, scripts: [Script], planned: Int) -> Bool {
+  course.is_whole(@moves)
+    and course.fits(@moves, sizes_of(scripts))
+    and course.is_uninterrupted(@moves, planned, @moves.size)
+    and (has_wait(@events) or course.nobody_returns(@moves))
+}
+
 // Follows `prefix`, and from there stays with each operator for as long as they can go on.
 pub fn play<C: Consoles>(edit consoles: C, scripts: [Script], prefix: [Operator]) -> Trial {
+  claim if succeeds { result.is_play_of(scripts, prefix.size) }
+
   var room = Room { seats: scripts.map(Seat.new) }
-  for operator in 0..scripts.size { room.open(edit consoles, operator) }
+  for operator in 0..scripts.size {
+    invariant room.has_played(scripts, []) and room.waiting.is_empty()
+
+    room.open(edit consoles, operator)
+  }
 
   var moves = Course()
   loop {
+    invariant room.has_played(scripts, moves)
+    invariant course.fits(moves, sizes_of(scripts))
+    invariant course.is_uninterrupted(moves, prefix.size, moves.size)
+    invariant every at, move in moves {
+      move.ready.has(move.operator) and every other in move.ready {
+        other == move.operator
+          or if at + 1 < moves.size { moves[at + 1].ready.has(other) } else { room.is_ready(other) }
+      }
+    }
+
+    invariant if not has_wait(room.events) { course.nobody_returns(moves) }
+    invariant if not has_wait(room.events) and moves.last() is some(last) {
+      every other: Operator {
+        if room.is_ready(other) { last.ready.has(other) }
+      }
+    }
+
     ready = share(room.ready(), moves)
     operator = choose(prefix, moves, ready) else break
     if room.seats[operator].state is not :ready { fail NotReady { operator, step: moves.size + 1 } }
@@ -41,6 +77,8 @@ pub fn play<C: Consoles>(edit consoles: C, scripts: [Script], prefix: [Operator]
 
 // The search keeps every course, and who is ready seldom changes from one move to the next.
 fn share(take ready: List<Operator>, moves: [Move]) -> Frozen<List<Operator>> {
+  claim result[..] == old ready
+
   if moves.last() is some(last) and last.ready[..] == ready { last.ready } else { Frozen.of(ready) }
 }
 
@@ -55,8 +93,37 @@ type Room {
   waiting: List<Operator> = [],  // The blocked sessions, with the longest wait first.
   events: List<Event> = [],
 }
+  claim every waiter in @waiting { waiter < @seats.size and @seats[waiter].state is :blocked }
+  claim @waiting.is_empty() or has_wait(@events)
+
+spec fn Room.is_ready(self, operator: Operator) -> Bool {
+  operator < @seats.size and @seats[operator].state is :ready
+}
+
+spec fn Room.has_played(self, scripts: [Script], moves: [Move]) -> Bool {
+  @seats.size == scripts.size and every operator, seat in @seats {
+    seat.steps == scripts[operator].steps
+      and seat.typed == course.steps_of(moves, moves.size, operator)
+  }
+}
+
+// No step has been typed, and no wait forgotten.
+spec fn Room.is_at_same_step(self, before: Room) -> Bool {
+  @seats.size == before.seats.size
+    and (has_wait(@events) or not has_wait(before.events))
+    and every at, seat in @seats {
+      seat.steps == before.seats[at].steps and seat.typed == before.seats[at].typed
+    }
+}
+
+spec fn Room.differs_only_for(self, before: Room, operator: Operator) -> Bool {
+  @seats.size == before.seats.size
+    and every other, seat in @seats { other == operator or seat == before.seats[other] }
+}
 
 fn Room.ready(self) -> List<Operator> {
+  claim every operator: Operator { result.has(operator) == @is_ready(operator) }
+
   var ready = List<Operator>()
   for operator, seat in @seats {
     if seat.state is :ready { ready.push(operator) }
@@ -66,6 +133,9 @@ fn Room.ready(self) -> List<Operator> {
 }
 
 fn Room.open<C: Consoles>(edit self, edit consoles: C, operator: Operator) {
+  proved require @waiting.is_empty()
+  claim @is_at_same_step(old self) and @waiting.is_empty()
+
   consoles.open()
   reply = consoles.settle(operator)
   if reply.rest is not :prompt {
@@ -79,6 +149,10 @@ fn Room.open<C: Consoles>(edit self, edit consoles: C, operator: Operator) {
 
 fn Room.type_step<C: Consoles>(edit self, edit consoles: C, operator: Operator) {
   proved require operator < @seats.size and @seats[operator].state is :ready
+  claim @differs_only_for(old self, operator)
+  claim @seats[operator].typed == (old @seats)[operator].typed + 1
+  claim @seats[operator].steps == (old @seats)[operator].steps
+  claim has_wait(@events) or not has_wait(old @events)
 
   line = @seats[operator].take_step()
   consoles.send(operator, line)
@@ -87,16 +161,18 @@ fn Room.type_step<C: Consoles>(edit self, edit consoles: C, operator: Operator) 
 }
 
 fn Room.watch<C: Consoles>(edit self, edit consoles: C, operator: Operator) {
+  claim @is_at_same_step(old self) and @differs_only_for(old self, operator)
+
   reply = consoles.settle(operator)
-  @seats[operator].come_to_rest(reply.rest)
   @note(operator, :said(reply.output))
   if reply.rest is :blocked(holders) {
-    @waiting.push_unique(operator)
     @note(operator, :blocked(holders))
+    @waiting.push_unique(operator)
   } else {
     @waiting.retain(waiter => waiter != operator)
   }
 
+  @seats[operator].come_to_rest(reply.rest)
   if @seats[operator].state is :ended(ending) {
     consoles.hang_up(operator)
     @note(operator, :ended(ending))
@@ -105,8 +181,22 @@ fn Room.watch<C: Consoles>(edit self, edit consoles: C, operator: Operator) {
 
 // A session that wakes may free one that's ahead of it, so each wake starts again from the front.
 fn Room.wake_waiters<C: Consoles>(edit self, edit consoles: C) {
+  claim @is_at_same_step(old self)
+  claim every other: Operator {
+    if (old self).is_ready(other) { @is_ready(other) }
+  }
+
+  claim has_wait(@events) or @seats == old @seats
+
   var place = 0
   while place < @waiting.size {
+    invariant @is_at_same_step(old self)
+    invariant every other: Operator {
+      if (old self).is_ready(other) { @is_ready(other) }
+    }
+
+    invariant has_wait(@events) or @seats == old @seats
+
     operator = @waiting[place]
     place += 1
     if consoles.wake(operator) {
