@@ -18,8 +18,8 @@ pub spec fn is_schedule_of(schedule: [Operator], moves: [Move]) -> Bool {
 }
 
 // Whether an operator could have taken a step after the first `steps`. At the end nobody can.
-pub spec fn was_ready(moves: [Move], steps: Int, operator: Operator) -> Bool {
-  0 <= steps < moves.size and moves[steps].ready.has(operator)
+pub spec fn was_ready(moves: [Move], steps: Int, operator: Int) -> Bool {
+  0 <= steps < moves.size and any each in moves[steps].ready { each == operator }
 }
 
 // The schedule gives its next step to a session that was blocked or had ended.

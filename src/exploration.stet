@@ -23,7 +23,15 @@ pub type Exploration {
   // The number that's reported as tried is that of the distinct schedules, and is within the
   // budget.
   claim @tally.tried == @search.tried.size and @tally.tried <= @budget
-  claim @search.sizes == sizes_of(@scripts)
+  claim @search.sizes == sizes_of(@scripts) and @tally.sizes == @search.sizes
+
+  // The number that's reported as untried is that of the interleavings still open to the search.
+  claim @tally.remainder() == @search.untried()
+
+// "0 untried" means that every possible schedule was tried.
+pub proof fn nothing_untried_means_complete(explored: Exploration) {
+  claim if explored.tally.remainder() == 0 { explored.search.is_complete() }
+}
 
 // An outcome can't be judged until every serial run has been played, so the budget has to cover
 // them.
@@ -32,6 +40,8 @@ pub fn Exploration.new(
   budget: Size,
   compares_replies: Bool,
 ) -> Exploration {
+  require scripts.size > 0
+
   if not covers_serial_runs(budget, scripts.size) {
     fail error.other("a budget of {budget} doesn't cover the {scripts.size}! serial runs")
   }
@@ -54,7 +64,7 @@ pub fn Exploration.run(
   edit self,
   play: fn([Script], [Operator]) -> Run fails error.Error | NotReady,
 ) {
-  claim if succeeds { @tally.tried == @budget or @search.is_complete() }
+  claim if succeeds { @tally.tried == @budget or @tally.remainder() == 0 }
 
   while @search.tried.size < @budget and @search.plan() is some(plan) {
     prefix = course.schedule_of(plan.start)
@@ -94,7 +104,7 @@ fn Exploration.check_serial(self, played: Trial) {
 
 fn Exploration.record(edit self, plan: Plan, run: Run) {
   proved require @search.tried.size < @budget
-  proved require run.trial.is_play_of(@scripts, plan.start.size)
+  proved require @search.is_next(plan) and run.trial.is_play_of(@scripts, plan.start.size)
   claim @tally.tried == old @tally.tried + 1 and @budget == old @budget
 
   played = run.trial

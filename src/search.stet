@@ -5,6 +5,7 @@
 // have been taken on the way. Branches that interrupt fewer operators are tried first, where to
 // interrupt is to switch from someone who could have gone on. The serial runs interrupt nobody.
 import ./course { Course, Move, agree, is_schedule_of, rules_out }
+import ./interleavings { forks_at, forks_between, left_after, ways, ways_via }
 import ./schedule { Operator, Schedule }
 
 // All the schedules that follow `along` for `depth` steps, and then give a step to `operator`.
@@ -35,6 +36,10 @@ spec fn is_settled(schedule: [Operator], tried: [Frozen<Course>]) -> Bool {
 
 spec fn is_accounted_for(schedule: [Operator], open: [Branch], tried: [Frozen<Course>]) -> Bool {
   chances(schedule, open, []) > 0 or is_settled(schedule, tried)
+}
+
+spec fn ways_in(open: [Branch], sizes: [Int]) -> Int {
+  open.sum(branch => ways_via(sizes, branch.along, branch.depth, branch.operator))
 }
 
 // The schedule is with the trial at `depth`, and doesn't leave it there for anyone below
@@ -68,6 +73,18 @@ pub type Search {
     if can_start(schedule, @sizes.size) { is_accounted_for(schedule, @open.items(), @tried) }
   }
 
+  // So if none is counted as untried, each has been tried or is impossible.
+  claim every branch in @open.items() {
+    ways_via(@sizes, branch.along, branch.depth, branch.operator) >= 1
+  }
+
+// The number of interleavings that begin with an open branch.
+pub spec fn Search.untried(self) -> Int { ways_in(@open.items(), @sizes) }
+
+pub spec fn Search.is_next(self, plan: Plan) -> Bool {
+  @open.items().first() is some(branch) and plan.start.size == branch.depth + 1
+}
+
 // Whether every schedule has been tried, or shown to be impossible.
 pub spec fn Search.is_complete(self) -> Bool {
   every schedule: Schedule {
@@ -76,7 +93,9 @@ pub spec fn Search.is_complete(self) -> Bool {
 }
 
 pub fn Search.new(sizes: [Size]) -> Search {
+  proved require sizes.size > 0 and every size in sizes { size > 0 }
   claim result.tried.is_empty() and result.sizes == sizes
+  claim result.untried() == ways(sizes)
 
   everyone = Frozen.of(List.filled_by(sizes.size, operator => Operator(operator)))
   var open = Deque<Branch>()
@@ -85,16 +104,24 @@ pub fn Search.new(sizes: [Size]) -> Search {
       chances(schedule, open.items(), []) == if can_start(schedule, operator) { 1 } else { 0 }
     }
 
+    invariant ways_in(open.items(), sizes) == interleavings.ways_below(sizes, operator)
+    invariant every branch in open.items() {
+      ways_via(sizes, branch.along, branch.depth, branch.operator) >= 1
+    }
+
     along = Frozen<Course>.of([Move { operator, ready: everyone }])
+    prove left_after(sizes, along, 0) == sizes
+    proof interleavings.there_is_a_way(interleavings.after_step(sizes, operator))
     open.push_back(Branch { along, depth: 0, operator, is_serial: true })
   }
 
+  proof interleavings.someone_goes_first(sizes)
   Search { sizes, open }
 }
 
 // Returns how the next trial has to begin, or none if no schedule is left.
 pub fn Search.plan(self) -> Plan? {
-  claim if result is none { @is_complete() }
+  claim if result is some(plan) { @is_next(plan) } else { @untried() == 0 }
 
   branch = try @open.first()
   Plan { start: branch.start(), is_serial: branch.is_serial }
@@ -104,6 +131,15 @@ pub fn Search.plan(self) -> Plan? {
 pub fn Search.record(edit self, moves: [Move]) {
   proved require course.is_whole(moves) and course.fits(moves, @sizes)
   claim @tried.size == old @tried.size + 1 and @sizes == old @sizes
+  claim every plan: Plan {
+    if (old self).is_next(plan) {
+      plan.start.size <= moves.size
+        and @untried()
+          == (old self).untried()
+            - ways(left_after(@sizes, moves, plan.start.size))
+            + forks_between(@sizes, moves, plan.start.size, moves.size)
+    }
+  }
 
   followed = @open.pop_front() else panic("a trial was planned")
   if not moves.starts_with(followed.start()) { panic("a trial follows its plan") }
@@ -117,7 +153,19 @@ pub fn Search.record(edit self, moves: [Move]) {
     agree_one_more(schedule, along, fork)
   }
 
+  spec others = ways_in(@open.items(), @sizes)
+  prove left_after(@sizes, moves, fork) == left_after(@sizes, followed.along, fork) by {
+    prove moves[..fork] == followed.along[..fork]
+  }
+
+  prove others == (old self).untried() - ways(left_after(@sizes, moves, fork + 1)) by {
+    interleavings.one_more_step(@sizes, moves, fork)
+  }
+
   for depth in fork + 1..moves.size {
+    invariant ways_in(@open.items(), @sizes)
+      == others + forks_between(@sizes, moves, fork + 1, depth)
+
     // The schedules that are still with this trial are in no branch.
     invariant every schedule: Schedule {
       chances(schedule, @open.items(), @tried) <= if agree(schedule, along, depth) { 0 } else { 1 }
@@ -140,6 +188,11 @@ pub fn Search.record(edit self, moves: [Move]) {
 
     interrupts = moves[depth].ready.has(moves[depth - 1].operator)
     for operator in 0..@sizes.size {
+      invariant ways_in(@open.items(), @sizes)
+        == others
+          + forks_between(@sizes, moves, fork + 1, depth)
+          + forks_at(@sizes, moves, depth, operator)
+
       invariant every schedule: Schedule {
         chances(schedule, @open.items(), @tried)
           <= if awaits_branch(schedule, along, depth, operator) { 0 } else { 1 }
@@ -154,6 +207,7 @@ pub fn Search.record(edit self, moves: [Move]) {
       }
 
       if operator == moves[depth].operator or not moves[depth].ready.has(operator) { continue }
+      proof interleavings.fork_has_a_way(@sizes, moves, depth, operator)
       branch = Branch { along, depth, operator, is_serial: followed.is_serial and not interrupts }
       if interrupts { @open.push_back(branch) } else { @open.push_front(branch) }
     }

@@ -5,47 +5,110 @@
 // the interleavings that begin with it, and rules out the others.
 import big { Nat }
 import ./course { Move }
+import ./interleavings { after_step, forks_at, forks_between, left_after, ways }
 
 pub type Tally {
-  sizes: List<Size>,  // The number of steps in each script.
+  pub readonly sizes: List<Size>,  // The number of steps in each script.
   pub readonly total: Nat,
   pub readonly tried: Size = 0,
   pub readonly ruled_out: Nat,
 }
+  claim @total.value() == ways(@sizes)
 
-pub fn Tally.new(take sizes: List<Size>) -> Tally {
-  var total = nat(1), placed = 0
-  for size in sizes {
-    for step in 1..=size {
-      placed += 1
-      total = scale(total, placed, step)
+pub spec fn Tally.remainder(self) -> Int { @total.value() - @ruled_out.value() - @tried }
+
+pub fn Tally.new(sizes: [Size]) -> Tally {
+  claim result.sizes == sizes and result.tried == 0 and result.remainder() == ways(sizes)
+
+  var total = nat(1), placed = List.filled(sizes.size, Size(0))
+  for operator, size in sizes {
+    invariant total.value() == ways(placed) and placed.size == sizes.size
+    invariant every other, steps in placed {
+      steps == if other < operator { sizes[other] } else { 0 }
+    }
+
+    for step in 0..size {
+      invariant total.value() == ways(placed)
+        and placed.size == sizes.size
+        and placed[operator] == step
+      invariant every other, steps in placed {
+        other == operator or steps == if other < operator { sizes[other] } else { 0 }
+      }
+
+      spec before = placed
+      placed[operator] += 1
+      prove after_step(placed, operator) == before
+      proof interleavings.share_of(placed, operator)
+      total = scale(total, placed.sum(), step + 1)
     }
   }
 
+  prove placed == sizes
   Tally { sizes, total, ruled_out: Nat.zero() }
 }
 
 // The first `planned` moves repeated an earlier trial's, which has accounted for their
 // alternatives.
 pub fn Tally.record(edit self, moves: [Move], planned: Size) {
-  // `ways` counts the interleavings of the steps that are left.
-  var left = copy @sizes, ways = @total
+  proved require course.is_whole(moves) and course.fits(moves, @sizes) and planned <= moves.size
+  claim @tried == old @tried + 1 and @sizes == old @sizes
+
+  // Of the interleavings that begin as planned, those that fork from this trial are still untried.
+  claim @remainder()
+    == (old self).remainder()
+      - ways(left_after(@sizes, moves, planned))
+      + forks_between(@sizes, moves, planned, moves.size)
+
+  // `orders` counts the interleavings of the steps that are left.
+  var left = copy @sizes, orders = @total, ruled_out = Nat.zero()
+  prove left == left_after(@sizes, moves, 0)
   for depth, move in moves {
-    all_left = left.sum()
+    invariant left == left_after(@sizes, moves, depth) and orders.value() == ways(left)
+    invariant ruled_out.value()
+      == if depth <= planned {
+        0
+      } else {
+        ways(left_after(@sizes, moves, planned))
+          - forks_between(@sizes, moves, planned, depth)
+          - ways(left)
+      }
+
     if depth >= planned {
-      not_ready = all_left - move.ready.sum(operator => left[operator])
-      @ruled_out = @ruled_out.add(scale(ways, not_ready, all_left))
+      proof interleavings.someone_goes_first(left)
+      proof interleavings.split_at(@sizes, moves, depth, @sizes.size)
+      ruled_out = ruled_out.add(count_overruns(orders, left, move.ready))
     }
 
-    ways = scale(ways, left[move.operator], all_left)
+    proof interleavings.share_of(left, move.operator)
+    proof interleavings.one_more_step(@sizes, moves, depth)
+    orders = scale(orders, left[move.operator], left.sum())
     left[move.operator] -= 1
   }
 
-  @ruled_out = @ruled_out.add(ways.checked_sub(nat(1)) else panic("there's a way to go on"))
+  unfinished = orders.checked_sub(nat(1)) else panic("there's a way to go on")
+  @ruled_out = @ruled_out.add(ruled_out).add(unfinished)
   @tried += 1
 }
 
+// How many of the `orders` of the steps that are left begin with someone who isn't ready.
+fn count_overruns(orders: Nat, left: [Size], ready: [Size]) -> Nat {
+  proved require orders.value() == ways(left)
+  claim result.value() == interleavings.overruns(left, ready, left.size)
+
+  var not_ready = 0
+  for operator, steps in left {
+    invariant ways(left) * not_ready == interleavings.overruns(left, ready, operator) * left.sum()
+
+    proof interleavings.share_of(left, operator)
+    if not ready.has(operator) { not_ready += steps }
+  }
+
+  scale(orders, not_ready, left.sum())
+}
+
 pub fn Tally.untried(self) -> Nat {
+  claim result.value() == @remainder()
+
   @total.checked_sub(@ruled_out.add(nat(@tried))) else panic("no interleaving is counted twice")
 }
 
@@ -53,6 +116,8 @@ fn nat(count: Int) -> Nat { Nat.from_u64(u64(count)) }
 
 // Every use of this divides exactly.
 fn scale(count: Nat, numerator: Int, denominator: Int) -> Nat {
+  claim denominator > 0 and result.value() == count.value() * numerator / denominator
+
   (count.mul(nat(numerator)).div_rem(nat(denominator)) else panic("a step is left")).quotient
 }
 
