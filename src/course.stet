@@ -1,5 +1,7 @@
 // The course that a trial took: who was given each step, and who else could have been.
-import ./schedule { Operator, Schedule }
+part proofs/course
+
+import ./schedule { Operator, Schedule, is_one_at_a_time }
 
 // A step that was typed, and everyone whose step could have been typed then.
 pub data Move { operator: Operator, ready: Frozen<List<Operator>> }
@@ -82,37 +84,4 @@ pub spec fn fits(moves: [Move], sizes: [Int]) -> Bool {
       operator < sizes.size and steps_of(moves, at, operator) < sizes[operator]
     }
   }
-}
-
-// Two trials of an exchange that repeats itself have the same sessions ready after the same steps.
-spec fn are_consistent(a: [Move], b: [Move], schedule: [Operator]) -> Bool {
-  every steps in 0..=schedule.size {
-    if agree(schedule, a, steps) and agree(schedule, b, steps) {
-      every operator: Operator {
-        was_ready(a, steps, operator) == was_ready(b, steps, operator)
-      }
-    }
-  }
-}
-
-// No schedule that could be played is ever called impossible, if the exchange repeats itself.
-pub proof fn only_the_impossible_is_ruled_out(seen: [Move], other: [Move], schedule: [Operator]) {
-  require is_whole(other), is_schedule_of(schedule, other), are_consistent(seen, other, schedule)
-  claim not rules_out(seen, schedule)
-
-  prove every steps in 0..other.size {
-    every operator in other[steps].ready {
-      any at in steps..other.size { other[at].operator == operator }
-    }
-  } by {
-    gets_a_step(other, steps, operator)
-  }
-}
-
-proof fn gets_a_step(moves: [Move], steps: Int, operator: Operator) {
-  require is_whole(moves), was_ready(moves, steps, operator)
-  claim any at in steps..moves.size { moves[at].operator == operator }
-  decreases moves.size - steps
-
-  if moves[steps].operator != operator { gets_a_step(moves, steps + 1, operator) }
 }

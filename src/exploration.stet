@@ -28,6 +28,9 @@ pub type Exploration {
   // The number that's reported as untried is that of the interleavings still open to the search.
   claim @tally.remainder() == @search.untried()
 
+  // However early the search stops, nothing is an anomaly while a serial run is still to be played.
+  claim if @outcomes.has_anomaly() { @search.has_every_serial_run() }
+
 // "0 untried" means that every possible schedule was tried.
 pub proof fn nothing_untried_means_complete(explored: Exploration) {
   claim if explored.tally.remainder() == 0 { explored.search.is_complete() }
@@ -89,6 +92,8 @@ fn Exploration.unrepeatable(self, prefix: [Operator], how: Str) -> error.Error {
 
 // A run in which a session had to wait isn't one at a time, so nothing can be compared with it.
 fn Exploration.check_serial(self, played: Trial) {
+  claim if succeeds { not trial.has_wait(played.events) }
+
   for event in played.events {
     trouble = match event.happening {
       :blocked(_) => "was blocked"
@@ -105,15 +110,22 @@ fn Exploration.check_serial(self, played: Trial) {
 fn Exploration.record(edit self, plan: Plan, run: Run) {
   proved require @search.tried.size < @budget
   proved require @search.is_next(plan) and run.trial.is_play_of(@scripts, plan.start.size)
+  proved require if plan.is_serial {
+    not trial.has_wait(run.trial.events)
+  } else {
+    @search.has_every_serial_run()
+  }
+
   claim @tally.tried == old @tally.tried + 1 and @budget == old @budget
 
   played = run.trial
-  @search.record(played.moves)
+  @search.record(plan, played.moves)
   @tally.record(played.moves, plan.start.size)
 
   replies = if @compares_replies { replies_in(played) } else { List<Text>() }
   outcome = Outcome { final_state: run.final_state, endings: played.endings, replies }
   example = Example { schedule: played.schedule(), events: played.events }
+  proof course.serial_means_uninterrupted(played.moves, example.schedule)
   @outcomes.record(outcome, example, plan.is_serial)
   for blocking in blockings_in(played) { @blockings.increment(blocking) }
 }

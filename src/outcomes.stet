@@ -1,5 +1,5 @@
 // The distinct outcomes that the trials have had.
-import ./schedule { Schedule, count_turns, turns }
+import ./schedule { Schedule, count_turns, is_one_at_a_time, turns }
 import ./seat { Ending }
 import ./trial { Event }
 
@@ -18,9 +18,17 @@ spec fn is_no_harder(a: Schedule, b: Schedule) -> Bool {
   turns(a) < turns(b) or (turns(a) == turns(b) and a.size <= b.size)
 }
 
+pub spec fn Outcomes.has_anomaly(self) -> Bool {
+  any _, sightings in @seen { not sightings.has_serial_run }
+}
+
 pub fn Outcomes.new() -> Outcomes { Outcomes {} }
 
 pub fn Outcomes.record(edit self, outcome: Outcome, example: Example, is_serial: Bool) {
+  // The mark is right, and nobody had to wait in a trial that has it.
+  proved require is_serial == is_one_at_a_time(example.schedule)
+  proved require not (is_serial and trial.has_wait(example.events))
+
   claim every other: Outcome {
     other == outcome or @seen.get(other) == (old @seen).get(other)
   }
@@ -47,6 +55,7 @@ pub fn Outcomes.serial(self) -> List<Finding> { @select(has_serial_run: true) }
 // The outcomes that no serial run had, with the simplest first.
 pub fn Outcomes.anomalies(self) -> List<Finding> {
   claim every finding in result { @seen.get(finding.outcome) == finding.sightings }
+  claim result.is_empty() or @has_anomaly()
   claim every finding in result { not finding.sightings.has_serial_run }
   claim every outcome, sightings in @seen {
     sightings.has_serial_run or result.has(Finding { outcome, sightings })

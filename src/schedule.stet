@@ -22,6 +22,14 @@ pub spec fn turns(schedule: [Operator]) -> Int {
   turns(earlier) + if earlier.last() == schedule.last() { 0 } else { 1 }
 }
 
+// Whether the operators go one at a time: nobody has a step once their turn is over.
+pub spec fn is_one_at_a_time(schedule: [Operator]) -> Bool {
+  every at in 1..schedule.size {
+    schedule[at] == schedule[at - 1]
+      or every later in at..schedule.size { schedule[later] != schedule[at - 1] }
+  }
+}
+
 pub fn count_turns(schedule: [Operator]) -> Int {
   claim result == turns(schedule)
 

@@ -4,13 +4,15 @@
 // each trial follows one open branch to its end, and opens a branch for every other step that could
 // have been taken on the way. Branches that interrupt fewer operators are tried first, where to
 // interrupt is to switch from someone who could have gone on. The serial runs interrupt nobody.
-import ./course { Course, Move, agree, is_schedule_of, rules_out }
+import ./course { Course, Move, agree, is_schedule_of, is_uninterrupted, rules_out }
 import ./interleavings { forks_at, forks_between, left_after, ways, ways_via }
-import ./schedule { Operator, Schedule }
+import ./schedule { Operator, Schedule, is_one_at_a_time }
 
 // All the schedules that follow `along` for `depth` steps, and then give a step to `operator`.
 type Branch { along: Frozen<Course>, depth: Size, operator: Operator, is_serial: Bool }
   where depth < along.size
+  claim @is_serial
+    == (is_uninterrupted(@along, 0, @depth) and not course.interrupts(@along, @depth, @operator))
 
 fn Branch.start(self) -> Course {
   @along[..@depth] + [Move { ..@along[@depth], operator: @operator }]
@@ -40,6 +42,18 @@ spec fn is_accounted_for(schedule: [Operator], open: [Branch], tried: [Frozen<Co
 
 spec fn ways_in(open: [Branch], sizes: [Int]) -> Int {
   open.sum(branch => ways_via(sizes, branch.along, branch.depth, branch.operator))
+}
+
+// Any serial branches come first. The others fork from a trial, which shows that they lead to no
+// serial run.
+spec fn is_queued(open: [Branch], may_be_serial: Bool, tried: [Frozen<Course>]) -> Bool {
+  every at, branch in open {
+    if branch.is_serial {
+      may_be_serial and every earlier in 0..at { open[earlier].is_serial }
+    } else {
+      tried.has(branch.along)
+    }
+  }
 }
 
 // The schedule is with the trial at `depth`, and doesn't leave it there for anyone below
@@ -78,11 +92,24 @@ pub type Search {
     ways_via(@sizes, branch.along, branch.depth, branch.operator) >= 1
   }
 
+  claim is_queued(@open.items(), true, @tried)
+
+// Whether every serial schedule has been tried, or shown to be impossible.
+pub spec fn Search.has_every_serial_run(self) -> Bool {
+  every schedule: Schedule {
+    if can_start(schedule, @sizes.size) and is_one_at_a_time(schedule) {
+      is_settled(schedule, @tried)
+    }
+  }
+}
+
 // The number of interleavings that begin with an open branch.
 pub spec fn Search.untried(self) -> Int { ways_in(@open.items(), @sizes) }
 
 pub spec fn Search.is_next(self, plan: Plan) -> Bool {
-  @open.items().first() is some(branch) and plan.start.size == branch.depth + 1
+  @open.items().first() is some(branch)
+    and plan.start.size == branch.depth + 1
+    and plan.is_serial == branch.is_serial
 }
 
 // Whether every schedule has been tried, or shown to be impossible.
@@ -123,28 +150,41 @@ pub fn Search.new(sizes: [Size]) -> Search {
 pub fn Search.plan(self) -> Plan? {
   claim if result is some(plan) { @is_next(plan) } else { @untried() == 0 }
 
+  claim if result is some(plan) and not plan.is_serial { @has_every_serial_run() }
+
+  prove every each in @open.items() {
+    every schedule: Schedule {
+      if not each.is_serial
+          and is_one_at_a_time(schedule)
+          and goes_on_with(schedule, each.along, each.depth, each.operator) {
+        is_settled(schedule, @tried)
+      }
+    }
+  } by {
+    course.no_serial_run_interrupts(each.along, schedule, each.depth)
+  }
+
   branch = try @open.first()
   Plan { start: branch.start(), is_serial: branch.is_serial }
 }
 
 // Takes note of the trial that followed `plan`.
-pub fn Search.record(edit self, moves: [Move]) {
+pub fn Search.record(edit self, plan: Plan, moves: [Move]) {
+  proved require @is_next(plan) and is_uninterrupted(moves, plan.start.size, moves.size)
   proved require course.is_whole(moves) and course.fits(moves, @sizes)
   claim @tried.size == old @tried.size + 1 and @sizes == old @sizes
-  claim every plan: Plan {
-    if (old self).is_next(plan) {
-      plan.start.size <= moves.size
-        and @untried()
-          == (old self).untried()
-            - ways(left_after(@sizes, moves, plan.start.size))
-            + forks_between(@sizes, moves, plan.start.size, moves.size)
-    }
-  }
+  claim plan.start.size <= moves.size
+  claim @untried()
+    == (old self).untried()
+      - ways(left_after(@sizes, moves, plan.start.size))
+      + forks_between(@sizes, moves, plan.start.size, moves.size)
+  claim plan.is_serial == is_uninterrupted(moves, 0, moves.size)
+  claim if (old self).has_every_serial_run() { @has_every_serial_run() }
 
   followed = @open.pop_front() else panic("a trial was planned")
   if not moves.starts_with(followed.start()) { panic("a trial follows its plan") }
   along = Frozen.of(copy moves)
-  fork = followed.depth
+  fork = plan.start.size - 1
 
   prove every schedule: Schedule {
     agree(schedule, along, fork + 1)
@@ -162,7 +202,9 @@ pub fn Search.record(edit self, moves: [Move]) {
     interleavings.one_more_step(@sizes, moves, fork)
   }
 
+  prove followed.is_serial == is_uninterrupted(moves, 0, fork + 1)
   for depth in fork + 1..moves.size {
+    invariant is_queued(@open.items(), followed.is_serial, @tried + [along])
     invariant ways_in(@open.items(), @sizes)
       == others + forks_between(@sizes, moves, fork + 1, depth)
 
@@ -188,6 +230,7 @@ pub fn Search.record(edit self, moves: [Move]) {
 
     interrupts = moves[depth].ready.has(moves[depth - 1].operator)
     for operator in 0..@sizes.size {
+      invariant is_queued(@open.items(), followed.is_serial, @tried + [along])
       invariant ways_in(@open.items(), @sizes)
         == others
           + forks_between(@sizes, moves, fork + 1, depth)

@@ -26,7 +26,7 @@ fn check_search(team: Team) {
     played = trial.play(edit model, scripts_for(team), course.schedule_of(plan.start))
     expect plan.is_serial == reference.is_serial(as_ints(played.moves))
     expect plan.is_serial == (search.tried.size < serial_runs)
-    search.record(played.moves)
+    search.record(plan, played.moves)
     tally.record(played.moves, plan.start.size)
   }
 
