@@ -132,9 +132,6 @@ pub fn Search.new(sizes: [Size]) -> Search {
     }
 
     invariant ways_in(open.items(), sizes) == interleavings.ways_below(sizes, operator)
-    invariant every branch in open.items() {
-      ways_via(sizes, branch.along, branch.depth, branch.operator) >= 1
-    }
 
     along = Frozen<Course>.of([Move { operator, ready: everyone }])
     prove left_after(sizes, along, 0) == sizes

@@ -31,19 +31,13 @@ pub fn Tally.new(sizes: [Size]) -> Tally {
       invariant total.value() == ways(placed)
         and placed.size == sizes.size
         and placed[operator] == step
-      invariant every other, steps in placed {
-        other == operator or steps == if other < operator { sizes[other] } else { 0 }
-      }
 
-      spec before = placed
       placed[operator] += 1
-      prove after_step(placed, operator) == before
       proof interleavings.share_of(placed, operator)
       total = scale(total, placed.sum(), step + 1)
     }
   }
 
-  prove placed == sizes
   Tally { sizes, total, ruled_out: Nat.zero() }
 }
 

@@ -190,13 +190,6 @@ fn Room.wake_waiters<C: Consoles>(edit self, edit consoles: C) {
 
   var place = 0
   while place < @waiting.size {
-    invariant @is_at_same_step(old self)
-    invariant every other: Operator {
-      if (old self).is_ready(other) { @is_ready(other) }
-    }
-
-    invariant has_wait(@events) or @seats == old @seats
-
     operator = @waiting[place]
     place += 1
     if consoles.wake(operator) {

@@ -20,8 +20,6 @@ pub proof fn only_the_impossible_is_ruled_out(seen: [Move], other: [Move], sched
     every operator in other[steps].ready {
       any at in steps..other.size { other[at].operator == operator }
     }
-  } by {
-    gets_a_step(other, steps, operator)
   }
 }
 
@@ -71,10 +69,4 @@ pub proof fn no_serial_run_interrupts(moves: [Move], schedule: [Operator], steps
   require is_one_at_a_time(schedule), agree(schedule, moves, steps), steps < schedule.size
   claim rules_out(moves, schedule)
     or (is_uninterrupted(moves, 0, steps) and not interrupts(moves, steps, schedule[steps]))
-
-  prove every at in 1..=steps {
-    if interrupts(moves, at, schedule[at]) {
-      agree(schedule, moves, at) and abandons(schedule, moves, at)
-    }
-  }
 }

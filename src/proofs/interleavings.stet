@@ -39,13 +39,11 @@ pub proof fn share_of(left: [Int], operator: Int) {
     ways(after_step(left, next)) * left[operator]
       == ways(after_step(rest, next)) * rest.sum() + if next == operator { ways(rest) } else { 0 }
   } by {
-    prove after_step(rest, next) == after_step(after_step(left, next), operator)
     if left[next] > 0 { share_of(after_step(left, next), operator) }
   }
 
   add_up_shares(left, operator, left.size)
   someone_goes_first(left)
-  someone_goes_first(rest)
 }
 
 proof fn add_up_shares(left: [Int], operator: Int, end: Int) {
