@@ -51,6 +51,14 @@ fn check_findings(team: Team, budget: Size) {
     expect anomaly.outcome.final_state == "{shown.number}"
     expect anomaly.sightings.count == alike.size
     expect alike.all(played => turns_and_steps(shown.typed) <= turns_and_steps(played.typed))
+
+    // The schedule that's printed can be replayed, and tells the same story.
+    scripts = exploration.scripts
+    printed = schedule.format(anomaly.sightings.simplest.schedule, scripts)
+    again = run_model(scripts, schedule.parse(printed, scripts), Model.new(team.size))
+    expect again.final_state == anomaly.outcome.final_state
+    expect again.trial.endings == anomaly.outcome.endings
+    expect again.trial.events == anomaly.sightings.simplest.events
   }
 }
 
