@@ -63,6 +63,9 @@ pub fn Session.look(edit self, processor: Processor) -> Activity {
     return @exit_status()
   }
 
+  // Reading first lets one look do for a console that has already answered.
+  _ = @read_output()
+
   // If no thread ran while we found nothing to read, then we have all that it's going to say.
   threads = @threads()
   if @read_output() or not procfs.is_asleep(threads) { return :busy }
