@@ -5,6 +5,16 @@ import ./trial
 
 fn as_ints(moves: [Move]) -> List<Int> { moves.map(move => Int(move.operator)) }
 
+fn count_interruptions(moves: [Move]) -> Int {
+  var count = 0
+  for at in 1..moves.size {
+    last = moves[at - 1].operator
+    if moves[at].operator != last and moves[at].ready.has(last) { count += 1 }
+  }
+
+  count
+}
+
 // Searches to the end, and compares it with a list of all the interleavings.
 fn check_search(team: Team) {
   all = reference.play_all(team)
@@ -30,6 +40,7 @@ fn check_search(team: Team) {
     tally.record(played.moves, plan.start.size)
   }
 
+  expect search.tried.map(moves => count_interruptions(moves)).is_sorted()
   expect Set.of(search.tried.map(moves => as_ints(moves))) == possible
   expect search.tried.size == possible.size and tally.tried == possible.size
   expect "{tally.total}" == "{all.size}" and tally.untried().is_zero()
