@@ -4,6 +4,7 @@
 SPEC.md is a brief, so these were decided here.
 - **What is an outcome?** The exchange's final state, and how each session ended. What the operators were told counts only with `--replies`, since a preview that's merely out of date would otherwise be reported in nearly every schedule.
 - **What is a step?** One line of a script, with its Enter. A terminal hands a console whole lines, so single keys have no order that it could see. Races inside one step aren't explored.
+- **What is a prompt?** Output that ends in `> `, from a console that's then waiting for its terminal. One that listens all the time, and pauses in a step after such output, is taken to be at a prompt. It may then get its next line early, and hold it while it's blocked. Ruling that out would take a prompt that nothing else looks like.
 - **When does a session open?** All of them open before the first step, in a serial run too. So a console that misbehaves merely because another is open does so in the serial runs as well, and isn't reported.
 - **What is the simplest schedule?** The one with the fewest turns, where a turn is a stretch of one operator's steps, and then the fewest steps. Of equals, the first found is kept.
 
@@ -18,6 +19,7 @@ SPEC.md is a brief, so these were decided here.
 
 ## Other rules that a user would notice
 - A session is hung up as soon as its last step is answered, which frees its locks. A console that stays on is killed after `--patience`.
+- States and replies are compared byte for byte, though a byte that isn't UTF-8 is shown as U+FFFD.
 - A session that gives no prompt in time is hung up too, and the others go on. That ending is part of the outcome.
 - Blocked sessions are woken one at a time, with the longest wait first, and only when there's a change in who is in their way. A lock on other bytes of the file isn't in the way, and nor is a reader's in a reader's.
 - A trial that ends with steps left over, as in a deadlock, counts as one schedule, and the others that begin with it count as impossible.

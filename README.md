@@ -64,19 +64,28 @@ Any program can take its place if it keeps all its state in a folder, and has th
 | `PROGRAM console FOLDER` | Talks on a terminal, and whenever it wants a line, prints a prompt that ends in `> ` and waits for that terminal |
 | `PROGRAM show FOLDER` | Prints the state, with nothing that varies by itself, such as the time |
 
+Output that ends in `> ` is a *prompt* only if the console is asleep, and one of its threads is waiting for the terminal. So a pause after `90 -> ` isn't one. But a console that listens even in the middle of a step, as an event loop may, looks just the same in a pause, so it mustn't pause after such output.
+
 A session is *blocked* when /proc shows one of its processes waiting for an flock or fcntl lock that another session holds. Each such process is stopped until the lock changes hands, so only one console runs at a time, and a schedule repeats exactly. This has two costs:
-- A console that waits in some other way, as by polling, is reported as giving no prompt in time.
+- A console that waits for a lock or a line in some other way, as by sleeping and trying again, is reported as giving no prompt in time.
 - A stopped process can't time out, or be rescued by the kernel's check for fcntl deadlocks. So every cycle of waits is reported as a deadlock, even if the console would have backed out of it.
 
 ## What's proved, and what's tested
 Proved:
-- No schedule is counted twice. The count of tried schedules is the number of different ones, and is never over the budget.
-- A step is taken from a script only if its session was last seen at a prompt, and it's always the next step. Typing it, and telling a prompt from a wait, are only tested.
-- Each outcome that's recorded keeps a schedule with the fewest turns, and then steps, of those recorded for it. The anomalies are exactly the recorded outcomes that no trial marked as serial had. Marking the trials, and printing the report, are only tested.
+- No schedule is counted twice. The count of tried schedules is the number of different ones, and is never over the budget. Unless it's stopped or fails, the search goes on until the budget is spent or nothing is untried.
+- The total is the number of ways to interleave the scripts. The untried count is the number of those that begin in a way that the search has yet to play, and every other schedule has been tried or shown to be impossible. So "0 untried" means that every possible schedule was tried.
+- A trial is marked as serial exactly when each operator's steps came all together, and nobody was blocked in a trial with that mark. Every possible serial run is played before any other, so there's no anomaly until they're all done.
+- Each outcome that's recorded keeps a schedule with the fewest turns, and then steps, of those recorded for it. The anomalies are exactly the recorded outcomes that no serial trial had, with the simplest first.
+- A step is taken from a script only if its session was last seen at a prompt, and it's always the next step.
 
-Checked at run time:
-- Each trial gets an emptied folder and a new `init`, and the search stops unless `show` prints the same as it did before the first.
+Where the proofs stop:
+- What's "possible" goes by which sessions the trials found ready for each step. That's right if the exchange repeats itself, and if prompts, waits and wakes were seen rightly. Seeing those, and typing a step, are only tested.
+- Making an outcome from what the exchange printed, and printing the report and its numbers, are only tested.
+
+Checked at run time, where a failure stops the search:
+- Each trial gets an emptied folder and a new `init`, and `show` has to print the same as it did before the first.
+- A trial has to begin as planned, with the same sessions ready for each of those steps as when they were first played. An exchange that varies in other ways isn't caught.
 
 Tested:
-- On a model exchange, against a plain list of every interleaving: each possible schedule is tried, the serial runs come first, and the untried count and the anomalies are right.
-- On real terminals: blocked, slow, silent, crashed and deadlocked sessions, replaying a finding, getting the same report twice, and leaving no process behind. Those have only been run on x86-64, as root.
+- On a model exchange, against a plain list of every interleaving: each possible schedule is tried, with the fewest interruptions first, the counts and the anomalies are right, and replaying an anomaly's schedule tells the same story.
+- On real terminals: blocked, slow, silent, crashed and deadlocked sessions, pauses that look like prompts, locks on parts of a file, several waits in one session, `--patience`, saving after a hang-up, output that isn't UTF-8, replaying a finding, getting the same report twice, and leaving no process behind. Those have only been run on x86-64, as root.
