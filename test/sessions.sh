@@ -84,6 +84,18 @@ expect_text out 'ann | [exited with code 3 and 1 step left]'
 expect_text out 'bob | [killed by signal 11]'
 expect_text out 'cy  | [gave no prompt in time]'
 
+# A lock is still ann's when the process that holds it has lost its parent.
+steps ann "(flock lock9 sh -c ': > held; exec sleep 600' &); until test -e held; do sleep 0.01; done" ':'
+steps bob 'flock 9; echo bob >> state'
+replay ann:1,bob:1 ann bob
+expect_text out 'bob | [blocked by ann]'
+expect_state bob
+
+# A job that's stopped doesn't keep its console from being at a prompt.
+steps ann 'sleep 600 & kill -STOP $!' 'echo ann >> state'
+replay ann:1 ann
+expect_state ann
+
 # Nothing that a console starts outlives the trial.
 steps ann "(setsid sh -c 'echo \$\$ > $PWD/stray; exec sleep 600' &)" \
   "until test -s $PWD/stray; do sleep 0.01; done"
