@@ -51,23 +51,22 @@ esac
 END
 chmod +x shell-exchange
 
-# The same in Python, with a file named book to lock. Without Python, the script ends here.
+# The same in Python, from exchange.py. Without Python, the script ends here.
 make_python_exchange() {
   python=$(python3 -c 'import sys; print(sys.executable)') || {
     echo "it needs python3" > "$SKIP_FILE"
     exit 0
   }
 
-  cat > python-exchange <<END
-#!$python
-import sys
-if sys.argv[1] == "console":
-    import os, struct, threading
-    from fcntl import *
-    from select import *
-    def say(text): print(text, end="", flush=True)
-    book = open(sys.argv[2] + "/book", "w+")
-    while True: exec(input("py> "))
-END
+  { echo "#!$python -S"; cat "$(dirname "$0")/exchange.py"; } > python-exchange
   chmod +x python-exchange
+}
+
+# Replays a schedule on that, and checks all of the tester's remarks in it.
+expect_remarks() {
+  expected=$1
+  shift
+  expect_exit 0 "$PROGRAM" replay --exchange ./python-exchange "$@"
+  remarks=$(sed -n 's/ *| \[\(.*\)\]$/ \1/p' out | paste -s -d ,)
+  test "$remarks" = "$expected" || { echo "expected '$expected', but got: $(cat out)"; exit 1; }
 }

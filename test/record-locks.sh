@@ -4,15 +4,6 @@ set -eu
 . "$(dirname "$0")/helpers"
 make_python_exchange
 
-# Replays a schedule, and checks all of the tester's remarks in it.
-expect_remarks() {
-  expected=$1
-  shift
-  expect_exit 0 "$PROGRAM" replay --exchange ./python-exchange "$@"
-  remarks=$(sed -n 's/ *| \[\(.*\)\]$/ \1/p' out | paste -s -d ,)
-  test "$remarks" = "$expected" || { echo "expected '$expected', but got: $(cat out)"; exit 1; }
-}
-
 # The wait is in a console's second thread.
 steps ann 't = threading.Thread(target=lockf, args=(book, LOCK_EX)); t.start(); t.join()' pass
 expect_remarks 'ann-2 blocked by ann,ann-2 woken' ann:1,ann-2:1 ann ann
