@@ -2,7 +2,7 @@
 // in the middle of it, so callers look again.
 import error
 import io
-import unix
+import unix { Machine }
 
 pub type RunState = running | asleep | stopped | dead
 
@@ -64,15 +64,24 @@ pub fn Processor.of_this_machine() -> Processor {
   Processor.from_name(name) else fail error.other("{name} processors aren't supported")
 }
 
-// Returns the threads of a process and of all its descendants.
-pub fn family_of(root: Int) -> List<Thread> {
-  var threads = List<Thread>(), processes: List<Int> = [root]
-  while processes.pop() is some(process) {
-    for name in io.list_names("/proc/{process}/task") {
-      id = number(name)
-      threads.push(parse_status(process, id, read("/proc/{process}/task/{id}/status")))
+// Returns none if the process has gone.
+pub fn parent_of(process: Int) -> Int? {
+  match Machine.process(process) {
+    :ok(info) => info.parent
+    :failed(:missing) => none
+    :failed(reason) => fail error.other("can't watch a console: {reason}")
+  }
+}
+
+// Returns the threads of all of a process's descendants, with parents before their children.
+pub fn descendants_of(root: Int) -> List<Thread> {
+  var threads = List<Thread>(), processes = Deque<Int>()
+  processes.push_back(root)
+  while processes.pop_front() is some(process) {
+    for id in thread_ids(process) {
+      if process != root { threads.push(read_thread(process, id)) }
       for child in read("/proc/{process}/task/{id}/children").words() {
-        processes.push(number(child))
+        processes.push_back(number(child))
       }
     }
   }
@@ -80,14 +89,22 @@ pub fn family_of(root: Int) -> List<Thread> {
   threads
 }
 
+fn thread_ids(process: Int) -> List<Int> {
+  io.list_names("/proc/{process}/task").map(name => number(name))
+}
+
+fn read_thread(process: Int, id: Int) -> Thread {
+  parse_status(process, id, read("/proc/{process}/task/{id}/status"))
+}
+
 // Whether none of a process's own threads can run.
 pub fn has_stopped(process: Int) -> Bool {
   if not io.exists("/proc/{process}") { return true }
-  family_of(process).all(thread => thread.process != process or thread.state is :stopped | :dead)
+  thread_ids(process).all(id => read_thread(process, id).state is :stopped | :dead)
 }
 
 pub fn is_asleep(threads: [Thread]) -> Bool {
-  threads.all(thread => thread.state is :asleep | :dead)
+  threads.all(thread => thread.state is not :running)
     and threads.any(thread => thread.state is :asleep)
 }
 
@@ -116,7 +133,7 @@ pub fn lock_waits(sleepers: [Sleeper]) -> List<LockWait> {
   for sleeper in sleepers {
     :lock(request, descriptor) = sleeper.call else continue
     process = sleeper.thread.process
-    file = parse_file_id(read("/proc/{process}/fdinfo/{descriptor}"))
+    file = parse_file_id(read("/proc/{process}/task/{sleeper.thread.id}/fdinfo/{descriptor}"))
     waits.push(LockWait { process, file, request })
   }
 
@@ -142,10 +159,12 @@ pub fn wanted_by(wait: LockWait) -> List<Lock> {
 // names the process that took a lock, which may be long gone.
 pub fn held_by(threads: [Thread], file: FileId) -> List<Lock> {
   var locks = List<Lock>()
-  for thread in threads {
-    if thread.id != thread.process or thread.state is :dead { continue }
-    for descriptor in io.list_names("/proc/{thread.process}/fdinfo") {
-      info = read("/proc/{thread.process}/fdinfo/{descriptor}")
+  living = threads.filter(thread => thread.state is not :dead)
+  for siblings in living.chunks_by(thread => thread.process) {
+    // A process's threads share their files.
+    files: Path = "/proc/{siblings[0].process}/task/{siblings[0].id}/fdinfo"
+    for descriptor in io.list_names(files) {
+      info = read("{files}/{descriptor}")
       if parse_file_id(info) == file { locks.append(parse_held_locks(info)) }
     }
   }

@@ -21,18 +21,20 @@ const all_locks = """
 fn machine() -> FakeDisk {
   files = [
     ("locks", all_locks),
+    ("9/task/9/children", "10 "),
     ("10/task/10/status", status("S (sleeping)")),
     ("10/task/10/children", "11 "),
     ("10/task/10/syscall", "61 0xffffffff 0x7ffcfa7c9c3c 0x0 0x0 0x3 0x1 0x7ffc 0x7f40\n"),
     ("11/task/11/status", status("S (sleeping)")),
     ("11/task/11/children", ""),
     ("11/task/11/syscall", "73 0x9 0x2 0x0 0x0 0x3 0x1 0x7ffc 0x7f40\n"),
-    ("11/fdinfo/9", lock_file),
+    ("11/task/11/fdinfo/9", lock_file),
+    ("19/task/19/children", "20 "),
     ("20/task/20/status", status("T (stopped)")),
     ("20/task/20/children", ""),
-    ("20/fdinfo/3", "{lock_file}{held}\n"),
+    ("20/task/20/fdinfo/3", "{lock_file}{held}\n"),
     (
-      "20/fdinfo/4",
+      "20/task/20/fdinfo/4",
       "mnt_id:\t32\nino:\t978\nlock:\t1: FLOCK  ADVISORY  WRITE 20 fe:00:978 0 EOF\n",
     ),
   ]
@@ -44,13 +46,13 @@ fn machine() -> FakeDisk {
 
 test "a child's wait for a lock is traced to its holder"
     with Fs, Disk, FileInfo, FileControl = machine() {
-  waiters = family_of(10)
+  waiters = descendants_of(9)
   expect waiters.map(thread => thread.id) == [10, 11]
   [wait] = lock_waits(sleepers_in(waiters, :x86_64)) else panic("11 is waiting")
   expect wait
     == LockWait { process: 11, file: FileId { mount: 32, inode: "977" }, request: :flock(true) }
 
-  holders = family_of(20)
+  holders = descendants_of(19)
   expect holders == [Thread { process: 20, id: 20, state: :stopped, switches: (4, 2) }]
   expect has_stopped(20) and has_stopped(30) and not has_stopped(11)
   expect lock_waits(sleepers_in(holders, :x86_64)).is_empty()

@@ -12,7 +12,7 @@ const max_looks_after_nudge = 100
 
 pub type Session {
   child: exec.Child,
-  process: Int,
+  keeper: Int?,  // The console's parent, which adopts its orphans. None if it ended at once.
   terminal: net.ConnId,
   answer: List<u8> = [],  // All that it has printed since it was last sent a line.
   reported: Size = 0,     // How much of that `take_output` has returned.
@@ -44,8 +44,7 @@ pub fn Session.open(command: Command) -> Session {
   }
 
   terminal = Exec.stream(child, :input) else panic("the console's input is a terminal")
-  process = Exec.pid(child)
-  Session { child, process, terminal }
+  Session { child, keeper: procfs.parent_of(Exec.pid(child)), terminal }
 }
 
 // Types a line and presses Enter. If the console has gone, the next `look` says so.
@@ -99,7 +98,10 @@ fn Session.nudge(self) -> Bool {
   Exec.modes(@terminal) is :ok(modes) and Exec.set_modes(@terminal, modes) is :done
 }
 
-pub fn Session.threads(self) -> List<Thread> { procfs.family_of(@process) }
+// Returns the threads of the console and of all that it has started.
+pub fn Session.threads(self) -> List<Thread> {
+  if @keeper is some(keeper) { procfs.descendants_of(keeper) } else { [] }
+}
 
 // Returns what it has printed since the last call. Bytes that aren't UTF-8 are kept apart, since
 // replies may be compared.

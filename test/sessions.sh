@@ -91,6 +91,14 @@ replay ann:1,bob:1 ann bob
 expect_text out 'bob | [blocked by ann]'
 expect_state bob
 
+# A console that has died at its prompt doesn't get in the way of finding a holder.
+steps ann 'echo $$ > ann' ':'
+steps bob 'flock 9; kill $(cat ann); while test -e /proc/$(cat ann); do sleep 0.01; done' ':'
+steps cy 'flock 9'
+replay ann:1,bob:1,cy:1 ann bob cy
+expect_text out 'cy  | [blocked by bob]'
+expect_text out 'ann | [killed by signal 15]'
+
 # A job that's stopped doesn't keep its console from being at a prompt.
 steps ann 'sleep 600 & kill -STOP $!' 'echo ann >> state'
 replay ann:1 ann
