@@ -75,6 +75,20 @@ expect_text out 'ann | [deadlocked]'
 expect_text out 'bob | [deadlocked]'
 test "$(tail -n 1 out)" = 'Final state:'
 
+# Nor does a deadlocked step go on when its wait is killed at the end of the trial.
+steps ann 'flock 8' 'timeout 600 bash -c "flock 9; echo ann >> state"'
+steps bob 'flock 9' 'timeout 600 bash -c "flock 8; echo bob >> state"'
+for round in 1 2 3 4 5; do
+  replay ann:1,bob:1,ann:1 ann bob
+  expect_state
+done
+
+# A blocked session's parent process doesn't run in the middle of somebody else's step.
+steps ann 'flock 9' 'sleep 2; echo ann >> state'
+steps bob 'timeout -s KILL --foreground 1.5 flock 9; echo bob >> state'
+replay ann:1,bob:1 ann bob
+expect_state ann bob
+
 steps ann 'echo bye; exit 3' ':'
 steps bob 'kill -SEGV $$'
 steps cy 'sleep 600' ':'
