@@ -4,7 +4,7 @@ set -eu
 . "$(dirname "$0")/helpers"
 make_python_exchange
 
-for SHAPE in plain thread last-thread child orphan daemon; do
+for SHAPE in plain thread last-thread child job orphan daemon; do
   export SHAPE
   echo "shape: $SHAPE"
 
@@ -14,4 +14,18 @@ for SHAPE in plain thread last-thread child orphan daemon; do
     expect_remarks 'bob blocked by ann,bob woken' ann:1,bob:1 ann bob
     expect_state ann bob
   done
+
+  # Whatever else a blocked session has started stands still too.
+  steps ann 'flock(book, LOCK_EX); os.mkfifo("bell"); bell = os.open("bell", os.O_RDWR)' \
+    'os.write(bell, b"!"); time.sleep(0.1); log("ann")'
+  steps bob 'os.system("(head -c 1 bell; echo bob >> state) & flock book true; wait")'
+  expect_remarks 'bob blocked by ann,bob woken' ann:1,bob:1 ann bob
+  expect_state ann bob
+
+  # It does nothing as it's killed, either.
+  wait_for='os.system("trap : HUP; flock %s true; echo late >> state" % '
+  steps ann 'flock(book, LOCK_EX)' "$wait_for 'ledger')"
+  steps bob 'flock(ledger, LOCK_EX)' "$wait_for 'book')"
+  expect_remarks 'bob blocked by ann,ann blocked by bob,bob deadlocked,ann deadlocked' ann:1,bob:2 ann bob
+  expect_state
 done
