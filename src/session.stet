@@ -1,9 +1,12 @@
 // One console, running on a pseudo-terminal of its own.
 import error
 import exec
+import io
 import net
 import system
 import tasks
+import unix
+import ./polling { poll }
 import ./procfs { LockWait, Processor, Sleeper, Thread }
 
 const prompt_end = "> "
@@ -14,8 +17,9 @@ pub type Session {
   child: exec.Child,
   keeper: Int?,  // The console's parent, which adopts its orphans. None if it ended at once.
   terminal: net.ConnId,
-  answer: List<u8> = [],  // All that it has printed since it was last sent a line.
-  reported: Size = 0,     // How much of that `take_output` has returned.
+  answer: List<u8> = [],   // All that it has printed since it was last sent a line.
+  reported: Size = 0,      // How much of that `take_output` has returned.
+  frozen: List<Int> = [],  // The processes that we've stopped, with parents first.
 }
 
 // What a console was doing at one moment.
@@ -111,13 +115,36 @@ pub fn Session.take_output(edit self) -> Text {
   output
 }
 
+// Stops every process. Parents go first, since a shell that saw its job stop would go on without
+// it.
+pub fn Session.freeze(edit self, patience: Duration) {
+  await_stop(patience, () => {
+    movers = @threads().filter(thread => thread.state is :running | :asleep)
+    for siblings in movers.chunks_by(thread => thread.process) {
+      process = siblings[0].process
+      signal(process, :stop)
+      @frozen.push_unique(process)
+      await_stop(patience, () => procfs.has_stopped(process))
+    }
+
+    movers.is_empty()
+  })
+}
+
+pub fn Session.thaw(edit self) {
+  while @frozen.pop() is some(process) { signal(process, :cont) }
+}
+
 // Drops the line, as when an operator closes their window, and kills a console that stays on.
 pub fn Session.hang_up(take self, patience: Duration) {
   Net.close(@terminal)
   if tasks.limit_waits(patience, () => exec.wait_for_end(@child)) is :timed_out { @kill() }
 }
 
+// A frozen session does nothing more. Children go first, since Linux may thaw those whose parent
+// dies.
 pub fn Session.kill(take self) {
+  for process in reverse @frozen { signal(process, :kill) }
   if exec.stop(@child, :kill, 0s) is :timed_out { fail error.other("a console couldn't be killed") }
 }
 
@@ -131,5 +158,17 @@ fn Session.exit_status(self) -> Activity {
     :exited(code) => :exited(code)
     :killed(signal) => :killed(signal)
     :gone | :timed_out => fail error.other("a console's exit status was lost")
+  }
+}
+
+fn await_stop(patience: Duration, has_stopped: fn() -> Bool fails io.Error | error.Error) {
+  _ = poll(patience, () => if has_stopped() { some(true) } else { none })
+    else fail error.other("a console couldn't be stopped")
+}
+
+// A process that has gone needs no signal, and its console is then seen to go on or to end.
+fn signal(process: Int, kind: unix.SignalKind) {
+  if ProcessControl.signal(process, kind) is :failed(reason) and reason is not :missing {
+    fail error.other("a console couldn't be signaled: {reason}")
   }
 }

@@ -1,20 +1,13 @@
 // The real consoles of one trial.
 //
-// A console is blocked when the kernel has it waiting for a lock that another console holds. Its
-// waiting processes are then stopped until `wake`. Otherwise they'd run as soon as the lock was
-// free, alongside the step that freed it, and a schedule wouldn't always have the same outcome.
-import error
-import io
-import tasks
-import unix
+// A console is blocked when the kernel has it waiting for a lock that another console holds. All
+// its processes are then frozen until `wake`. Otherwise they'd run as soon as the lock was free,
+// alongside the step that freed it, and a schedule wouldn't always have the same outcome.
 import ./consoles { Consoles, Reply, Rest }
+import ./polling { poll, retry }
 import ./procfs { Lock, LockWait, Processor }
 import ./schedule { Operator }
 import ./session { Session }
-
-const shortest_pause = 50us
-const longest_pause = 5ms
-const max_failed_looks = 10_000
 
 data Block { wait: LockWait, wanted: List<Lock>, holders: List<Operator> }
 
@@ -36,16 +29,14 @@ pub Sessions is Consoles {
 
   fn send(edit self, operator: Operator, line: Str) {
     @lines[operator].time_used = 0s
-    edit session = @lines[operator].session else panic("an ended session gets no steps")
-    session.send(line, @patience)
+    @session(operator).send(line, @patience)
   }
 
   fn settle(edit self, operator: Operator) -> Reply {
     started = Clock.monotonic()
     rest = poll(@patience - @lines[operator].time_used, () => @find_rest(operator)) else :silent
     @lines[operator].time_used += Clock.monotonic() - started
-    edit session = @lines[operator].session else panic("an ended session isn't watched")
-    Reply { output: session.take_output(), rest }
+    Reply { output: @session(operator).take_output(), rest }
   }
 
   fn wake(edit self, operator: Operator) -> Bool {
@@ -55,7 +46,7 @@ pub Sessions is Consoles {
       () => blocks.all(block => @holders(operator, block.wait, block.wanted) == block.holders)
     )
     if is_unchanged { return false }
-    for block in blocks { signal(block.wait.process, :cont) }
+    @session(operator).thaw()
     @lines[operator].blocks.clear()
     true
   }
@@ -73,9 +64,12 @@ pub fn Sessions.close(take self) {
   }
 }
 
+fn Sessions.session(self, operator: Operator) -> edit Session {
+  @lines[operator].session else panic("a session that has gone isn't used")
+}
+
 fn Sessions.find_rest(edit self, operator: Operator) -> Rest? {
-  edit session = @lines[operator].session else panic("an ended session isn't watched")
-  match session.look(@processor) {
+  match @session(operator).look(@processor) {
     :busy => none
     :at_prompt => :prompt
     :exited(code) => :exited(code)
@@ -94,7 +88,7 @@ fn Sessions.hold(edit self, operator: Operator, waits: [LockWait]) -> Rest? {
   }
 
   if blocks.is_empty() { return none }
-  for block in blocks { stop(block.wait.process, @patience) }
+  @session(operator).freeze(@patience)
 
   var holders = blocks.flat_map(block => block.holders).sorted()
   holders.dedup()
@@ -113,47 +107,4 @@ fn Sessions.holders(self, waiter: Operator, wait: LockWait, wanted: [Lock]) -> L
   }
 
   holders
-}
-
-fn stop(process: Int, patience: Duration) {
-  signal(process, :stop)
-  _ = poll(patience, () => if procfs.has_stopped(process) { some(true) } else { none })
-    else fail error.other("a blocked console couldn't be stopped")
-}
-
-// A process that has gone needs no signal, and its console is then seen to go on or to end.
-fn signal(process: Int, kind: unix.SignalKind) {
-  if ProcessControl.signal(process, kind) is :failed(reason) and reason is not :missing {
-    fail error.other("a console couldn't be signaled: {reason}")
-  }
-}
-
-// Calls `look` until it has an answer, or returns none after `patience`.
-fn poll<T: Owned>(patience: Duration, look: fn() -> T? fails io.Error | error.Error) -> T? {
-  deadline = Clock.monotonic() + patience
-  var pause = shortest_pause
-  loop {
-    is_last = Clock.monotonic() >= deadline
-    found = retry(look)
-    if found is not none or is_last { return found }
-    sleep(pause)
-    pause = min(pause + pause / 4, longest_pause)
-  }
-}
-
-// A look at /proc fails if a process ends meanwhile, so a failure counts only if it lasts.
-fn retry<T: Owned>(look: fn() -> T fails io.Error | error.Error) -> T {
-  var failures = 0
-  loop {
-    return look() catch io.Error(e) {
-      failures += 1
-      if failures == max_failed_looks { fail error.other("can't watch a console: {e}") }
-      sleep(shortest_pause)
-      continue
-    }
-  }
-}
-
-fn sleep(pause: Duration) {
-  if tasks.sleep(pause) is not :woke { fail error.other("interrupted") }
 }
