@@ -1,0 +1,22 @@
+#!/bin/sh
+# What a console does as it's hung up is part of the outcome, so it has to repeat.
+set -eu
+. "$(dirname "$0")/helpers"
+
+expect_one_outcome() {
+  expect_exit 0 "$PROGRAM" explore --exchange "$@"
+  refuse_text out 'Serial outcome 2'
+}
+
+# This console writes when its input ends, unless SIGHUP has killed it by then.
+sed 's/done ;;/done; echo bye >> state ;;/' shell-exchange > polite-exchange
+chmod +x polite-exchange
+steps ann : : : :
+expect_one_outcome ./polite-exchange ann ann
+
+# This one saves its work, but was started by a script that SIGHUP kills.
+printf '#!/bin/sh\n./shell-exchange "$@"\nexit\n' > wrapped-exchange
+chmod +x wrapped-exchange
+steps ann "trap '' HUP; trap 'sleep 0.05; echo saved >> state' EXIT"
+expect_exit 0 "$PROGRAM" replay --exchange ./wrapped-exchange ann:1 ann
+expect_state saved
