@@ -4,12 +4,18 @@ import os, signal, struct, sys, threading, time
 from fcntl import *
 from select import *
 
+farewell = ""  # What the console runs when its input ends.
+
 def say(text):
     print(text, end="", flush=True)
 
 def log(line):
     with open("state", "a") as state:
         print(line, file=state)
+
+def ignore_hang_up():
+    import ctypes  # Python's own `signal` works only in the first thread.
+    ctypes.CDLL(None).signal(signal.SIGHUP, ctypes.c_void_p(signal.SIG_IGN))
 
 def serve():
     global book, ledger
@@ -18,6 +24,7 @@ def serve():
         try:
             step = input("py> ")
         except (EOFError, OSError):
+            exec(farewell, globals())
             os._exit(0)
         exec(step, globals())
 

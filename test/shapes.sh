@@ -28,4 +28,15 @@ for SHAPE in plain thread last-thread child job orphan daemon; do
   steps bob 'flock(ledger, LOCK_EX)' "$wait_for 'book')"
   expect_remarks 'bob blocked by ann,ann blocked by bob,bob deadlocked,ann deadlocked' ann:1,bob:2 ann bob
   expect_state
+
+  # SIGHUP comes before the end of the input, though not to a daemon, which has left the terminal.
+  steps ann "state = os.open('state', os.O_WRONLY | os.O_APPEND); farewell = 'os.write(state, b\"late\")'"
+  expect_remarks '' ann:1 ann ann ann
+  if [ $SHAPE = daemon ]; then expect_state latelatelate; else expect_state; fi
+
+  # A console that survives it can finish before anyone else goes on.
+  steps ann "ignore_hang_up(); farewell = 'time.sleep(0.1); log(\"saved\")'"
+  steps bob 'log("bob")'
+  expect_remarks '' ann:1 ann bob
+  expect_state saved bob
 done
