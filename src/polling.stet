@@ -20,6 +20,11 @@ pub fn poll<T: Owned>(patience: Duration, look: fn() -> T? fails io.Error | erro
   }
 }
 
+// Returns false if it still isn't so after `patience`.
+pub fn wait_until(patience: Duration, is_so: fn() -> Bool fails io.Error | error.Error) -> Bool {
+  poll(patience, () => if is_so() { some(true) } else { none }) else false
+}
+
 // A look at /proc fails if a process ends meanwhile, so a failure counts only if it lasts.
 pub fn retry<T: Owned>(look: fn() -> T fails io.Error | error.Error) -> T {
   var failures = 0

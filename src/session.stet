@@ -6,7 +6,7 @@ import net
 import system
 import tasks
 import unix
-import ./polling { poll }
+import ./polling { retry, wait_until }
 import ./procfs { LockWait, Processor, Sleeper, Thread }
 
 const prompt_end = "> "
@@ -15,6 +15,7 @@ const max_looks_after_nudge = 100
 
 pub type Session {
   child: exec.Child,
+  console: Int,  // Its first process.
   keeper: Int?,  // The console's parent, which adopts its orphans. None if it ended at once.
   terminal: net.ConnId,
   answer: List<u8> = [],   // All that it has printed since it was last sent a line.
@@ -37,7 +38,8 @@ pub fn Session.open(command: Command) -> Session {
     columns: 80,
     terminal_modes: modes,
     settings: [exec.EnvVar { name: "TERM", value: "dumb" }],
-    group: :tree(0s),  // Nothing that it starts survives into the next trial.
+    // It ends only with all that it has started, and `kill` reaches them all.
+    group: :tree(forever),
     input_permit: exec.any_input(),
   }
 
@@ -48,7 +50,8 @@ pub fn Session.open(command: Command) -> Session {
   }
 
   terminal = Exec.stream(child, :input) else panic("the console's input is a terminal")
-  Session { child, keeper: procfs.parent_of(Exec.pid(child)), terminal }
+  console = Exec.pid(child)
+  Session { child, console, keeper: procfs.parent_of(console), terminal }
 }
 
 // Types a line and presses Enter. If the console has gone, the next `look` says so.
@@ -76,7 +79,7 @@ pub fn Session.look(edit self, processor: Processor) -> Activity {
   waits = procfs.lock_waits(sleepers)
   if @threads() != threads { return :busy }
   if not waits.is_empty() { return :waiting(waits) }
-  if not @answer.ends_with(prompt_end) { return :busy }
+  if not @answer.ends_with(prompt_end) or @own(threads).is_empty() { return :busy }
   if @awaits_terminal(sleepers, processor) and not @read_output() { :at_prompt } else { :busy }
 }
 
@@ -104,7 +107,25 @@ fn Session.nudge(self) -> Bool {
 
 // Returns the threads of the console and of all that it has started.
 pub fn Session.threads(self) -> List<Thread> {
-  if @keeper is some(keeper) { procfs.descendants_of(keeper) } else { [] }
+  if @keeper is some(keeper) and not Exec.has_ended(@child) {
+    procfs.descendants_of(keeper)
+  } else {
+    []
+  }
+}
+
+// Picks the living threads of the console's first process.
+fn Session.own(self, threads: [Thread]) -> List<Thread> {
+  threads.filter(thread => thread.process == @console and thread.state is not :dead)
+}
+
+// Returns whether the console has ended. If so, this kills what it left running, since `look` can't
+// say how it ended until that has gone too.
+pub fn Session.kill_leftovers(edit self, patience: Duration) -> Bool {
+  if not @own(retry(() => @threads())).is_empty() { return false }
+  @freeze(patience)
+  @kill_frozen()
+  true
 }
 
 // Returns what it has printed since the last call. Bytes that aren't UTF-8 are kept apart, since
@@ -136,16 +157,30 @@ pub fn Session.thaw(edit self) {
 }
 
 // Drops the line, as when an operator closes their window, and kills a console that stays on.
+//
+// Linux ends the input first, and only then sends SIGHUP to the console, and if that dies, to its
+// foreground job. So they're frozen meanwhile, or each would race with its signal.
 pub fn Session.hang_up(take self, patience: Duration) {
+  @freeze(patience)
   Net.close(@terminal)
-  if tasks.limit_waits(patience, () => exec.wait_for_end(@child)) is :timed_out { @kill() }
+  if @frozen.has(@console) { signal(@console, :cont) }
+  _ = wait_until(patience, () => @own(@threads()).all(thread => thread.state is :asleep))
+  @thaw()
+  if tasks.limit_waits(patience, () => exec.wait_for_end(@child)) is :timed_out {
+    @freeze(patience)
+    @kill()
+  }
 }
 
-// A frozen session does nothing more. Children go first, since Linux may thaw those whose parent
-// dies.
+// A frozen session does nothing more.
 pub fn Session.kill(take self) {
-  for process in reverse @frozen { signal(process, :kill) }
+  @kill_frozen()
   if exec.stop(@child, :kill, 0s) is :timed_out { fail error.other("a console couldn't be killed") }
+}
+
+// Children go first, since Linux may thaw those whose parent dies.
+fn Session.kill_frozen(edit self) {
+  while @frozen.pop() is some(process) { signal(process, :kill) }
 }
 
 // Reads what has arrived, and returns whether there was any.
@@ -162,8 +197,7 @@ fn Session.exit_status(self) -> Activity {
 }
 
 fn await_stop(patience: Duration, has_stopped: fn() -> Bool fails io.Error | error.Error) {
-  _ = poll(patience, () => if has_stopped() { some(true) } else { none })
-    else fail error.other("a console couldn't be stopped")
+  if not wait_until(patience, has_stopped) { fail error.other("a console couldn't be stopped") }
 }
 
 // A process that has gone needs no signal, and its console is then seen to go on or to end.

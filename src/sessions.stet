@@ -3,6 +3,7 @@
 // A console is blocked when the kernel has it waiting for a lock that another console holds. All
 // its processes are then frozen until `wake`. Otherwise they'd run as soon as the lock was free,
 // alongside the step that freed it, and a schedule wouldn't always have the same outcome.
+import error
 import ./consoles { Consoles, Reply, Rest }
 import ./polling { poll, retry }
 import ./procfs { Lock, LockWait, Processor }
@@ -34,7 +35,8 @@ pub Sessions is Consoles {
 
   fn settle(edit self, operator: Operator) -> Reply {
     started = Clock.monotonic()
-    rest = poll(@patience - @lines[operator].time_used, () => @find_rest(operator)) else :silent
+    rest = poll(@patience - @lines[operator].time_used, () => @find_rest(operator))
+      else @give_up(operator)
     @lines[operator].time_used += Clock.monotonic() - started
     Reply { output: @session(operator).take_output(), rest }
   }
@@ -76,6 +78,12 @@ fn Sessions.find_rest(edit self, operator: Operator) -> Rest? {
     :killed(number) => :killed(number)
     :waiting(waits) => @hold(operator, waits)
   }
+}
+
+// Says what has become of a session whose time has run out.
+fn Sessions.give_up(edit self, operator: Operator) -> Rest {
+  if not @session(operator).kill_leftovers(@patience) { return :silent }
+  poll(@patience, () => @find_rest(operator)) else fail error.other("a console couldn't be killed")
 }
 
 // Returns none if no other console is in the way, since the waits may then end by themselves.

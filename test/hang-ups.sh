@@ -20,3 +20,10 @@ chmod +x wrapped-exchange
 steps ann "trap '' HUP; trap 'sleep 0.05; echo saved >> state' EXIT"
 expect_exit 0 "$PROGRAM" replay --exchange ./wrapped-exchange ann:1 ann
 expect_state saved
+
+# A console's exit code is reported even if it leaves something running, whose lock is then freed.
+steps ann "trap '' HUP; flock 9; sleep 600 & exit 3" :
+steps bob 'flock -n 9 && echo bob >> state'
+expect_exit 0 "$PROGRAM" replay --patience 3s --exchange ./shell-exchange ann:1 ann bob
+expect_text out 'ann | [exited with code 3 and 1 step left]'
+expect_state bob

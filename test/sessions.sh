@@ -121,7 +121,7 @@ expect_state ann
 # Nothing that a console starts outlives the trial.
 steps ann "(setsid sh -c 'echo \$\$ > $PWD/stray; exec sleep 600' &)" \
   "until test -s $PWD/stray; do sleep 0.01; done"
-replay ann:1 ann
+replay --patience 3s ann:1 ann
 test ! -e "/proc/$(cat stray)"
 
 expect_exit 2 "$PROGRAM" replay --exchange ./missing ann:1 ann
