@@ -27,3 +27,9 @@ steps bob 'flock -n 9 && echo bob >> state'
 expect_exit 0 "$PROGRAM" replay --patience 3s --exchange ./shell-exchange ann:1 ann bob
 expect_text out 'ann | [exited with code 3 and 1 step left]'
 expect_state bob
+
+# Ann's console needs bob's lock to save her work, and waits for it like any other.
+steps ann "trap '' HUP; trap 'flock 9; echo saved >> state' EXIT"
+steps bob 'flock 9' 'flock -u 9'
+expect_one_outcome ./shell-exchange ann bob
+expect_text out 'ann was blocked by bob in 1 schedule.'
