@@ -33,3 +33,23 @@ steps ann "trap '' HUP; trap 'flock 9; echo saved >> state' EXIT"
 steps bob 'flock 9' 'flock -u 9'
 expect_one_outcome ./shell-exchange ann bob
 expect_text out 'ann was blocked by bob in 1 schedule.'
+
+# Whatever bob does, it goes the same way after his last step as it does in that step.
+make_python_exchange
+steps ann 'flock(book, LOCK_EX)' 'flock(ledger, LOCK_EX); log("ann")'
+steps cy 'flock(ledger, LOCK_EX)' 'log("cy")'
+story() {
+  expect_exit 0 "$PROGRAM" replay --exchange ./python-exchange "$1" ann bob cy
+  grep -v 'py>' out
+}
+
+for locks in book 'book, ledger' 'ledger, book'; do
+  work="[flock(file, LOCK_EX) for file in [$locks]]; log('bob')"
+  for schedule in ann:1,bob:1 ann:1,cy:1,bob:1 ann:1,bob:1,cy:1; do
+    steps bob "$work"
+    story $schedule > in-step
+    steps bob "ignore_hang_up(); farewell = \"$work\""
+    story $schedule > after-step
+    diff in-step after-step
+  done
+done

@@ -13,6 +13,11 @@ for SHAPE in plain thread last-thread child job orphan daemon; do
     steps bob "$lock(book, LOCK_EX); log('bob')" pass
     expect_remarks 'bob blocked by ann,bob woken' ann:1,bob:1 ann bob
     expect_state ann bob
+
+    # A wait is the same if it comes after the session is hung up.
+    steps bob "ignore_hang_up(); farewell = '$lock(book, LOCK_EX); log(\"bob\")'"
+    expect_remarks 'bob blocked by ann,bob woken' ann:1,bob:1 ann bob
+    expect_state ann bob
   done
 
   # Whatever else a blocked session has started stands still too.
