@@ -26,6 +26,10 @@ pub trait Consoles {
   // Lets a blocked console try again if its lock has changed hands, and returns whether it did.
   wake(edit self, operator: Operator) -> Bool fails error.Error
 
-  // Ends a session, which frees its locks.
+  // Drops a session's line.
   hang_up(edit self, operator: Operator) fails error.Error
+
+  // Waits for a console that was hung up to go, which frees its locks. If it's blocked on its way,
+  // this returns by whom, and is called again after `wake`.
+  see_off(edit self, operator: Operator) -> List<Operator>? fails error.Error
 }

@@ -66,9 +66,11 @@ pub Model is Consoles {
     true
   }
 
-  fn hang_up(edit self, operator: Operator) {
-    @desks[operator].rest = :killed(1)
+  fn hang_up(edit self, operator: Operator) { @desks[operator].rest = :killed(1) }
+
+  fn see_off(edit self, operator: Operator) -> List<Operator>? {
     @unlock(operator)
+    none
   }
 }
 

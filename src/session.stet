@@ -64,7 +64,7 @@ pub fn Session.send(edit self, line: Str, patience: Duration) {
 }
 
 pub fn Session.look(edit self, processor: Processor) -> Activity {
-  if Exec.has_ended(@child) {
+  if @has_ended() {
     while @read_output() {}
     return @exit_status()
   }
@@ -105,13 +105,12 @@ fn Session.nudge(self) -> Bool {
   Exec.modes(@terminal) is :ok(modes) and Exec.set_modes(@terminal, modes) is :done
 }
 
+// Whether the console has gone, with all that it started.
+pub fn Session.has_ended(self) -> Bool { Exec.has_ended(@child) }
+
 // Returns the threads of the console and of all that it has started.
 pub fn Session.threads(self) -> List<Thread> {
-  if @keeper is some(keeper) and not Exec.has_ended(@child) {
-    procfs.descendants_of(keeper)
-  } else {
-    []
-  }
+  if @keeper is some(keeper) and not @has_ended() { procfs.descendants_of(keeper) } else { [] }
 }
 
 // Picks the living threads of the console's first process.
@@ -156,20 +155,16 @@ pub fn Session.thaw(edit self) {
   while @frozen.pop() is some(process) { signal(process, :cont) }
 }
 
-// Drops the line, as when an operator closes their window, and kills a console that stays on.
+// Drops the line, as when an operator closes their window.
 //
 // Linux ends the input first, and only then sends SIGHUP to the console, and if that dies, to its
 // foreground job. So they're frozen meanwhile, or each would race with its signal.
-pub fn Session.hang_up(take self, patience: Duration) {
+pub fn Session.hang_up(edit self, patience: Duration) {
   @freeze(patience)
   Net.close(@terminal)
   if @frozen.has(@console) { signal(@console, :cont) }
   _ = wait_until(patience, () => @own(@threads()).all(thread => thread.state is :asleep))
   @thaw()
-  if tasks.limit_waits(patience, () => exec.wait_for_end(@child)) is :timed_out {
-    @freeze(patience)
-    @kill()
-  }
 }
 
 // A frozen session does nothing more.

@@ -34,10 +34,7 @@ pub Sessions is Consoles {
   }
 
   fn settle(edit self, operator: Operator) -> Reply {
-    started = Clock.monotonic()
-    rest = poll(@patience - @lines[operator].time_used, () => @find_rest(operator))
-      else @give_up(operator)
-    @lines[operator].time_used += Clock.monotonic() - started
+    rest = @await_rest(operator)
     Reply { output: @session(operator).take_output(), rest }
   }
 
@@ -54,20 +51,40 @@ pub Sessions is Consoles {
   }
 
   fn hang_up(edit self, operator: Operator) {
-    session = @lines[operator].session.take() else panic("a session ends only once")
-    session.hang_up(@patience)
+    started = Clock.monotonic()
+    @session(operator).hang_up(@patience)
+    @lines[operator].time_used = Clock.monotonic() - started
+  }
+
+  fn see_off(edit self, operator: Operator) -> List<Operator>? {
+    if not @session(operator).has_ended() and @await_rest(operator) is :blocked(holders) {
+      return holders
+    }
+
+    @session(operator).freeze(@patience)
+    @lines[operator].close()
+    none
   }
 }
 
 // Kills the consoles that are still open, and returns once their processes are gone.
 pub fn Sessions.close(take self) {
-  for edit line in @lines {
-    if line.session.take() is some(session) { session.kill() }
-  }
+  for edit line in @lines { line.close() }
+}
+
+fn Line.close(edit self) {
+  if @session.take() is some(session) { session.kill() }
 }
 
 fn Sessions.session(self, operator: Operator) -> edit Session {
   @lines[operator].session else panic("a session that has gone isn't used")
+}
+
+fn Sessions.await_rest(edit self, operator: Operator) -> Rest {
+  started = Clock.monotonic()
+  rest = poll(@patience - @lines[operator].time_used, () => @find_rest(operator))
+  @lines[operator].time_used += Clock.monotonic() - started
+  rest else @give_up(operator)
 }
 
 fn Sessions.find_rest(edit self, operator: Operator) -> Rest? {

@@ -1,7 +1,7 @@
 // Plays the scripts once, in one order.
 import error
 import system
-import ./consoles { Consoles }
+import ./consoles { Consoles, Rest }
 import ./course { Course, Move }
 import ./schedule { Operator, Schedule }
 import ./script { Script, sizes_of }
@@ -69,8 +69,7 @@ pub fn play<C: Consoles>(edit consoles: C, scripts: [Script], prefix: [Operator]
     moves.push(Move { operator, ready })
   }
 
-  // Nobody is left to free a session that's still blocked.
-  endings = room.seats.map(seat => if seat.state is :ended(ending) { ending } else { :deadlocked })
+  endings = List.filled_by(scripts.size, operator => room.ending_of(operator))
   for operator in copy room.waiting { room.note(operator, :ended(:deadlocked)) }
   Trial { moves, events: room.events, endings }
 }
@@ -93,7 +92,9 @@ type Room {
   waiting: List<Operator> = [],  // The blocked sessions, with the longest wait first.
   events: List<Event> = [],
 }
-  claim every waiter in @waiting { waiter < @seats.size and @seats[waiter].state is :blocked }
+  claim every waiter in @waiting {
+    waiter < @seats.size and @seats[waiter].state is :blocked | :ended(_)
+  }
   claim @waiting.is_empty() or has_wait(@events)
 
 spec fn Room.is_ready(self, operator: Operator) -> Bool {
@@ -160,24 +161,42 @@ fn Room.type_step<C: Consoles>(edit self, edit consoles: C, operator: Operator) 
   @watch(edit consoles, operator)
 }
 
+// Follows a session that has been set going, until it comes to rest or has gone.
 fn Room.watch<C: Consoles>(edit self, edit consoles: C, operator: Operator) {
   claim @is_at_same_step(old self) and @differs_only_for(old self, operator)
 
-  reply = consoles.settle(operator)
-  @note(operator, :said(reply.output))
-  if reply.rest is :blocked(holders) {
-    @note(operator, :blocked(holders))
-    @waiting.push_unique(operator)
-  } else {
-    @waiting.retain(waiter => waiter != operator)
-  }
-
-  @seats[operator].come_to_rest(reply.rest)
-  if @seats[operator].state is :ended(ending) {
+  if @seats[operator].state is not :ended(_) {
+    reply = consoles.settle(operator)
+    @note(operator, :said(reply.output))
+    @come_to_rest(operator, reply.rest)
+    :ended(ending) = @seats[operator].state else return
     consoles.hang_up(operator)
     @note(operator, :ended(ending))
   }
+
+  match consoles.see_off(operator) {
+    some(holders) => @join_queue(operator, holders)
+    none => @leave_queue(operator)
+  }
 }
+
+fn Room.come_to_rest(edit self, operator: Operator, rest: Rest) {
+  claim @is_at_same_step(old self) and @differs_only_for(old self, operator)
+
+  if rest is not :blocked(_) { @leave_queue(operator) }
+  @seats[operator].come_to_rest(rest)
+  if rest is :blocked(holders) { @join_queue(operator, holders) }
+}
+
+// A session that's blocked again keeps its place.
+fn Room.join_queue(edit self, operator: Operator, holders: [Operator]) {
+  proved require operator < @seats.size and @seats[operator].state is :blocked | :ended(_)
+
+  @note(operator, :blocked(holders))
+  @waiting.push_unique(operator)
+}
+
+fn Room.leave_queue(edit self, operator: Operator) { @waiting.retain(waiter => waiter != operator) }
 
 // A session that wakes may free one that's ahead of it, so each wake starts again from the front.
 fn Room.wake_waiters<C: Consoles>(edit self, edit consoles: C) {
@@ -198,6 +217,13 @@ fn Room.wake_waiters<C: Consoles>(edit self, edit consoles: C) {
       place = 0
     }
   }
+}
+
+// Once the steps are over, nobody is left to free a session that's still blocked.
+fn Room.ending_of(self, operator: Operator) -> Ending {
+  if @waiting.has(operator) { return :deadlocked }
+  :ended(ending) = @seats[operator].state else panic("a session that isn't blocked has ended")
+  ending
 }
 
 fn Room.note(edit self, operator: Operator, take happening: Happening) {
