@@ -40,3 +40,7 @@ for wait in 'select([fd], [], [], seconds)' \
   expect_exit 0 "$PROGRAM" replay --exchange ./python-exchange cy:1 cy
   expect_text out 'cy | hello cy'
 done
+
+# A pause is still a pause if it's made of many short waits.
+steps bob "say('90 -> '); fd = os.pipe()[0]; [select([fd], [], [], 0.0002) for _ in range(2000)]; lockf(book, LOCK_EX)" pass
+expect_bob_blocked ./python-exchange
