@@ -44,3 +44,18 @@ done
 # A pause is still a pause if it's made of many short waits.
 steps bob "say('90 -> '); fd = os.pipe()[0]; [select([fd], [], [], 0.0002) for _ in range(2000)]; lockf(book, LOCK_EX)" pass
 expect_bob_blocked ./python-exchange
+
+# However often each of those calls times out, what counts is whether it's for the terminal.
+for wait in 'select([fd], [], [], seconds)[0]' 'p.poll(seconds * 1000)' 'e.poll(seconds)'; do
+  watch='p = poll(); p.register(fd, POLLIN); e = epoll(); e.register(fd, EPOLLIN)'
+  for pace in '[0.0002] * 500' '[0.001] * 200' '[0.005] * 40' '[0.0001 * 2**n for n in range(6)] * 30'; do
+    steps bob "say('90 -> '); fd = os.pipe()[0]; $watch; [$wait for seconds in $pace]; lockf(book, LOCK_EX)" pass
+    expect_bob_blocked ./python-exchange
+  done
+
+  for seconds in 0.005 0.1; do
+    steps cy "say('name> '); fd = 0; $watch; any($wait for seconds in [$seconds] * 9999); print('hello', input())" cy
+    expect_exit 0 "$PROGRAM" replay --exchange ./python-exchange cy:1 cy
+    expect_text out 'cy | hello cy'
+  done
+done
