@@ -38,6 +38,6 @@ pub fn retry<T: Owned>(look: fn() -> T fails io.Error | error.Error) -> T {
   }
 }
 
-fn sleep(pause: Duration) {
+pub fn sleep(pause: Duration) {
   if tasks.sleep(pause) is not :woke { fail error.other("interrupted") }
 }

@@ -97,6 +97,8 @@ fn read_thread(process: Int, id: Int) -> Thread {
   parse_status(process, id, read("/proc/{process}/task/{id}/status"))
 }
 
+pub fn Thread.look_again(self) -> Thread { read_thread(@process, @id) }
+
 // Whether none of a process's own threads can run.
 pub fn has_stopped(process: Int) -> Bool {
   if not io.exists("/proc/{process}") { return true }

@@ -12,6 +12,7 @@ import ./procfs { LockWait, Processor, Sleeper, Thread }
 const prompt_end = "> "
 const pause_after_nudge = 50us
 const max_looks_after_nudge = 100
+const nudges_in_a_run = 3
 
 pub type Session {
   child: exec.Child,
@@ -85,18 +86,35 @@ pub fn Session.look(edit self, processor: Processor) -> Activity {
 
 // Tells a prompt from a pause after output that only looks like one. /proc doesn't list the files
 // that a poll or a select waits for, so this nudges the terminal and sees who stirs.
+//
+// A thread may also stir because its own timer fired. But a timer that keeps up with a run of
+// nudges won't then lie still for as long, and fire again just at the next.
 fn Session.awaits_terminal(self, sleepers: [Sleeper], processor: Processor) -> Bool {
-  if not sleepers.any(sleeper => sleeper.call is :input(_, _)) or not @nudge() { return false }
+  var readers = @stirred_by_nudge(sleepers, processor)
+  started = Clock.monotonic()
+  for _ in 0..nudges_in_a_run { readers = @stirred_by_nudge(readers, processor) }
+  if readers.is_empty() { return false }
+
+  polling.sleep(Clock.monotonic() - started)
+  readers.retain(reader => reader.thread.look_again() == reader.thread)
+  not @stirred_by_nudge(readers, processor).is_empty()
+}
+
+// Returns those that woke and went back to waiting for input, or nobody if anything else happened.
+fn Session.stirred_by_nudge(self, sleepers: [Sleeper], processor: Processor) -> List<Sleeper> {
+  if not sleepers.any(sleeper => sleeper.call is :input(_, _)) or not @nudge() { return [] }
   for _ in 0..max_looks_after_nudge {
-    threads = @threads()
+    threads = sleepers.map(sleeper => sleeper.thread.look_again())
     if procfs.is_asleep(threads) {
-      return procfs.only_readers_stirred(sleepers, procfs.sleepers_in(threads, processor))
+      after = procfs.sleepers_in(threads, processor)
+      if not procfs.only_readers_stirred(sleepers, after) { break }
+      return after.filter(sleeper => not sleepers.has(sleeper))
     }
 
-    if tasks.sleep(pause_after_nudge) is not :woke { break }
+    polling.sleep(pause_after_nudge)
   }
 
-  false
+  []
 }
 
 // Sets the terminal's modes to what they are. Linux then wakes each thread that's waiting for it,
