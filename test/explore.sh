@@ -59,6 +59,11 @@ explore 0 ann bob
 explore 1 --replies ann bob
 expect_text out 'Anomaly 1, from 1 schedule. Simplest: ann:1,bob:1,ann:1'
 
+# A reply is the same even if a wait came in the middle of a character.
+steps ann 'flock 9' 'flock -u 9'
+steps bob 'printf "\303"; flock 9; printf "\251\n"'
+explore 0 --replies ann bob
+
 # No trial sees a file from an earlier one, and the terminals get each order of steps just once.
 for name in a b c; do
   steps $name "printf $name >> state; printf $name >> $PWD/log" \
