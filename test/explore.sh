@@ -64,6 +64,13 @@ steps ann 'flock 9' 'flock -u 9'
 steps bob 'printf "\303"; flock 9; printf "\251\n"'
 explore 0 --replies ann bob
 
+# That's so wherever the bytes are cut, whether or not they're UTF-8.
+printf '\342\202\254\360\237\223\210\342\202\377' > bytes
+for cut in 1 2 3 4 5 6 7 8 9; do
+  steps bob "head -c $cut $PWD/bytes; flock 9; tail -c +$((cut + 1)) $PWD/bytes"
+  explore 0 --replies ann bob
+done
+
 # No trial sees a file from an earlier one, and the terminals get each order of steps just once.
 for name in a b c; do
   steps $name "printf $name >> state; printf $name >> $PWD/log" \
