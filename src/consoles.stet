@@ -11,7 +11,8 @@ pub type Rest =
   | killed(signal: Int)
   | silent  // It did none of those in the time allowed.
 
-pub data Reply { output: Text, rest: Rest }
+// The output needn't be UTF-8, and may end in the middle of a character.
+pub data Reply { output: List<u8>, rest: Rest }
 
 pub trait Consoles {
   // Starts the next operator's console.

@@ -122,7 +122,7 @@ fn Exploration.record(edit self, plan: Plan, run: Run) {
   @search.record(plan, played.moves)
   @tally.record(played.moves, plan.start.size)
 
-  replies = if @compares_replies { replies_in(played) } else { List<Text>() }
+  replies = if @compares_replies { replies_in(played) } else { List<List<u8>>() }
   outcome = Outcome { final_state: run.final_state, endings: played.endings, replies }
   example = Example { schedule: played.schedule(), events: played.events }
   proof course.serial_means_uninterrupted(played.moves, example.schedule)
@@ -130,10 +130,10 @@ fn Exploration.record(edit self, plan: Plan, run: Run) {
   for blocking in blockings_in(played) { @blockings.increment(blocking) }
 }
 
-fn replies_in(played: Trial) -> List<Text> {
-  var replies = List.filled(played.endings.size, Text())
+fn replies_in(played: Trial) -> List<List<u8>> {
+  var replies = List.filled(played.endings.size, List<u8>())
   for event in played.events {
-    if event.happening is :said(output) { replies[event.operator].add(output) }
+    if event.happening is :said(output) { replies[event.operator].extend(output) }
   }
 
   replies

@@ -53,7 +53,7 @@ pub Model is Consoles {
   }
 
   fn settle(edit self, operator: Operator) -> Reply {
-    Reply { output: "", rest: @desks[operator].rest }
+    Reply { output: [], rest: @desks[operator].rest }
   }
 
   fn wake(edit self, operator: Operator) -> Bool {

@@ -4,7 +4,7 @@ import ./seat { Ending }
 import ./trial { Event }
 
 // `replies` has all that each console printed, or is empty if that isn't being compared.
-pub data Outcome { final_state: Text, endings: List<Ending>, replies: List<Text> }
+pub data Outcome { final_state: Text, endings: List<Ending>, replies: List<List<u8>> }
 
 // One trial that had an outcome.
 pub data Example { schedule: Schedule, events: List<Event> }

@@ -3,7 +3,6 @@ import error
 import exec
 import io
 import net
-import system
 import tasks
 import unix
 import ./polling { retry, wait_until }
@@ -145,10 +144,9 @@ pub fn Session.kill_leftovers(edit self, patience: Duration) -> Bool {
   true
 }
 
-// Returns what it has printed since the last call. Bytes that aren't UTF-8 are kept apart, since
-// replies may be compared.
-pub fn Session.take_output(edit self) -> Text {
-  output = system.decode_file_name(@answer[@reported..])
+// Returns what it has printed since the last call.
+pub fn Session.take_output(edit self) -> List<u8> {
+  output = copy @answer[@reported..]
   @reported = @answer.size
   output
 }

@@ -9,12 +9,12 @@ pub fn lines(events: [Event], scripts: [Script]) -> List<Text> {
   var told = List<Text>()
 
   // A prompt is held back, to be shown with what's typed at it.
-  var unfinished = List.filled(scripts.size, Text())
+  var unfinished = List.filled(scripts.size, List<u8>())
   for event in events {
     edit screen = unfinished[event.operator]
     match event.happening {
-      :said(output) => screen.add(output)
-      :typed(step) => screen.add("{step}\n")
+      :said(output) => screen.extend(output)
+      :typed(step) => screen.extend("{step}\n")
       :blocked(holders) =>
         remark(edit screen, "blocked by {holders.map(at => scripts[at].name).join(" and ")}")
       :woken => remark(edit screen, "woken")
@@ -24,16 +24,19 @@ pub fn lines(events: [Event], scripts: [Script]) -> List<Text> {
 
     (whole, some(rest)) = screen.cut_last('\n') else continue
     name = scripts[event.operator].name.pad_end(width)
-    for line in whole.split('\n') { told.push("{name} | {printable(line)}".trim_end()) }
+    for line in whole.utf8_lossy().split('\n') {
+      told.push("{name} | {printable(line)}".trim_end())
+    }
+
     screen = copy rest
   }
 
   told
 }
 
-fn remark(edit screen: Text, text: Str) {
-  if not screen.is_empty() { screen.add("\n") }
-  screen.add("[{text}]\n")
+fn remark(edit screen: List<u8>, text: Str) {
+  if not screen.is_empty() { screen.extend("\n") }
+  screen.extend("[{text}]\n")
 }
 
 pub fn describe(ending: Ending) -> Text {
@@ -55,13 +58,13 @@ pub fn printable(line: Str) -> Text {
 test "a prompt is shown with its step, and a remark has a line of its own" {
   scripts = ["ann", "bo"].map(name => Script { name, steps: ["go"] })
   events = [
-    Event { operator: 0, happening: :said("Hello\r\nready> ") },
-    Event { operator: 1, happening: :said("ready> ") },
+    Event { operator: 0, happening: :said("Hello\r\nready> ".bytes) },
+    Event { operator: 1, happening: :said("ready> ".bytes) },
     Event { operator: 1, happening: :typed("go") },
-    Event { operator: 1, happening: :said("\u{1b}[2Jwait") },
+    Event { operator: 1, happening: :said("\u{1b}[2Jwait".bytes) },
     Event { operator: 1, happening: :blocked([0]) },
     Event { operator: 0, happening: :typed("go") },
-    Event { operator: 0, happening: :said("ready> ") },
+    Event { operator: 0, happening: :said("ready> ".bytes) },
     Event { operator: 0, happening: :ended(:finished) },
     Event { operator: 1, happening: :woken },
     Event { operator: 1, happening: :ended(:exited(3, 1)) },

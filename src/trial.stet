@@ -7,7 +7,12 @@ import ./schedule { Operator, Schedule }
 import ./script { Script, sizes_of }
 import ./seat { Ending, Seat }
 
-pub type Happening = typed(Text) | said(Text) | blocked(by: List<Operator>) | woken | ended(Ending)
+pub type Happening =
+  | typed(Text)
+  | said(List<u8>)
+  | blocked(by: List<Operator>)
+  | woken
+  | ended(Ending)
 
 pub data Event { operator: Operator, happening: Happening }
 pub data Trial { moves: Course, events: List<Event>, endings: List<Ending> }
@@ -140,7 +145,7 @@ fn Room.open<C: Consoles>(edit self, edit consoles: C, operator: Operator) {
   consoles.open()
   reply = consoles.settle(operator)
   if reply.rest is not :prompt {
-    printed = system.unquoted_line(reply.output.last_bytes(200).trim())
+    printed = system.unquoted_line(reply.output.utf8_lossy().last_bytes(200).trim())
     fail error.other("console {operator + 1} didn't open at a prompt. It printed: {printed}")
   }
 
