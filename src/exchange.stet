@@ -24,6 +24,7 @@ pub fn Exchange.new(take program: Command, scratch: Path, patience: Duration) ->
 // Plays one trial on a fresh exchange.
 pub fn Exchange.run(edit self, scripts: [Script], prefix: [Operator]) -> Run {
   claim if succeeds { result.trial.is_play_of(scripts, prefix.size) }
+  claim before Sessions.new(_, _) { Exchange.reset returned _ }
 
   @reset()
   var sessions = Sessions.new("{@program} console {any_argument(@folder)}", @patience)

@@ -118,6 +118,11 @@ fn Exploration.record(edit self, plan: Plan, run: Run) {
 
   claim @tally.tried == old @tally.tried + 1 and @budget == old @budget
 
+  // No trial is counted without its outcome being judged.
+  claim any Outcomes.record(_, noted, _, _) returned _ {
+    noted.final_state == run.final_state and noted.endings == run.trial.endings
+  }
+
   played = run.trial
   @search.record(plan, played.moves)
   @tally.record(played.moves, plan.start.size)

@@ -187,6 +187,7 @@ fn Room.watch<C: Consoles>(edit self, edit consoles: C, operator: Operator) {
 
 fn Room.come_to_rest(edit self, operator: Operator, rest: Rest) {
   claim @is_at_same_step(old self) and @differs_only_for(old self, operator)
+  claim if @is_ready(operator) { rest is :prompt }
 
   if rest is not :blocked(_) { @leave_queue(operator) }
   @seats[operator].come_to_rest(rest)
