@@ -5,6 +5,10 @@ SPEC.md is a brief, so these were decided here.
 - **What is an outcome?** The exchange's final state, and how each session ended. What the operators were told counts only with `--replies`, since a preview that's merely out of date would otherwise be reported in nearly every schedule.
 - **What is a step?** One line of a script, with its Enter. A terminal hands a console whole lines, so single keys have no order that it could see. Races inside one step aren't explored.
 - **What is a prompt?** Output that ends in `> `, from a console that's then waiting for its terminal. One that listens all the time, and pauses in a step after such output, is taken to be at a prompt. It may then get its next line early, and hold it while it's blocked. Ruling that out would take a prompt that nothing else looks like.
+- **Which waits count as being blocked?** Only those in the kernel, for an flock or fcntl lock. A console that sleeps and tries again, as SQLite does, gives no prompt, which is reported as an anomaly. The alternative is to take any silent session for blocked, which would hide real hangs, and wouldn't say who was in its way.
+- **May a console back out of a deadlock?** No, every cycle of waits is reported, even if a timeout or EDEADLK would have broken it. The alternative is to let the cycle run for `--patience`, and then who backs out depends on timing.
+- **Is an anomaly played again before it's reported?** No, so an exchange that puts a time or a process id in its state gets false anomalies. The alternative is to replay each, outside the budget, and stop if it comes out differently.
+- **How long does a console's daemon get to end?** All of `--patience`, since it may be saving. Killing it at once would be much faster for one that never ends, but would make outcomes depend on timing.
 - **When does a session open?** All of them open before the first step, in a serial run too. So a console that misbehaves merely because another is open does so in the serial runs as well, and isn't reported.
 - **What is the simplest schedule?** The one with the fewest turns, where a turn is a stretch of one operator's steps, and then the fewest steps. Of equals, the first found is kept.
 
@@ -18,7 +22,8 @@ SPEC.md is a brief, so these were decided here.
 7. The schedule that I'm shown for an outcome is the simplest that was found, and replaying it gives that outcome.
 
 ## Other rules that a user would notice
-- A session is hung up as soon as its last step is answered, which frees its locks. A console that stays on is killed after `--patience`.
+- A session is hung up as soon as its last step is answered, which frees its locks. Whatever stays on is killed after `--patience`. It can still be blocked, woken or deadlocked on its way out, but what it prints then is lost.
+- A console's output is read at about 1.5 MB a second, and that time counts toward `--patience`.
 - States and replies are compared byte for byte, though a byte that isn't UTF-8 is shown as U+FFFD.
 - A session that gives no prompt in time is hung up too, and the others go on. That ending is part of the outcome.
 - Blocked sessions are woken one at a time, with the longest wait first, and only when there's a change in who is in their way. A lock on other bytes of the file isn't in the way, and nor is a reader's in a reader's.
@@ -27,5 +32,5 @@ SPEC.md is a brief, so these were decided here.
 - The search stops with code 2, and reports what it has, if a serial run is blocked or gives no prompt, if a console doesn't open at a prompt, or if the start of a schedule is played again and the sessions that are ready for each step aren't the same as before.
 - A blank line in a script presses Enter. A script is refused if it's empty, or has a control character (even a tab) or a line of over 4,095 bytes.
 - An operator's name is the file's name up to its first dot, with `_` for a space, a comma or a colon. A repeated name gets -2, -3 and so on.
-- `replay` takes the start of a schedule too. After it, each operator goes on for as long as they can.
+- `replay` takes the start of a schedule too. After it, each operator goes on for as long as they can. A schedule that begins with `-` needs `--` before it.
 - A console's terminal is 80 by 24, has TERM=dumb, and doesn't echo.

@@ -45,7 +45,7 @@ These two find a deadlock, and play one schedule:
 |-|-|
 | `--budget N` | The most trials that `explore` runs, 1,000 by default. The serial runs come first, and then the schedules with the fewest interruptions |
 | `--replies` | Has `explore` compare all that each console printed, as well as the final state and how each session ended |
-| `--patience TIME` | How long a console may take over a step, not counting time spent blocked. 10s by default |
+| `--patience TIME` | How long a console may take over a step, or to end, not counting time spent blocked. 10s by default |
 | `--exchange PROGRAM` | Tests this program in place of the toy |
 
 `explore` exits with 0 if it found no anomaly, 1 if it found some, and 2 if it couldn't go on. After Ctrl-C it reports what it has.
@@ -64,11 +64,14 @@ Any program can take its place if it keeps all its state in a folder, and has th
 | `PROGRAM console FOLDER` | Talks on a terminal, and whenever it wants a line, prints a prompt that ends in `> ` and waits for that terminal |
 | `PROGRAM show FOLDER` | Prints the state, with nothing that varies by itself, such as the time |
 
-Output that ends in `> ` is a *prompt* only if the console is asleep, and one of its threads is waiting for the terminal. So a pause after `90 -> ` isn't one. But a console that listens even in the middle of a step, as an event loop may, looks just the same in a pause, so it mustn't pause after such output.
+Output that ends in `> ` is a *prompt* only if the console is asleep, and one of its threads is waiting for the terminal. So a pause after `90 -> ` isn't one. The tester finds that thread by nudging the terminal several times, so one whose timer fired at just those moments could pass for it, though that's very unlikely. And a console that listens even in the middle of a step, as an event loop may, looks just the same in a pause, so it mustn't pause after such output.
 
-A session is *blocked* when /proc shows one of its processes waiting for an flock or fcntl lock that another session holds. Each such process is stopped until the lock changes hands, so only one console runs at a time, and a schedule repeats exactly. This has two costs:
-- A console that waits for a lock or a line in some other way, as by sleeping and trying again, is reported as giving no prompt in time.
-- A stopped process can't time out, or be rescued by the kernel's check for fcntl deadlocks. So every cycle of waits is reported as a deadlock, even if the console would have backed out of it.
+A session is its console and every process that it starts, even a daemon, so consoles can't share one. It's *blocked* when /proc shows one of those processes waiting for an flock or fcntl lock that another session holds. They're all stopped until the lock changes hands, so only one console runs at a time, and a schedule repeats. This has three costs:
+- A console that waits for a lock or a line in some other way is reported as giving no prompt in time. SQLite's busy timeout is like that, since it sleeps and tries again.
+- A stopped process can't be rescued by a timeout, or by the kernel's check for fcntl deadlocks. So every cycle of waits is reported as a deadlock, even if the console would have backed out of it.
+- The clock runs on meanwhile. So a wait with a short limit, such as `flock -w 1`, may time out as it's woken, depending on how long the others took.
+
+After its last step, a session is hung up: it gets SIGHUP, and then the end of its input. So a console that saves as it ends has to survive SIGHUP, or have a last step such as `quit`. What it has started gets `--patience` to end, so a process that never does costs that long in every trial.
 
 ## What's proved, and what's tested
 Proved:
@@ -76,10 +79,12 @@ Proved:
 - The total is the number of ways to interleave the scripts. The untried count is the number of those that begin in a way that the search has yet to play, and every other schedule has been tried or shown to be impossible. So "0 untried" means that every possible schedule was tried.
 - A trial is marked as serial exactly when each operator's steps came all together, and nobody was blocked in a trial with that mark. Every possible serial run is played before any other, so there's no anomaly until they're all done.
 - Each outcome that's recorded keeps a schedule with the fewest turns, and then steps, of those recorded for it. The anomalies are exactly the recorded outcomes that no serial trial had, with the simplest first.
-- A step is taken from a script only if its session was last seen at a prompt, and it's always the next step.
+- Each trial that's counted has its final state and its endings recorded as an outcome.
+- A step is taken from a script only if its session was last noted as being at a prompt, and it's always the next step.
+- A trial's sessions are set up only after its reset has succeeded. What a reset does is checked at run time, as below.
 
 Where the proofs stop:
-- What's "possible" goes by which sessions the trials found ready for each step. That's right if the exchange repeats itself, and if prompts, waits and wakes were seen rightly. Seeing those, and typing a step, are only tested.
+- What's "possible" goes by which sessions the trials found ready for each step. That's right if the exchange repeats itself, and if prompts, waits and wakes were seen rightly. Seeing those, noting them for the right session, and typing a step, are only tested.
 - Making an outcome from what the exchange printed, and printing the report and its numbers, are only tested.
 
 Checked at run time, where a failure stops the search:
@@ -88,4 +93,4 @@ Checked at run time, where a failure stops the search:
 
 Tested:
 - On a model exchange, against a plain list of every interleaving: each possible schedule is tried, with the fewest interruptions first, the counts and the anomalies are right, and replaying an anomaly's schedule tells the same story.
-- On real terminals: blocked, slow, silent, crashed and deadlocked sessions, pauses that look like prompts, locks on parts of a file, several waits in one session, `--patience`, saving after a hang-up, output that isn't UTF-8, replaying a finding, getting the same report twice, and leaving no process behind. Those have only been run on x86-64, as root.
+- On real terminals: blocked, slow, silent, crashed and deadlocked sessions, pauses that look like prompts, locks on parts of a file, several waits in one session, work in threads, children, jobs, orphans and daemons, `--patience`, saving and waiting after a hang-up, output that isn't UTF-8, replaying a finding, getting the same report twice, and leaving no process behind. Those have only been run on x86-64, as root.
