@@ -21,6 +21,9 @@ refuse_text() {
   if grep -qF -- "$2" "$1"; then echo "didn't expect '$2' in $1: $(cat "$1")"; exit 1; fi
 }
 
+# Checks all of the file out against standard input.
+expect_output() { diff - out; }
+
 # Checks the final state of the replay in the file out, whose lines are the arguments.
 expect_state() {
   if [ "$(sed '1,/^Final state:$/d; s/^  //' out)" != "$(printf '%s\n' "$@")" ]; then
@@ -46,7 +49,7 @@ case $1 in
   show) cat state ;;
   console)
     exec 8> lock8 9> lock9
-    while printf 'sh> ' && IFS= read -r step; do eval "$step"; done ;;
+    while printf %s "${CONSOLE_PROMPT:-sh> }" && IFS= read -r step; do eval "$step"; done ;;
 esac
 END
 chmod +x shell-exchange
