@@ -39,3 +39,31 @@ ann | Sure? [y/n] y
 Final state:
   y
 END
+
+# Whatever a console prints before it listens, it gets a line just if that ends in a named prompt.
+CONSOLE_PROMPT='desk> '
+listen_after() {
+  steps ann "printf -- '$1'; read -r -t $2 line && echo heard >> state" 'echo ran >> state'
+  replay --prompt 'desk> ' --prompt '--More--' --prompt '[y/n]*' --prompt 'é: ' \
+    --prompt "$(printf '\377?')" --prompt "$(printf 'ok\n#')" ann:2 ann
+}
+
+for output in 'my desk> ' '--More--' 'Sure? [y/n]*' 'caf\303\251: ' '\377?' 'ok\n#'; do
+  listen_after "$output" 600
+  expect_state heard
+done
+
+for output in '' '> ' 'esk> ' 'desk>' 'desk>  ' 'DESK> ' 'desk> \n' 'desk> 90 -> ' y '\251: ' \
+  '\376?' '\357\277\275?' 'ok\r\n#'; do
+  listen_after "$output" 0.2
+  expect_state ran
+done
+
+# A named prompt is one only if the console then waits for its terminal.
+steps ann 'printf "desk> "; sleep 0.2; read -t 0 && echo early >> state' 'echo ran >> state'
+replay --prompt 'desk> ' ann:2 ann
+expect_state ran
+
+# The first step waits for one too.
+expect_exit 2 "$PROGRAM" replay --exchange ./shell-exchange --patience 2s --prompt '$ ' ann:1 ann
+expect_text err "console 1 didn't open at a prompt"
