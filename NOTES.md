@@ -4,7 +4,6 @@
 SPEC.md is a brief, so these were decided here.
 - **What is an outcome?** The exchange's final state, and how each session ended. What the operators were told counts only with `--replies`, since a preview that's merely out of date would otherwise be reported in nearly every schedule.
 - **What is a step?** One line of a script, with its Enter. A terminal hands a console whole lines, so single keys have no order that it could see. Races inside one step aren't explored.
-- **What is a prompt?** Output that ends in `> `, from a console that's then waiting for its terminal. One that listens all the time, and pauses in a step after such output, is taken to be at a prompt. It may then get its next line early, and hold it while it's blocked. Ruling that out would take a prompt that nothing else looks like.
 - **Which waits count as being blocked?** Only those in the kernel, for an flock or fcntl lock. A console that sleeps and tries again, as SQLite does, gives no prompt, which is reported as an anomaly. The alternative is to take any silent session for blocked, which would hide real hangs, and wouldn't say who was in its way.
 - **May a console back out of a deadlock?** No, every cycle of waits is reported, even if a timeout or EDEADLK would have broken it. The alternative is to let the cycle run for `--patience`, and then who backs out depends on timing.
 - **Is an anomaly played again before it's reported?** No, so an exchange that puts a time or a process id in its state gets false anomalies. The alternative is to replay each, outside the budget, and stop if it comes out differently.
@@ -20,6 +19,7 @@ SPEC.md is a brief, so these were decided here.
 5. Every trial starts from the same clean state.
 6. An outcome is reported exactly when some trial had it and no serial run did.
 7. The schedule that I'm shown for an outcome is the simplest that was found, and replaying it gives that outcome.
+8. When I name my prompts, nothing is typed into my session except at one of them.
 
 ## Other rules that a user would notice
 - A session is hung up as soon as its last step is answered, which frees its locks. Whatever stays on is killed after `--patience`. It can still be blocked, woken or deadlocked on its way out, but what it prints then is lost.

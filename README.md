@@ -46,6 +46,7 @@ These two find a deadlock, and play one schedule:
 | `--budget N` | The most trials that `explore` runs, 1,000 by default. The serial runs come first, and then the schedules with the fewest interruptions |
 | `--replies` | Has `explore` compare all that each console printed, as well as the final state and how each session ended |
 | `--patience TIME` | How long a console may take over a step, or to end, not counting time spent blocked. 10s by default |
+| `--prompt TEXT` | Names a prompt, in place of `> `. Give it once for each, as in `--prompt 'desk> ' --prompt '[y/n] '`. Output has to end in one of them, byte for byte. TEXT can't be empty |
 | `--exchange PROGRAM` | Tests this program in place of the toy |
 
 `explore` exits with 0 if it found no anomaly, 1 if it found some, and 2 if it couldn't go on. After Ctrl-C it reports what it has.
@@ -61,10 +62,10 @@ Any program can take its place if it keeps all its state in a folder, and has th
 | Command | What it does |
 |-|-|
 | `PROGRAM init FOLDER` | Fills an empty folder with the clean state |
-| `PROGRAM console FOLDER` | Talks on a terminal, and whenever it wants a line, prints a prompt that ends in `> ` and waits for that terminal |
+| `PROGRAM console FOLDER` | Talks on a terminal, and whenever it wants a line, prints a prompt that ends in `> `, or in a `--prompt`, and waits for that terminal |
 | `PROGRAM show FOLDER` | Prints the state, with nothing that varies by itself, such as the time |
 
-Output that ends in `> ` is a *prompt* only if the console is asleep, and one of its threads is waiting for the terminal. So a pause after `90 -> ` isn't one. The tester finds that thread by nudging the terminal several times, so one whose timer fired at just those moments could pass for it, though that's very unlikely. And a console that listens even in the middle of a step, as an event loop may, looks just the same in a pause, so it mustn't pause after such output.
+Output that ends in `> ` is a *prompt* only if the console is asleep, and one of its threads is waiting for the terminal. So a pause after `90 -> ` isn't one. The tester finds that thread by nudging the terminal several times, so one whose timer fired at just those moments could pass for it, though that's very unlikely. And a console that listens even in the middle of a step, as an event loop may, looks just the same in a pause, so it may get its next step early, and have it while it's blocked. The remedy is to name the real prompts with `--prompt`. Only output that ends in one of those then counts, and the console still has to be asleep and waiting for its terminal.
 
 A session is its console and every process that it starts, even a daemon, so consoles can't share one. It's *blocked* when /proc shows one of those processes waiting for an flock or fcntl lock that another session holds. They're all stopped until the lock changes hands, so only one console runs at a time, and a schedule repeats. This has three costs:
 - A console that waits for a lock or a line in some other way is reported as giving no prompt in time. SQLite's busy timeout is like that, since it sleeps and tries again.

@@ -4,6 +4,7 @@ import error
 import exec { any_argument }
 import io
 import system
+import ./prompts { Prompts }
 import ./schedule { Operator }
 import ./script { Script }
 import ./sessions { Sessions }
@@ -13,21 +14,27 @@ pub type Exchange {
   program: Command,
   folder: Path,
   patience: Duration,
+  prompts: Prompts,
   clean_state: Text? = none,  // What `show` printed before the first trial.
 }
 
 // Every trial uses the same path, so that an exchange may print it.
-pub fn Exchange.new(take program: Command, scratch: Path, patience: Duration) -> Exchange {
-  Exchange { program, folder: "{scratch}/exchange", patience }
+pub fn Exchange.new(
+  take program: Command,
+  scratch: Path,
+  patience: Duration,
+  take prompts: Prompts,
+) -> Exchange {
+  Exchange { program, folder: "{scratch}/exchange", patience, prompts }
 }
 
 // Plays one trial on a fresh exchange.
 pub fn Exchange.run(edit self, scripts: [Script], prefix: [Operator]) -> Run {
   claim if succeeds { result.trial.is_play_of(scripts, prefix.size) }
-  claim before Sessions.new(_, _) { Exchange.reset returned _ }
+  claim before Sessions.new(_, _, _) { Exchange.reset returned _ }
 
   @reset()
-  var sessions = Sessions.new("{@program} console {any_argument(@folder)}", @patience)
+  var sessions = Sessions.new("{@program} console {any_argument(@folder)}", @patience, @prompts)
   played = trial.play(edit sessions, scripts, prefix) catch e {
     sessions.close()
     fail e

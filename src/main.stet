@@ -6,6 +6,7 @@ import system
 import tasks
 import ./exchange { Exchange }
 import ./exploration { Exploration }
+import ./prompts { Prompts }
 import ./report
 import ./schedule
 import ./script { Script }
@@ -21,17 +22,20 @@ type Action =
 
 type ScriptFiles = List<cli.File> where it.size > 0, "give a script for each operator"
 type Patience = Duration where it > 0s, "has to be more than 0s"
+type PromptTexts = List<cli.AnyText> where it.all(each => each.text() != ""), "can't be empty"
 
 data Explore {
   budget: Size = 1000,       // the most trials to run, including the serial ones
   replies: Bool,             // also compare what each console printed
   exchange: cli.Setting?,    // test this program in place of the toy exchange
   patience: Patience = 10s,  // how long a console may take over a step
+  prompts: PromptTexts,      // what a prompt ends in, in place of "> "
 }
 
 data Replay {
   exchange: cli.Setting?,    // test this program in place of the toy exchange
   patience: Patience = 10s,  // how long a console may take over a step
+  prompts: PromptTexts,      // what a prompt ends in, in place of "> "
 }
 
 type Toy =
@@ -40,8 +44,8 @@ type Toy =
   | show(folder: cli.File)     // print its state
 
 Action is cli.Cli
-Explore is cli.Cli { exchange as "--exchange PROGRAM" }
-Replay is cli.Cli { exchange as "--exchange PROGRAM" }
+Explore is cli.Cli { exchange as "--exchange PROGRAM", prompts as "--prompt TEXT" }
+Replay is cli.Cli { exchange as "--exchange PROGRAM", prompts as "--prompt TEXT" }
 Toy is cli.Cli
 
 const exit_anomalies: u8 = 1
@@ -65,10 +69,15 @@ fn exchange_program(chosen: cli.Setting?) -> Command {
   if chosen is some(program) { "{program.setting()}" } else { "/proc/self/exe toy" }
 }
 
+fn named_prompts(texts: PromptTexts) -> Prompts {
+  Prompts { named: texts.map(text => system.raw_name_bytes(text.text())) }
+}
+
 fn explore(scripts: List<Script>, options: Explore) -> u8 {
   var explored = Exploration.new(scripts, options.budget, options.replies)
   io.with_temp_folder(scratch => {
-    var exchange = Exchange.new(exchange_program(options.exchange), scratch, options.patience)
+    program = exchange_program(options.exchange)
+    var exchange = Exchange.new(program, scratch, options.patience, named_prompts(options.prompts))
     explored.run((team, prefix) => exchange.run(team, prefix))
   }) catch e {
     // What was found before the search had to stop is still true.
@@ -91,7 +100,8 @@ fn replay(turns: Str, scripts: [Script], options: Replay) -> u8 {
   }
 
   played = io.with_temp_folder(scratch => {
-    var exchange = Exchange.new(exchange_program(options.exchange), scratch, options.patience)
+    program = exchange_program(options.exchange)
+    var exchange = Exchange.new(program, scratch, options.patience, named_prompts(options.prompts))
     exchange.run(scripts, prefix) catch NotReady { operator, step } {
       name = system.unquoted_line(scripts[operator].name)
       fail error.other("{name} can't take step {step}: that session is blocked or has ended")

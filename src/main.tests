@@ -75,3 +75,10 @@ test "bad scripts, schedules and budgets are refused before anything runs" with 
     expect refusal("replay bob:1 ann") == "keystrokes: no operator is called bob\n"
   })
 }
+
+test "an empty prompt is refused" with scenarios {
+  command = each("explore --prompt=", "explore --prompt=a --prompt=", "replay --prompt= ann:1")
+  scenarios.run(main, autostart: false, files: [("ann", "halt ACME\n".bytes)], () => {
+    expect refusal("{command} ann").contains("--prompt: can't be empty")
+  })
+}

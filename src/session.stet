@@ -7,8 +7,8 @@ import tasks
 import unix
 import ./polling { retry, wait_until }
 import ./procfs { LockWait, Processor, Sleeper, Thread }
+import ./prompts { Prompts }
 
-const prompt_end = "> "
 const pause_after_nudge = 50us
 const max_looks_after_nudge = 100
 const nudges_in_a_run = 3
@@ -63,7 +63,7 @@ pub fn Session.send(edit self, line: Str, patience: Duration) {
   }
 }
 
-pub fn Session.look(edit self, processor: Processor) -> Activity {
+pub fn Session.look(edit self, processor: Processor, prompts: Prompts) -> Activity {
   if @has_ended() {
     while @read_output() {}
     return @exit_status()
@@ -79,7 +79,7 @@ pub fn Session.look(edit self, processor: Processor) -> Activity {
   waits = procfs.lock_waits(sleepers)
   if @threads() != threads { return :busy }
   if not waits.is_empty() { return :waiting(waits) }
-  if not @answer.ends_with(prompt_end) or @own(threads).is_empty() { return :busy }
+  if not prompts.recognize(@answer) or @own(threads).is_empty() { return :busy }
   if @awaits_terminal(sleepers, processor) and not @read_output() { :at_prompt } else { :busy }
 }
 

@@ -7,6 +7,7 @@ import error
 import ./consoles { Consoles, Reply, Rest }
 import ./polling { poll, retry }
 import ./procfs { Lock, LockWait, Processor }
+import ./prompts { Prompts }
 import ./schedule { Operator }
 import ./session { Session }
 
@@ -18,11 +19,17 @@ type Line {
   blocks: List<Block> = [],  // One for each thread that another console is holding up.
 }
 
-pub type Sessions { command: Command, patience: Duration, processor: Processor, lines: List<Line> }
+pub type Sessions {
+  command: Command,
+  patience: Duration,
+  prompts: Prompts,
+  processor: Processor,
+  lines: List<Line>,
+}
 
 // `command` starts a console, and `patience` is how long one may take over a step.
-pub fn Sessions.new(take command: Command, patience: Duration) -> Sessions {
-  Sessions { command, patience, processor: Processor.of_this_machine(), lines: [] }
+pub fn Sessions.new(take command: Command, patience: Duration, take prompts: Prompts) -> Sessions {
+  Sessions { command, patience, prompts, processor: Processor.of_this_machine(), lines: [] }
 }
 
 pub Sessions is Consoles {
@@ -88,7 +95,7 @@ fn Sessions.await_rest(edit self, operator: Operator) -> Rest {
 }
 
 fn Sessions.find_rest(edit self, operator: Operator) -> Rest? {
-  match @session(operator).look(@processor) {
+  match @session(operator).look(@processor, @prompts) {
     :busy => none
     :at_prompt => :prompt
     :exited(code) => :exited(code)
