@@ -4,6 +4,7 @@
 SPEC.md is a brief, so these were decided here.
 - **What is an outcome?** The exchange's final state, and how each session ended. What the operators were told counts only with `--replies`, since a preview that's merely out of date would otherwise be reported in nearly every schedule.
 - **What is a step?** One line of a script, with its Enter. A terminal hands a console whole lines, so single keys have no order that it could see. Races inside one step aren't explored.
+- **What if a console leaves a named prompt by itself?** It may time out, or print a notice after the prompt, while others take their steps. By rule 8 its next step then waits `--patience` for a named prompt. If it gives none, or is blocked first, the search stops with code 2, since the schedule counted on its being ready. The alternative is to type anyway, as is done without `--prompt`.
 - **Which waits count as being blocked?** Only those in the kernel, for an flock or fcntl lock. A console that sleeps and tries again, as SQLite does, gives no prompt, which is reported as an anomaly. The alternative is to take any silent session for blocked, which would hide real hangs, and wouldn't say who was in its way.
 - **May a console back out of a deadlock?** No, every cycle of waits is reported, even if a timeout or EDEADLK would have broken it. The alternative is to let the cycle run for `--patience`, and then who backs out depends on timing.
 - **Is an anomaly played again before it's reported?** No, so an exchange that puts a time or a process id in its state gets false anomalies. The alternative is to replay each, outside the budget, and stop if it comes out differently.

@@ -18,9 +18,10 @@ pub type Session {
   console: Int,  // Its first process.
   keeper: Int?,  // The console's parent, which adopts its orphans. None if it ended at once.
   terminal: net.ConnId,
-  answer: List<u8> = [],   // All that it has printed since it was last sent a line.
-  reported: Size = 0,      // How much of that `take_output` has returned.
-  frozen: List<Int> = [],  // The processes that we've stopped, with parents first.
+  answer: List<u8> = [],     // All that it has printed since it was last sent a line.
+  reported: Size = 0,        // How much of that `take_output` has returned.
+  frozen: List<Int> = [],    // The processes that we've stopped, with parents first.
+  ending: Activity? = none,  // Its exit status, which can only be collected once.
 }
 
 // What a console was doing at one moment.
@@ -66,7 +67,9 @@ pub fn Session.send(edit self, line: Str, patience: Duration) {
 pub fn Session.look(edit self, processor: Processor, prompts: Prompts) -> Activity {
   if @has_ended() {
     while @read_output() {}
-    return @exit_status()
+    ending = @ending else @exit_status()
+    @ending = ending
+    return ending
   }
 
   // Reading first lets one look do for a console that has already answered.

@@ -35,6 +35,20 @@ pub fn Sessions.new(take command: Command, patience: Duration, take prompts: Pro
 pub Sessions is Consoles {
   fn open(edit self) { @lines.push(Line { session: Session.open(@command) }) }
 
+  // A console isn't frozen at its prompt, so it may have left it, as when a question times out.
+  // Only named prompts are looked for again.
+  fn confirm_prompt(edit self, operator: Operator) -> List<u8> {
+    if not @prompts.are_named() { return [] }
+    @lines[operator].time_used = 0s
+    if @await_rest(operator) is :blocked(_) | :silent {
+      fail error.other(
+        "console {operator + 1} left its prompt by itself, and didn't come back to one"
+      )
+    }
+
+    @session(operator).take_output()
+  }
+
   fn send(edit self, operator: Operator, line: Str) {
     @lines[operator].time_used = 0s
     @session(operator).send(line, @patience)
