@@ -1,0 +1,53 @@
+#!/bin/sh
+# A session whose patience runs out is blocked by those who have locks on the files that it has open.
+set -eu
+. "$(dirname "$0")/helpers"
+
+replay() { expect_exit 0 "$PROGRAM" replay --exchange ./shell-exchange --patience 1s "$@"; }
+retry='until flock -n 9; do sleep 0.05; done'
+
+steps ann "$retry" 'echo x >> state'
+cp ann bob
+expect_exit 0 "$PROGRAM" explore --exchange ./shell-exchange --patience 1s ann bob
+expect_output <<END
+Serial outcome 1, from 4 schedules. Simplest: ann:2,bob:2
+  x
+  x
+
+ann was blocked by bob in 1 schedule.
+bob was blocked by ann in 1 schedule.
+Schedules: 6 in all, 4 tried, 2 impossible, 0 untried.
+Every outcome matches a serial run.
+END
+
+steps ann 'flock 9' true 'flock -u 9' 'echo ann >> state'
+steps bob "$retry" 'echo bob >> state'
+replay ann:1,bob:1,ann:2,bob:1 ann bob
+expect_output <<END
+ann | sh> flock 9
+bob | sh> $retry
+bob | [blocked by ann]
+ann | sh> true
+ann | sh> flock -u 9
+bob | [woken]
+bob | sh> echo bob >> state
+ann | sh> echo ann >> state
+Final state:
+  bob
+  ann
+END
+
+# A console that hangs is found out once the lock has gone.
+steps ann 'flock 9' 'echo ann >> state'
+steps bob 'sleep 60' 'echo bob >> state'
+replay ann:1,bob:1 ann bob
+expect_output <<END
+ann | sh> flock 9
+bob | sh> sleep 60
+bob | [blocked by ann]
+ann | sh> echo ann >> state
+bob | [woken]
+bob | [gave no prompt in time]
+Final state:
+  ann
+END
