@@ -13,6 +13,13 @@ def log(line):
     with open("state", "a") as state:
         print(line, file=state)
 
+def retry(lock, file, mode=LOCK_EX):
+    while True:
+        try:
+            return lock(file, mode | LOCK_NB)
+        except BlockingIOError:
+            time.sleep(0.02)
+
 def ignore_hang_up():
     import ctypes  # Python's own `signal` works only in the first thread.
     ctypes.CDLL(None).signal(signal.SIGHUP, ctypes.c_void_p(signal.SIG_IGN))

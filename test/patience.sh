@@ -30,3 +30,9 @@ steps ann "flock 9; trap '' HUP; trap 'sleep 600' EXIT"
 steps bob 'flock -n 9 && echo bob >> state'
 replay ann:1 ann bob
 expect_state bob
+
+# A session that was blocked when its patience ran out gets all of it again.
+steps ann 'flock 9' ':'
+steps bob 'until flock -n 9; do sleep 0.05; done; sleep 2; echo bob >> state'
+replay ann:1,bob:1 ann bob
+expect_state bob

@@ -51,3 +51,23 @@ bob | [gave no prompt in time]
 Final state:
   ann
 END
+
+# So a search never passes it, whether or not the holder is waiting for it, or it's in a serial run.
+explore() { expect_exit "$1" "$PROGRAM" explore --exchange ./shell-exchange --patience 1s ann bob; }
+steps bob 'flock 8; flock -n 9 || sleep 60'
+explore 1
+expect_text out 'bob | [gave no prompt in time]'
+steps ann 'flock 9' 'flock 8'
+explore 1
+expect_text out 'bob | [deadlocked]'
+steps bob 'sleep 60'
+explore 2
+expect_text err 'bob gave no prompt in time in the serial run'
+
+# The rule isn't for what's left of a console that has exited, or has been hung up.
+steps ann 'flock 9' :
+steps bob "trap '' HUP; sleep 60 & exit 3"
+steps cy "trap '' HUP; trap 'sleep 60' EXIT"
+replay ann:1,bob:1,cy:1 ann bob cy
+expect_text out 'bob | [exited with code 3]'
+refuse_text out blocked

@@ -1,0 +1,42 @@
+#!/bin/sh
+# A wait that sleeps and tries again tells the same story as one in the kernel.
+set -eu
+. "$(dirname "$0")/helpers"
+make_python_exchange
+
+# In these scripts, `take(FILE)` waits for a lock. The argument says how.
+story() {
+  mkdir -p team
+  for name in ann bob cy; do sed "s/take(\([a-z]*\))/$1/g" $name > team/$name; done
+  expect_exit 0 "$PROGRAM" replay --exchange ./python-exchange --patience 2s "$schedule" team/*
+  grep -v 'py>' out
+}
+
+expect_same_story() {
+  schedule=$2
+  story "$1(\\1, LOCK_EX)" > in-kernel
+  story "retry($1, \\1)" > retried
+  expect_text in-kernel '[blocked by'
+  diff in-kernel retried
+}
+
+for name in ann bob cy; do steps $name 'take(book)' "log('$name')"; done
+expect_same_story flock ann:1,cy:1,bob:1
+
+for SHAPE in thread last-thread child job orphan daemon plain; do
+  export SHAPE
+  expect_same_story lockf ann:1,bob:1
+done
+
+# The waiter stands still until the step that frees it has ended.
+steps ann 'take(book)' 'flock(book, LOCK_UN); time.sleep(0.2); log("ann")' pass
+expect_same_story flock ann:1,bob:1
+
+# It can be part of a deadlock, however the other session waits.
+steps bob 'take(ledger)' 'take(book); log("bob")'
+for wait in 'take(ledger)' 'flock(ledger, LOCK_EX)'; do
+  steps ann 'take(book)' "$wait; log('ann')"
+  steps cy 'log("cy")'
+  expect_same_story flock ann:1,bob:2
+  expect_text retried '[deadlocked]'
+done
