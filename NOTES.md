@@ -5,7 +5,6 @@ SPEC.md is a brief, so these were decided here.
 - **What is an outcome?** The exchange's final state, and how each session ended. What the operators were told counts only with `--replies`, since a preview that's merely out of date would otherwise be reported in nearly every schedule.
 - **What is a step?** One line of a script, with its Enter. A terminal hands a console whole lines, so single keys have no order that it could see. Races inside one step aren't explored.
 - **What if a console leaves a named prompt by itself?** It may time out, or print a notice after the prompt, while others take their steps. By rule 8 its next step then waits `--patience` for a named prompt. If it gives none, or is blocked first, the search stops with code 2, since the schedule counted on its being ready. The alternative is to type anyway, as is done without `--prompt`.
-- **Which waits count as being blocked?** Only those in the kernel, for an flock or fcntl lock. A console that sleeps and tries again, as SQLite does, gives no prompt, which is reported as an anomaly. The alternative is to take any silent session for blocked, which would hide real hangs, and wouldn't say who was in its way.
 - **May a console back out of a deadlock?** No, every cycle of waits is reported, even if a timeout or EDEADLK would have broken it. The alternative is to let the cycle run for `--patience`, and then who backs out depends on timing.
 - **Is an anomaly played again before it's reported?** No, so an exchange that puts a time or a process id in its state gets false anomalies. The alternative is to replay each, outside the budget, and stop if it comes out differently.
 - **How long does a console's daemon get to end?** All of `--patience`, since it may be saving. Killing it at once would be much faster for one that never ends, but would make outcomes depend on timing.
@@ -21,13 +20,16 @@ SPEC.md is a brief, so these were decided here.
 6. An outcome is reported exactly when some trial had it and no serial run did.
 7. The schedule that I'm shown for an outcome is the simplest that was found, and replaying it gives that outcome.
 8. When I name my prompts, nothing is typed into my session except at one of them.
+9. A console that really hangs is never passed as sound.
 
 ## Other rules that a user would notice
 - A session is hung up as soon as its last step is answered, which frees its locks. Whatever stays on is killed after `--patience`. It can still be blocked, woken or deadlocked on its way out, but what it prints then is lost.
 - A console's output is read at about 1.5 MB a second, and that time counts toward `--patience`.
 - States and replies are compared byte for byte, though a byte that isn't UTF-8 is shown as U+FFFD.
 - A session that gives no prompt in time is hung up too, and the others go on. That ending is part of the outcome.
-- Blocked sessions are woken one at a time, with the longest wait first, and only when there's a change in who is in their way. A lock on other bytes of the file isn't in the way, and nor is a reader's in a reader's.
+- Blocked sessions are woken one at a time, with the longest wait first. One that waits in the kernel is woken only when there's a change in who is in its way. A lock on other bytes of the file isn't in the way, and nor is a reader's in a reader's.
+- For a session whose patience ran out, every lock that another has on any of its open files counts, whatever its kind or bytes. It's woken if one comes or goes, or changes its holder, mode or bytes, but not if it's let go and taken again within a step.
+- A console that has exited is reported as that, even if what it left running outlasts `--patience` with a locked file open.
 - A trial that ends with steps left over, as in a deadlock, counts as one schedule, and the others that begin with it count as impossible.
 - A budget that doesn't cover the serial runs is refused.
 - The search stops with code 2, and reports what it has, if a serial run is blocked or gives no prompt, if a console doesn't open at a prompt, or if the start of a schedule is played again and the sessions that are ready for each step aren't the same as before.

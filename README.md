@@ -67,10 +67,14 @@ Any program can take its place if it keeps all its state in a folder, and has th
 
 Output that ends in `> ` is a *prompt* only if the console is asleep, and one of its threads is waiting for the terminal. So a pause after `90 -> ` isn't one. The tester finds that thread by nudging the terminal several times, so one whose timer fired at just those moments could pass for it, though that's very unlikely. And a console that listens even in the middle of a step, as an event loop may, looks just the same in a pause, so it may get its next step early, and have it while it's blocked. The remedy is to name the real prompts with `--prompt`. Only output that ends in one of those then counts, and the console still has to be asleep and waiting for its terminal. That's checked again just before each step, so a console that prints a notice after a named prompt has to prompt again.
 
-A session is its console and every process that it starts, even a daemon, so consoles can't share one. It's *blocked* when /proc shows one of those processes waiting for an flock or fcntl lock that another session holds. They're all stopped until the lock changes hands, so only one console runs at a time, and a schedule repeats. This has three costs:
-- A console that waits for a lock or a line in some other way is reported as giving no prompt in time. SQLite's busy timeout is like that, since it sleeps and tries again.
+A session is its console and every process that it starts, even a daemon, so consoles can't share one. It's *blocked* when /proc shows one of those processes waiting for an flock or fcntl lock that another session holds. They're all stopped until the lock changes hands, so only one console runs at a time, and a schedule repeats. This has two costs:
 - A stopped process can't be rescued by a timeout, or by the kernel's check for fcntl deadlocks. So every cycle of waits is reported as a deadlock, even if the console would have backed out of it.
 - The clock runs on meanwhile. So a wait with a short limit, such as `flock -w 1`, may time out as it's woken, depending on how long the others took.
+
+A console may also wait by sleeping and trying again, as SQLite's busy timeout does. That can't surely be told from a hang, so one rule decides: a session whose patience runs out in a step is blocked by the sessions that hold flock or fcntl locks on files that it has open. It's woken when those locks change, and gets its whole patience again. With no such lock, it *gave no prompt in time*. So a console that really hangs ends up with that remark, or deadlocked. The limits are:
+- Each such wait costs `--patience`, and so does each wake that leaves it waiting, so choose a short one.
+- A console that closes its file between tries isn't seen to wait, and gives no prompt in time. The same goes for one that waits for anything but those locks.
+- A console that retries after it's hung up is killed when its patience runs out.
 
 After its last step, a session is hung up: it gets SIGHUP, and then the end of its input. So a console that saves as it ends has to survive SIGHUP, or have a last step such as `quit`. What it has started gets `--patience` to end, so a process that never does costs that long in every trial.
 

@@ -31,6 +31,8 @@ pub data Lock {
   last: Int,
 }
 
+pub data HeldLock { file: FileId, lock: Lock }
+
 // The system call that a thread is asleep in. `input` is one that could wait for a terminal, though
 // it may be for a pipe or a socket.
 pub type Call = lock(Request, descriptor: Int) | input(number: Int, first_argument: Int) | other
@@ -157,21 +159,39 @@ pub fn wanted_by(wait: LockWait) -> List<Lock> {
     .filter(lock => lock.process is none or lock.process == wait.process)
 }
 
-// Returns the locks that the threads hold on a file. This asks each open file, since /proc/locks
-// names the process that took a lock, which may be long gone.
+// Returns the locks that the threads hold on a file.
 pub fn held_by(threads: [Thread], file: FileId) -> List<Lock> {
-  var locks = List<Lock>()
+  open_files(threads).get(file) else []
+}
+
+// Returns each file that the threads have open, with their locks on it. This asks each open file,
+// since /proc/locks names the process that took a lock, which may be long gone.
+pub fn open_files(threads: [Thread]) -> Map<FileId, List<Lock>> {
+  var locks = Map<FileId, List<Lock>>()
   living = threads.filter(thread => thread.state is not :dead)
   for siblings in living.chunks_by(thread => thread.process) {
     // A process's threads share their files.
     files: Path = "/proc/{siblings[0].process}/task/{siblings[0].id}/fdinfo"
     for descriptor in io.list_names(files) {
       info = read("{files}/{descriptor}")
-      if parse_file_id(info) == file { locks.append(parse_held_locks(info)) }
+      locks.get_or_insert(parse_file_id(info), []).append(parse_held_locks(info))
     }
   }
 
   locks
+}
+
+// Returns all that the threads have locked, without regard to which process took each lock, or how
+// many share it.
+pub fn all_held_by(threads: [Thread]) -> Set<HeldLock> {
+  var held = Set<HeldLock>()
+  for file, locks in open_files(threads) {
+    for lock in locks {
+      held.add(HeldLock { file, lock: Lock { ..lock, process: none } })
+    }
+  }
+
+  held
 }
 
 pub fn Lock.keeps_out(self, wanted: Lock) -> Bool {

@@ -3,20 +3,28 @@
 // A console is blocked when the kernel has it waiting for a lock that another console holds. All
 // its processes are then frozen until `wake`. Otherwise they'd run as soon as the lock was free,
 // alongside the step that freed it, and a schedule wouldn't always have the same outcome.
+//
+// A console may also wait by sleeping and trying again, which looks just like a hang. So one that
+// runs out of time in a step is blocked too, if others have locks on the files that it has open.
 import error
 import ./consoles { Consoles, Reply, Rest }
 import ./polling { poll, retry }
-import ./procfs { Lock, LockWait, Processor }
+import ./procfs { HeldLock, Lock, LockWait, Processor }
 import ./prompts { Prompts }
 import ./schedule { Operator }
 import ./session { Session }
 
 data Block { wait: LockWait, wanted: List<Lock>, holders: List<Operator> }
 
+// Why a console is frozen.
+type Wait =
+  | in_kernel(List<Block>)  // One for each thread that another console is holding up.
+  | retrying(locks: Map<Operator, Set<HeldLock>>)  // What the others had locked, of its open files.
+
 type Line {
   session: Session?,
   time_used: Duration = 0s,  // How long it has run since its last step. Time spent blocked is free.
-  blocks: List<Block> = [],  // One for each thread that another console is holding up.
+  wait: Wait? = none,
 }
 
 pub type Sessions {
@@ -55,19 +63,17 @@ pub Sessions is Consoles {
   }
 
   fn settle(edit self, operator: Operator) -> Reply {
-    rest = @await_rest(operator)
+    var rest = @await_rest(operator)
+    if rest is :silent { rest = @hold_silent(operator) }
     Reply { output: @session(operator).take_output(), rest }
   }
 
   fn wake(edit self, operator: Operator) -> Bool {
-    blocks = @lines[operator].blocks
-    if blocks.is_empty() { panic("only a blocked session is woken") }
-    is_unchanged = retry(
-      () => blocks.all(block => @holders(operator, block.wait, block.wanted) == block.holders)
-    )
-    if is_unchanged { return false }
+    wait = @lines[operator].wait else panic("only a blocked session is woken")
+    if retry(() => @is_unchanged(operator, wait)) { return false }
+    if wait is :retrying(_) { @lines[operator].time_used = 0s }
     @session(operator).thaw()
-    @lines[operator].blocks.clear()
+    @lines[operator].wait = none
     true
   }
 
@@ -138,8 +144,42 @@ fn Sessions.hold(edit self, operator: Operator, waits: [LockWait]) -> Rest? {
 
   var holders = blocks.flat_map(block => block.holders).sorted()
   holders.dedup()
-  @lines[operator].blocks = blocks
+  @lines[operator].wait = :in_kernel(blocks)
   :blocked(holders)
+}
+
+// Takes a silent session to be waiting, if there are locks that it could be waiting for. It's
+// frozen first, so that its files stay as they are, and stays so until it's woken or hung up.
+fn Sessions.hold_silent(edit self, operator: Operator) -> Rest {
+  @session(operator).freeze(@patience)
+  locks = retry(() => @locks_on_open_files(operator))
+  if locks.is_empty() { return :silent }
+  @lines[operator].wait = :retrying(locks)
+  :blocked(locks.keys())
+}
+
+// Whether a blocked session still has the same things in its way.
+fn Sessions.is_unchanged(self, waiter: Operator, wait: Wait) -> Bool {
+  match wait {
+    :in_kernel(blocks) =>
+      blocks.all(block => @holders(waiter, block.wait, block.wanted) == block.holders)
+    :retrying(locks) => @locks_on_open_files(waiter) == locks
+  }
+}
+
+// Returns the other operators who have locks on the files that the waiter has open, with those
+// locks.
+fn Sessions.locks_on_open_files(self, waiter: Operator) -> Map<Operator, Set<HeldLock>> {
+  files = procfs.open_files(@session(waiter).threads())
+  var locks = Map<Operator, Set<HeldLock>>()
+  for holder, line in @lines {
+    session = line.session else continue
+    if holder == waiter { continue }
+    held = procfs.all_held_by(session.threads()).filter(each => files.has(each.file))
+    if not held.is_empty() { locks[holder] = held }
+  }
+
+  locks
 }
 
 // Returns the other operators whose locks are in the way.
