@@ -32,3 +32,24 @@ expect_story "$blocked,$silent"
 steps ann 'flock(book, LOCK_SH)' pass
 steps cy 'fcntl(ledger, 37, struct.pack("hhqqq", F_RDLCK, 0, 3, 1, 0))  # F_OFD_SETLK' pass
 expect_story "$blocked,bob blocked by ann and cy,bob woken,$blocked,$silent"
+
+# Each of bob's tries takes the ledger and gives it back, as SQLite does with its shared lock. He
+# isn't held with it, whenever in a try his patience runs out, so ann can have it.
+steps ann 'flock(book, LOCK_EX)' 'flock(ledger, LOCK_EX)'
+steps cy pass
+cat > tries.py <<'END'
+while True:
+    flock(ledger, LOCK_EX)
+    until = time.monotonic() + 0.06
+    while time.monotonic() < until: pass
+    try:
+        flock(book, LOCK_EX | LOCK_NB)
+        break
+    except BlockingIOError:
+        flock(ledger, LOCK_UN)
+        time.sleep(0.04)
+END
+for delay in 0 0.033 0.066; do
+  steps bob "time.sleep($delay); exec(open('$PWD/tries.py').read())"
+  expect_story "$blocked"
+done
