@@ -29,6 +29,7 @@ SPEC.md is a brief, so these were decided here.
 - A session that gives no prompt in time is hung up too, and the others go on. That ending is part of the outcome.
 - Blocked sessions are woken one at a time, with the longest wait first. One that waits in the kernel is woken only when there's a change in who is in its way. A lock on other bytes of the file isn't in the way, and nor is a reader's in a reader's.
 - For a session whose patience ran out, every lock that another has on any of its open files counts, whatever its kind or bytes. It's woken if one comes or goes, or changes its holder, mode or bytes, but not if it's let go and taken again within a step.
+- If such a session has locks of its own, it first gets up to 250 ms more to reach its next sleep, so that it isn't held with one that it takes only during a try.
 - A console that has exited is reported as that, even if what it left running outlasts `--patience` with a locked file open.
 - A trial that ends with steps left over, as in a deadlock, counts as one schedule, and the others that begin with it count as impossible.
 - A budget that doesn't cover the serial runs is refused.

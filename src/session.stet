@@ -12,6 +12,7 @@ import ./prompts { Prompts }
 const pause_after_nudge = 50us
 const max_looks_after_nudge = 100
 const nudges_in_a_run = 3
+const longest_try = 250ms
 
 pub type Session {
   child: exec.Child,
@@ -172,6 +173,22 @@ pub fn Session.freeze(edit self, patience: Duration) {
 
 pub fn Session.thaw(edit self) {
   while @frozen.pop() is some(process) { signal(process, :cont) }
+}
+
+// Lets a frozen session run on to its next sleep, if that comes soon. One that's trying for a lock
+// may have taken others for a moment, and to hold it with those would make a false deadlock.
+pub fn Session.finish_try(edit self, patience: Duration) {
+  if retry(() => procfs.all_held_by(@threads())).is_empty() { return }
+  _ = wait_until(longest_try, () => {
+    @thaw()
+    threads = @threads()
+    held_asleep = procfs.all_held_by(threads)
+    if not procfs.is_asleep(threads) or @threads() != threads { return false }
+    @freeze(patience)
+    procfs.all_held_by(@threads()) == held_asleep
+  })
+
+  @freeze(patience)
 }
 
 // Drops the line, as when an operator closes their window.

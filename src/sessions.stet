@@ -152,7 +152,12 @@ fn Sessions.hold(edit self, operator: Operator, waits: [LockWait]) -> Rest? {
 // frozen first, so that its files stay as they are, and stays so until it's woken or hung up.
 fn Sessions.hold_silent(edit self, operator: Operator) -> Rest {
   @session(operator).freeze(@patience)
-  locks = retry(() => @locks_on_open_files(operator))
+  var locks = retry(() => @locks_on_open_files(operator))
+  if not locks.is_empty() {
+    @session(operator).finish_try(@patience)
+    locks = retry(() => @locks_on_open_files(operator))
+  }
+
   if locks.is_empty() { return :silent }
   @lines[operator].wait = :retrying(locks)
   :blocked(locks.keys())
