@@ -123,3 +123,90 @@ test "a session that ended once, but not when that's played again, stops the sea
   expect trials == 2 and exploration.tally.tried == 1
   expect exploration.outcomes.serial().size == 1
 }
+
+// What an exchange does differently in one of its plays.
+type Fluke = state | ending | reply
+
+data Play { prefix: List<Operator>, order: List<Operator>, outcome: Outcome }
+
+fn add_fluke(edit run: Run, fluke: Fluke) {
+  match fluke {
+    :state => run.final_state.add("!")
+    :ending => run.trial.endings[0] = :killed(9)
+    :reply => run.trial.events.push(trial.Event { operator: 0, happening: :said("!".bytes) })
+  }
+}
+
+// Explores a model with a fluke in one play, and goes through all the plays that were asked for.
+// Returns how often a simpler trial took the place of one that was shown.
+fn check_repeats(team: Team, fluke: Fluke, fluke_at: Int, compares_replies: Bool) -> Int {
+  scripts = scripts_for(team)
+  var exploration = Exploration.new(scripts, 30, compares_replies)
+  var plays = List<Play>(), complaint = ""
+  exploration.run((_, prefix) => {
+    var run = run_model(scripts, prefix, Model.new(team.size))
+    var replies = List.filled(if compares_replies { team.size } else { 0 }, List<u8>())
+    if plays.size == fluke_at {
+      add_fluke(edit run, fluke)
+      if fluke is :reply and compares_replies { replies[0].extend("!") }
+    }
+
+    outcome = Outcome { final_state: run.final_state, endings: run.trial.endings, replies }
+    plays.push(Play { prefix, order: run.trial.schedule(), outcome })
+    run
+  }) catch e {
+    complaint = "{e}"
+  }
+
+  for anomaly in exploration.outcomes.anomalies() {
+    shown = plays.filter(play => play.order == anomaly.sightings.simplest.schedule)
+    expect shown.map(play => play.outcome) == [anomaly.outcome, anomaly.outcome]
+  }
+
+  var serial = Set<Outcome>(), simplest = Map<Outcome, (Int, Int)>()
+  var at = 0, tried = 0, replaced = 0, expected_complaint = ""
+  while at < plays.size {
+    play = plays[at]
+    at += 1
+    order = play.order.map(each => Int(each))
+    if reference.is_serial(order) { serial.add(play.outcome) }
+    is_simplest = simplest.get(play.outcome).map(best => turns_and_steps(order) < best) else true
+    if is_simplest and not serial.has(play.outcome) {
+      again = plays[at]
+      at += 1
+      expect again.prefix == play.order
+      if again.outcome != play.outcome {
+        turns = schedule.format(play.order, scripts)
+        expected_complaint =
+          "the exchange doesn't repeat itself: {turns} had two different outcomes"
+        break
+      }
+
+      if simplest.has(play.outcome) { replaced += 1 }
+      simplest[play.outcome] = turns_and_steps(order)
+    }
+
+    tried += 1
+  }
+
+  findings = exploration.outcomes.serial() + exploration.outcomes.anomalies()
+  expect complaint == expected_complaint and at == plays.size
+  expect exploration.tally.tried == tried and findings.sum(each => each.sightings.count) == tried
+  replaced
+}
+
+test "a trial is played twice just if it's to be shown, and has to come out the same" (
+  team: Team,
+  fluke: Fluke,
+  fluke_at: u8,
+  compares_replies: Bool,
+) {
+  _ = check_repeats(team, fluke, Int(fluke_at) % 40, compares_replies)
+}
+
+test "a fluke in any play is never shown, even in a trial that replaces another" {
+  team: Team = [[:lock_a, :lock_b, :write], [:lock_b, :lock_a, :write], [:read, :write]]
+  expect check_repeats(team, :state, fluke_at: -1, compares_replies: false) > 0
+  (fluke, compares_replies) = (each(Fluke.all), each(false, true))
+  for fluke_at in 0..60 { _ = check_repeats(team, fluke, fluke_at, compares_replies) }
+}
