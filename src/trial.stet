@@ -160,9 +160,9 @@ fn Room.type_step<C: Consoles>(edit self, edit consoles: C, operator: Operator) 
   claim @seats[operator].steps == (old @seats)[operator].steps
   claim has_wait(@events) or not has_wait(old @events)
 
+  line = @seats[operator].take_step()
   output = consoles.confirm_prompt(operator)
   if not output.is_empty() { @note(operator, :said(output)) }
-  line = @seats[operator].take_step()
   consoles.send(operator, line)
   @note(operator, :typed(line))
   @watch(edit consoles, operator)
