@@ -6,7 +6,6 @@ SPEC.md is a brief, so these were decided here.
 - **What is a step?** One line of a script, with its Enter. A terminal hands a console whole lines, so single keys have no order that it could see. Races inside one step aren't explored.
 - **What if a console leaves a named prompt by itself?** It may time out, or print a notice after the prompt, while others take their steps. By rule 8 its next step then waits `--patience` for a named prompt. If it gives none, or is blocked first, the search stops with code 2, since the schedule counted on its being ready. The alternative is to type anyway, as is done without `--prompt`.
 - **May a console back out of a deadlock?** No, every cycle of waits is reported, even if a timeout or EDEADLK would have broken it. The alternative is to let the cycle run for `--patience`, and then who backs out depends on timing.
-- **Is an anomaly played again before it's reported?** No, so an exchange that puts a time or a process id in its state gets false anomalies. The alternative is to replay each, outside the budget, and stop if it comes out differently.
 - **How long does a console's daemon get to end?** All of `--patience`, since it may be saving. Killing it at once would be much faster for one that never ends, but would make outcomes depend on timing.
 - **When does a session open?** All of them open before the first step, in a serial run too. So a console that misbehaves merely because another is open does so in the serial runs as well, and isn't reported.
 - **What is the simplest schedule?** The one with the fewest turns, where a turn is a stretch of one operator's steps, and then the fewest steps. Of equals, the first found is kept.
@@ -14,13 +13,14 @@ SPEC.md is a brief, so these were decided here.
 ## Rules that must always hold
 1. My steps are typed in the order I wrote them, and none is skipped or typed twice.
 2. Nothing is typed into my session while it's blocked.
-3. No schedule is tried or counted twice.
+3. No schedule is tried or counted twice. The second play of an anomaly is only a check, and isn't a trial.
 4. The report tells me truly how many schedules remain untried, and no more are tried than my budget.
 5. Every trial starts from the same clean state.
 6. An outcome is reported exactly when some trial had it and no serial run did.
 7. The schedule that I'm shown for an outcome is the simplest that was found, and replaying it gives that outcome.
 8. When I name my prompts, nothing is typed into my session except at one of them.
 9. A console that really hangs is never passed as sound.
+10. Every anomaly that I'm shown came out the same twice from the schedule shown, and that schedule is counted once.
 
 ## Other rules that a user would notice
 - A session is hung up as soon as its last step is answered, which frees its locks. Whatever stays on is killed after `--patience`. It can still be blocked, woken or deadlocked on its way out, but what it prints then is lost.
@@ -33,7 +33,8 @@ SPEC.md is a brief, so these were decided here.
 - A console that has exited is reported as that, even if what it left running outlasts `--patience` with a locked file open.
 - A trial that ends with steps left over, as in a deadlock, counts as one schedule, and the others that begin with it count as impossible.
 - A budget that doesn't cover the serial runs is refused.
-- The search stops with code 2, and reports what it has, if a serial run is blocked or gives no prompt, if a console doesn't open at a prompt, or if the start of a schedule is played again and the sessions that are ready for each step aren't the same as before.
+- The search stops with code 2, and reports what it has, if a serial run is blocked or gives no prompt, if a console doesn't open at a prompt, or if a trial repeats the start of an earlier one and the sessions that are ready for each step aren't the same as before.
+- An anomaly's second play is judged by its outcome alone, and one that can't follow the schedule counts as different. If it's interrupted, or fails in any other way, the trial stays untried.
 - A blank line in a script presses Enter. A script is refused if it's empty, or has a control character (even a tab) or a line of over 4,095 bytes.
 - An operator's name is the file's name up to its first dot, with `_` for a space, a comma or a colon. A repeated name gets -2, -3 and so on.
 - `replay` takes the start of a schedule too. After it, each operator goes on for as long as they can. A schedule that begins with `-` needs `--` before it.

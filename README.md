@@ -36,6 +36,8 @@ A script is a file with one step on each line, typed just as it's written, and i
 
 `halt:1,limits:4,halt:2` means one step of halt's, four of limits', and two more of halt's. A schedule is *impossible* if a trial has shown that it gives a step to a session that's blocked or has ended. Some of the untried may turn out to be impossible too.
 
+Before a trial becomes the one that's shown for an anomaly, its schedule is played once more from the clean state. That play uses none of the budget, and adds to no number in the report. If its outcome differs, the search stops with code 2, says that "the exchange doesn't repeat itself", and reports what it had before that trial. Serial runs, and `replay`, are played once.
+
 These two find a deadlock, and play one schedule:
 
     tmp/keystrokes explore examples/match-acme.txt examples/match-bolt.txt
@@ -84,18 +86,20 @@ Proved:
 - The total is the number of ways to interleave the scripts. The untried count is the number of those that begin in a way that the search has yet to play, and every other schedule has been tried or shown to be impossible. So "0 untried" means that every possible schedule was tried.
 - A trial is marked as serial exactly when each operator's steps came all together, and nobody was blocked in a trial with that mark. Every possible serial run is played before any other, so there's no anomaly until they're all done.
 - Each outcome that's recorded keeps a schedule with the fewest turns, and then steps, of those recorded for it. The anomalies are exactly the recorded outcomes that no serial trial had, with the simplest first.
+- However the search ends, the schedule that's kept for each anomaly was played again, and had that anomaly's outcome again.
 - Each trial that's counted has its final state and its endings recorded as an outcome.
 - A step is taken from a script only if its session was last noted as being at a prompt, and it's always the next step.
 - A trial's sessions are set up only after its reset has succeeded. What a reset does is checked at run time, as below.
 
 Where the proofs stop:
 - What's "possible" goes by which sessions the trials found ready for each step. That's right if the exchange repeats itself, and if prompts, waits and wakes were seen rightly. Seeing those, noting them for the right session, and typing a step, are only tested.
-- Making an outcome from what the exchange printed, and printing the report and its numbers, are only tested.
+- Handing the second play its schedule, making an outcome from what the exchange printed, and printing the report and its numbers, are only tested.
 
 Checked at run time, where a failure stops the search:
 - Each trial gets an emptied folder and a new `init`, and `show` has to print the same as it did before the first.
-- A trial has to begin as planned, with the same sessions ready for each of those steps as when they were first played. An exchange that varies in other ways isn't caught.
+- A trial has to begin as planned, with the same sessions ready for each of those steps as when they were first played.
+- An anomaly has to come out the same twice. An exchange that varies only in trials that aren't shown, or happens to agree with itself, isn't caught.
 
 Tested:
-- On a model exchange, against a plain list of every interleaving: each possible schedule is tried, with the fewest interruptions first, the counts and the anomalies are right, and replaying an anomaly's schedule tells the same story.
+- On a model exchange, against a plain list of every interleaving: each possible schedule is tried, with the fewest interruptions first, the counts and the anomalies are right, and replaying an anomaly's schedule tells the same story. With a fluke in any one play, just the trials that are to be shown are played twice, and only first plays are counted.
 - On real terminals: blocked, slow, silent, crashed and deadlocked sessions, pauses that look like prompts, locks on parts of a file, several waits in one session, work in threads, children, jobs, orphans and daemons, `--patience`, saving and waiting after a hang-up, output that isn't UTF-8, replaying a finding, getting the same report twice, and leaving no process behind. Those have only been run on x86-64, as root.

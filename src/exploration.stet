@@ -3,7 +3,7 @@ import error
 import system
 import ./course
 import ./outcomes { Example, Outcome, Outcomes }
-import ./schedule { Operator }
+import ./schedule { Operator, Schedule }
 import ./script { Script, sizes_of }
 import ./search { Plan, Search }
 import ./tally { Tally }
@@ -69,7 +69,12 @@ pub fn Exploration.run(
 ) {
   claim if succeeds { @tally.tried == @budget or @tally.remainder() == 0 }
 
+  // However the search ends, each anomaly that it shows came out again from the schedule shown.
+  claim are_confirmed(@outcomes, old @outcomes)
+
   while @search.tried.size < @budget and @search.plan() is some(plan) {
+    invariant are_confirmed(@outcomes, old @outcomes)
+
     prefix = course.schedule_of(plan.start)
     run = play(@scripts, prefix) catch NotReady(_) {
       fail @unrepeatable(prefix, "was possible once, but not again")
@@ -80,9 +85,44 @@ pub fn Exploration.run(
       fail @unrepeatable(prefix, "found other sessions ready than before")
     }
 
-    if plan.is_serial { @check_serial(run.trial) }
+    if plan.is_serial { @check_serial(run.trial) } else { @check_repeats(run, play) }
     @record(plan, run)
   }
+}
+
+spec fn are_confirmed(now: Outcomes, before: Outcomes) -> Bool {
+  every outcome: Outcome, shown: Schedule {
+    not now.shows(outcome, shown)
+      or before.shows(outcome, shown)
+      or any Exploration.play_again(_, order, _) returned again {
+        order == shown and again == outcome
+      }
+  }
+}
+
+// An exchange that varies by itself would otherwise make an anomaly of every schedule.
+fn Exploration.check_repeats(
+  self,
+  run: Run,
+  play: fn([Script], [Operator]) -> Run fails error.Error | NotReady,
+) {
+  outcome = @outcome_of(run)
+  order = run.trial.schedule()
+  if @outcomes.would_show(outcome, order) and @play_again(order, play) != outcome {
+    fail @unrepeatable(order, "had two different outcomes")
+  }
+}
+
+fn Exploration.play_again(
+  self,
+  order: Schedule,
+  play: fn([Script], [Operator]) -> Run fails error.Error | NotReady,
+) -> Outcome {
+  run = play(@scripts, order) catch NotReady(_) {
+    fail @unrepeatable(order, "was possible once, but not again")
+  }
+
+  @outcome_of(run)
 }
 
 fn Exploration.unrepeatable(self, prefix: [Operator], how: Str) -> error.Error {
@@ -124,15 +164,19 @@ fn Exploration.record(edit self, plan: Plan, run: Run) {
   }
 
   played = run.trial
+  outcome = @outcome_of(run)
   @search.record(plan, played.moves)
   @tally.record(played.moves, plan.start.size)
 
-  replies = if @compares_replies { replies_in(played) } else { List<List<u8>>() }
-  outcome = Outcome { final_state: run.final_state, endings: played.endings, replies }
   example = Example { schedule: played.schedule(), events: played.events }
   proof course.serial_means_uninterrupted(played.moves, example.schedule)
   @outcomes.record(outcome, example, plan.is_serial)
   for blocking in blockings_in(played) { @blockings.increment(blocking) }
+}
+
+fn Exploration.outcome_of(self, run: Run) -> Outcome {
+  replies = if @compares_replies { replies_in(run.trial) } else { List<List<u8>>() }
+  Outcome { final_state: run.final_state, endings: run.trial.endings, replies }
 }
 
 fn replies_in(played: Trial) -> List<List<u8>> {

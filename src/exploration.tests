@@ -99,15 +99,32 @@ test "a serial run that's blocked stops the search" {
 
 test "an exchange that doesn't repeat itself stops the search, and keeps what was found" {
   scripts = scripts_for([[:read, :write], [:read, :write]])
-  var exploration = Exploration.new(scripts, 10, compares_replies: false), trials = 0
+  var exploration = Exploration.new(scripts, 10, compares_replies: false), plays = 0
   expect exploration.run((_, prefix) => {
-    trials += 1
-    if trials == 4 { fail NotReady { operator: 0, step: 1 } }
+    // The third trial is played twice, so this fails the fourth.
+    plays += 1
+    if plays == 5 { fail NotReady { operator: 0, step: 1 } }
     run_model(scripts, prefix, Model.new(2))
   }) fails error.Error { .. }
 
   expect exploration.tally.tried == 3 and "{exploration.tally.untried()}" == "3"
   expect exploration.outcomes.anomalies().size == 1
+}
+
+test "an anomaly whose schedule can't be played again stays untried" {
+  scripts = scripts_for([[:read, :write], [:read, :write]])
+  var exploration = Exploration.new(scripts, 10, compares_replies: false), plays = 0, complaint = ""
+  exploration.run((_, prefix) => {
+    plays += 1
+    if plays == 4 { fail NotReady { operator: 0, step: 4 } }
+    run_model(scripts, prefix, Model.new(2))
+  }) catch e {
+    complaint = "{e}"
+  }
+
+  expect complaint
+    == "the exchange doesn't repeat itself: ann:1,bob:2,ann:1 was possible once, but not again"
+  expect exploration.tally.tried == 2 and exploration.outcomes.anomalies().is_empty()
 }
 
 // Otherwise the second trial, ann:1,cy:1,ann:1,bob:1, would pass for a serial run.
@@ -139,7 +156,7 @@ fn add_fluke(edit run: Run, fluke: Fluke) {
 
 // Explores a model with a fluke in one play, and goes through all the plays that were asked for.
 // Returns how often a simpler trial took the place of one that was shown.
-fn check_repeats(team: Team, fluke: Fluke, fluke_at: Int, compares_replies: Bool) -> Int {
+fn check_plays(team: Team, fluke: Fluke, fluke_at: Int, compares_replies: Bool) -> Int {
   scripts = scripts_for(team)
   var exploration = Exploration.new(scripts, 30, compares_replies)
   var plays = List<Play>(), complaint = ""
@@ -201,12 +218,12 @@ test "a trial is played twice just if it's to be shown, and has to come out the 
   fluke_at: u8,
   compares_replies: Bool,
 ) {
-  _ = check_repeats(team, fluke, Int(fluke_at) % 40, compares_replies)
+  _ = check_plays(team, fluke, Int(fluke_at) % 40, compares_replies)
 }
 
 test "a fluke in any play is never shown, even in a trial that replaces another" {
-  team: Team = [[:lock_a, :lock_b, :write], [:lock_b, :lock_a, :write], [:read, :write]]
-  expect check_repeats(team, :state, fluke_at: -1, compares_replies: false) > 0
+  team: Team = [[:lock_b, :read], [:lock_a, :lock_b], [:lock_b, :lock_a]]
+  expect check_plays(team, :state, fluke_at: -1, compares_replies: false) > 0
   (fluke, compares_replies) = (each(Fluke.all), each(false, true))
-  for fluke_at in 0..60 { _ = check_repeats(team, fluke, fluke_at, compares_replies) }
+  for fluke_at in 0..60 { _ = check_plays(team, fluke, fluke_at, compares_replies) }
 }

@@ -22,6 +22,13 @@ pub spec fn Outcomes.has_anomaly(self) -> Bool {
   any _, sightings in @seen { not sightings.has_serial_run }
 }
 
+// Whether the outcome is an anomaly, and that's the schedule that it's reported with.
+pub spec fn Outcomes.shows(self, outcome: Outcome, schedule: Schedule) -> Bool {
+  @seen.get(outcome) is some(sightings)
+    and not sightings.has_serial_run
+    and sightings.simplest.schedule == schedule
+}
+
 pub fn Outcomes.new() -> Outcomes { Outcomes {} }
 
 pub fn Outcomes.record(edit self, outcome: Outcome, example: Example, is_serial: Bool) {
@@ -42,11 +49,26 @@ pub fn Outcomes.record(edit self, outcome: Outcome, example: Example, is_serial:
       and is_no_harder(now.simplest.schedule, before.simplest.schedule)
   }
 
+  claim every other: Outcome, shown: Schedule {
+    if @shows(other, shown) and not (old self).shows(other, shown) {
+      other == outcome
+        and shown == example.schedule
+        and not is_serial
+        and (old self).would_show(outcome, example.schedule)
+    }
+  }
+
   first = Sightings { count: 0, has_serial_run: false, simplest: example }
   edit sightings = @seen.get_or_insert(outcome, first)
   sightings.count += 1
   if is_serial { sightings.has_serial_run = true }
   if is_simpler(example.schedule, sightings.simplest.schedule) { sightings.simplest = example }
+}
+
+// Whether a trial that isn't serial would become the one that's shown for an anomaly.
+pub fn Outcomes.would_show(self, outcome: Outcome, schedule: Schedule) -> Bool {
+  sightings = @seen.get(outcome) else return true
+  not sightings.has_serial_run and is_simpler(schedule, sightings.simplest.schedule)
 }
 
 // The outcomes that a serial run had.

@@ -71,7 +71,8 @@ for cut in 1 2 3 4 5 6 7 8 9; do
   explore 0 --replies ann bob
 done
 
-# No trial sees a file from an earlier one, and the terminals get each order of steps just once.
+# No trial sees a file from an earlier one, and the terminals get each order of steps just once,
+# apart from the second play of each anomaly.
 for name in a b c; do
   steps $name "printf $name >> state; printf $name >> $PWD/log" \
     "printf $name >> state; printf $name >> $PWD/log; test ! -e $name && touch $name || exit 9"
@@ -79,7 +80,8 @@ done
 explore 1 a b c
 refuse_text out 'exited'
 expect_text out '84 outcomes differ from every serial run.'
-test "$(wc -c < log)" = 540
+test "$(wc -c < log)" = $(((90 + 84) * 6))
+test "$(fold -w 6 log | uniq -d | wc -l)" = 84
 test "$(fold -w 6 log | sort -u | wc -l)" = 90
 
 # An exchange that keeps state outside its folder is caught.
