@@ -5,8 +5,7 @@ SPEC.md is a brief, so these were decided here.
 - **What is an outcome?** The exchange's final state, and how each session ended. What the operators were told counts only with `--replies`, since a preview that's merely out of date would otherwise be reported in nearly every schedule.
 - **What is a step?** One line of a script, with its Enter. A terminal hands a console whole lines, so single keys have no order that it could see. Races inside one step aren't explored.
 - **What if a console leaves a named prompt by itself?** It may time out, or print a notice after the prompt, while others take their steps. By rule 8 its next step then waits `--patience` for a named prompt. If it gives none, or is blocked first, the search stops with code 2, since the schedule counted on its being ready. The alternative is to type anyway, as is done without `--prompt`.
-- **May a console back out of a deadlock?** No, every cycle of waits is reported, even if a timeout or EDEADLK would have broken it. The alternative is to let the cycle run for `--patience`, and then who backs out depends on timing.
-- **How long does a console's daemon get to end?** All of `--patience`, since it may be saving. Killing it at once would be much faster for one that never ends, but would make outcomes depend on timing.
+- **May sessions wake each other for ever?** Yes. Two that never prompt, and change their locks whenever they run, get their whole patience at each wake, so that trial lasts until Ctrl-C. The alternative is a limit on wakes, which could cut short a sound exchange.
 - **When does a session open?** All of them open before the first step, in a serial run too. So a console that misbehaves merely because another is open does so in the serial runs as well, and isn't reported.
 - **What is the simplest schedule?** The one with the fewest turns, where a turn is a stretch of one operator's steps, and then the fewest steps. Of equals, the first found is kept.
 
