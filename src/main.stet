@@ -30,12 +30,14 @@ data Explore {
   exchange: cli.Setting?,    // test this program in place of the toy exchange
   patience: Patience = 10s,  // how long a console may take over a step
   prompts: PromptTexts,      // what a prompt ends in, in place of "> "
+  divider: cli.AnyText?,     // the line that divides a script into commands
 }
 
 data Replay {
   exchange: cli.Setting?,    // test this program in place of the toy exchange
   patience: Patience = 10s,  // how long a console may take over a step
   prompts: PromptTexts,      // what a prompt ends in, in place of "> "
+  divider: cli.AnyText?,     // the line that divides a script into commands
 }
 
 type Toy =
@@ -44,18 +46,26 @@ type Toy =
   | show(folder: cli.File)     // print its state
 
 Action is cli.Cli
-Explore is cli.Cli { exchange as "--exchange PROGRAM", prompts as "--prompt TEXT" }
-Replay is cli.Cli { exchange as "--exchange PROGRAM", prompts as "--prompt TEXT" }
+
+Explore is cli.Cli {
+  exchange as "--exchange PROGRAM", prompts as "--prompt TEXT", divider as "--divider TEXT"
+}
+
+Replay is cli.Cli {
+  exchange as "--exchange PROGRAM", prompts as "--prompt TEXT", divider as "--divider TEXT"
+}
+
 Toy is cli.Cli
 
 const exit_anomalies: u8 = 1
 const exit_trouble: u8 = 2
 
-fn read_scripts(files: [cli.File]) -> List<Script> {
+fn read_scripts(files: [cli.File], divider: cli.AnyText?) -> List<Script> {
+  line = divider.map(text => system.raw_name_bytes(text.text()))
   var scripts = List<Script>()
   for file in files {
     name = script.name_for(file.text(), scripts.map(each => each.name))
-    parsed = script.parse(name, io.read_text(file.path())) catch script.Problem(problem) {
+    parsed = script.parse(name, io.read_text(file.path()), line) catch script.Problem(problem) {
       fail error.other("{file.text()}: {system.unquoted_line(problem.message())}")
     }
 
@@ -137,9 +147,10 @@ fn until_interrupted(test: fn() -> u8 fails error.Error | io.Error) -> u8 {
 
 fn run(action: Action) -> u8 {
   match action {
-    :explore(files, options) => until_interrupted(() => explore(read_scripts(files), options))
+    :explore(files, options) =>
+      until_interrupted(() => explore(read_scripts(files, options.divider), options))
     :replay(turns, files, options) =>
-      until_interrupted(() => replay(turns, read_scripts(files), options))
+      until_interrupted(() => replay(turns, read_scripts(files, options.divider), options))
     :toy(toy) => run_toy(toy)
   }
 }

@@ -76,6 +76,14 @@ test "bad scripts, schedules and budgets are refused before anything runs" with 
   })
 }
 
+test "a script of nothing but dividers is refused" with scenarios {
+  command = each("explore", "replay ann:1")
+  files = [("ann", "status ACME\n"), ("bob", "---\n---\n")]
+  scenarios.run(main, autostart: false, files: files.map(x => (x.0, x.1.bytes)), () => {
+    expect refusal("{command} --divider --- ann bob") == "keystrokes: \"bob\": it has no steps\n"
+  })
+}
+
 test "an empty prompt is refused" with scenarios {
   command = each("explore --prompt=", "explore --prompt=a --prompt=", "replay --prompt= ann:1")
   scenarios.run(main, autostart: false, files: [("ann", "halt ACME\n".bytes)], () => {

@@ -3,7 +3,10 @@
 // A terminal drops whatever a line has beyond this, so a longer step couldn't be typed as written.
 const max_step_bytes = 4095
 
-pub data Script { name: Text, steps: List<Text> } where steps.size > 0
+// `commands` has the number of each step's command, counted from 1. It's empty if no divider was
+// named.
+pub data Script { name: Text, steps: List<Text>, commands: List<Size> = [] }
+  where steps.size > 0 and (commands.is_empty() or commands.size == steps.size)
 
 pub spec fn sizes_of(scripts: [Script]) -> [Int] { scripts.map(script => script.steps.size) }
 
@@ -17,17 +20,27 @@ pub fn Problem.message(self) -> Text {
   }
 }
 
-// Each line is a step, so a blank one presses Enter.
-pub fn parse(name: Str, text: Str) -> Script {
-  var steps = List<Text>()
+// Each line but a divider is a step, so a blank one presses Enter.
+pub fn parse(name: Str, text: Str, divider: List<u8>? = none) -> Script {
+  var steps = List<Text>(), commands = List<Size>(), command = 1
   for index, line in text.lines() {
+    if is_divider(line, divider) {
+      if commands.last() == command { command += 1 }
+      continue
+    }
+
     if line.size > max_step_bytes { fail Problem.too_long(index + 1) }
     if line.bytes.any(is_control) { fail Problem.control_character(index + 1) }
     steps.push(line)
+    if divider is not none { commands.push(command) }
   }
 
   if steps.is_empty() { fail Problem.empty }
-  Script { name, steps }
+  Script { name, steps, commands }
+}
+
+fn is_divider(line: Str, divider: List<u8>?) -> Bool {
+  divider is some(text) and line.bytes == text
 }
 
 fn is_control(byte: u8) -> Bool { byte < ' ' or byte == 0x7f }
