@@ -168,7 +168,7 @@ fn Exploration.record(edit self, plan: Plan, run: Run) {
   @search.record(plan, played.moves)
   @tally.record(played.moves, plan.start.size)
 
-  example = Example { schedule: played.schedule(), events: played.events }
+  example = Example.of(played)
   proof course.serial_means_uninterrupted(played.moves, example.schedule)
   @outcomes.record(outcome, example, plan.is_serial)
   for blocking in blockings_in(played) { @blockings.increment(blocking) }

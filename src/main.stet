@@ -118,7 +118,7 @@ fn replay(turns: Str, scripts: [Script], options: Replay) -> u8 {
     }
   })
 
-  io.write_stdout(report.of_trial(played.trial.events, played.final_state, scripts))
+  io.write_stdout(report.of_trial(played, scripts))
   0
 }
 

@@ -1,13 +1,18 @@
 // The distinct outcomes that the trials have had.
+import ./overlaps { Overlap }
 import ./schedule { Schedule, count_turns, is_one_at_a_time, turns }
 import ./seat { Ending }
-import ./trial { Event }
+import ./trial { Event, Trial }
 
 // `replies` has all that each console printed, or is empty if that isn't being compared.
 pub data Outcome { final_state: Text, endings: List<Ending>, replies: List<List<u8>> }
 
 // One trial that had an outcome.
-pub data Example { schedule: Schedule, events: List<Event> }
+pub data Example { schedule: Schedule, events: List<Event>, overlaps: List<Overlap> }
+
+pub fn Example.of(played: Trial) -> Example {
+  Example { schedule: played.schedule(), events: played.events, overlaps: played.overlaps }
+}
 
 pub data Sightings { count: Size, has_serial_run: Bool, simplest: Example }
 pub data Finding { outcome: Outcome, sightings: Sightings }

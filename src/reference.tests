@@ -3,8 +3,15 @@
 import ./model { Step, Team }
 
 // `typed` is the part of an interleaving that could be typed. If the next step couldn't be, though
-// somebody else's could, then `is_possible` is false.
-pub data Played { typed: List<Int>, is_possible: Bool, number: Int, stuck: List<Bool> }
+// somebody else's could, then `is_possible` is false. `waiting` has those who were in a queue as
+// each step was typed.
+pub data Played {
+  typed: List<Int>,
+  is_possible: Bool,
+  number: Int,
+  stuck: List<Bool>,
+  waiting: List<List<Int>>,
+}
 
 pub fn interleavings(left: List<Int>) -> List<List<Int>> {
   if left.sum() == 0 { return [List<Int>()] }
@@ -28,9 +35,11 @@ const nobody = -1
 fn play(team: Team, order: [Int]) -> Played {
   var next = List.filled(team.size, 0), seen = List.filled(team.size, 0), number = 0
   var owners = [nobody, nobody], queue = List<(Int, Int)>(), typed = List<Int>()
+  var waiting = List<List<Int>>()
   for operator in order {
     if queue.any(wait => wait.0 == operator) or next[operator] == team[operator].size { break }
     typed.push(operator)
+    waiting.push(queue.map(wait => wait.0))
     step: Step = team[operator][next[operator]]
     next[operator] += 1
     match step {
@@ -66,7 +75,7 @@ fn play(team: Team, order: [Int]) -> Played {
     if not stuck[operator] and next[operator] < steps.size { is_possible = false }
   }
 
-  Played { typed, is_possible, number, stuck }
+  Played { typed, is_possible, number, stuck, waiting }
 }
 
 // Whether each operator's steps all come together.
@@ -74,4 +83,37 @@ pub fn is_serial(order: [Int]) -> Bool {
   var turns = copy order
   turns.dedup()
   turns.size == Set.of(order).size
+}
+
+// A command's operator and number, and the first and last steps of a trial that it was under way
+// for.
+data Span { operator: Int, number: Int, from: Int, to: Int }
+
+// Each overlap, as an operator and a command's number for each side.
+pub fn overlaps(team: Team, commands: [List<Size>], played: Played) -> List<(Int, Int, Int, Int)> {
+  var spans = List<Span>()
+  for at, operator in played.typed {
+    step = played.typed[..at].count(each => each == operator)
+    number = commands[operator][step]
+    var to = at
+    if commands[operator].get(step + 1) == number and team[operator][step] is not :quit {
+      to = played.typed.size  // Until a later step says otherwise.
+    } else {
+      while to + 1 < played.typed.size and played.waiting[to + 1].has(operator) { to += 1 }
+    }
+
+    match spans.find_where(span => span.operator == operator and span.number == number) {
+      some(known) => spans[known].to = to
+      none => spans.push(Span { operator, number, from: at, to })
+    }
+  }
+
+  var pairs = List<(Int, Int, Int, Int)>()
+  for right in spans {
+    for left in spans.filter(span => span.from < right.from <= span.to) {
+      pairs.push((left.operator, left.number, right.operator, right.number))
+    }
+  }
+
+  pairs
 }

@@ -1,11 +1,12 @@
 // What the tester prints.
 import big { Nat }
 import ./exploration { Exploration }
-import ./outcomes { Finding }
+import ./outcomes { Example, Finding }
+import ./overlaps { CommandId }
 import ./schedule
 import ./script { Script }
 import ./transcript
-import ./trial { Event }
+import ./trial { Run }
 
 // The summary comes last, where it's still on the screen.
 pub fn of_exploration(explored: Exploration) -> Text {
@@ -25,8 +26,8 @@ pub fn of_exploration(explored: Exploration) -> Text {
   anomalies = explored.outcomes.anomalies()
   for index, finding in anomalies {
     lines.push(heading("Anomaly {index + 1}", finding, explored.scripts))
-    events = finding.sightings.simplest.events
-    lines.append(indented(trial_lines(events, finding.outcome.final_state, explored.scripts)))
+    shown = finding.sightings.simplest
+    lines.append(indented(trial_lines(shown, finding.outcome.final_state, explored.scripts)))
     lines.push("")
   }
 
@@ -34,8 +35,8 @@ pub fn of_exploration(explored: Exploration) -> Text {
   lines.join("\n") + "\n"
 }
 
-pub fn of_trial(events: [Event], final_state: Str, scripts: [Script]) -> Text {
-  trial_lines(events, final_state, scripts).join("\n") + "\n"
+pub fn of_trial(run: Run, scripts: [Script]) -> Text {
+  trial_lines(Example.of(run.trial), run.final_state, scripts).join("\n") + "\n"
 }
 
 fn heading(title: Str, finding: Finding, scripts: [Script]) -> Text {
@@ -43,10 +44,20 @@ fn heading(title: Str, finding: Finding, scripts: [Script]) -> Text {
   "{title}, from {schedules(finding.sightings.count)}. Simplest: {simplest}"
 }
 
-fn trial_lines(events: [Event], final_state: Str, scripts: [Script]) -> List<Text> {
-  var lines = transcript.lines(events, scripts)
+fn trial_lines(shown: Example, final_state: Str, scripts: [Script]) -> List<Text> {
+  var lines = transcript.lines(shown.events, scripts)
+  for overlap in shown.overlaps {
+    lines.push("Overlap: {label(overlap.earlier, scripts)} and {label(overlap.later, scripts)}")
+  }
+
   lines.push("Final state:")
   lines + indented(state_lines(final_state))
+}
+
+fn label(command: CommandId, scripts: [Script]) -> Text {
+  script = scripts[command.operator]
+  first_step = transcript.printable(script.steps[command.first_step])
+  "{script.name} {script.commands[command.first_step]} ({first_step})"
 }
 
 fn state_lines(state: Str) -> List<Text> { state.lines().map(line => transcript.printable(line)) }

@@ -8,6 +8,10 @@ const max_step_bytes = 4095
 pub data Script { name: Text, steps: List<Text>, commands: List<Size> = [] }
   where steps.size > 0 and (commands.is_empty() or commands.size == steps.size)
 
+pub fn Script.begins_command(self, step: Size) -> Bool {
+  step < @commands.size and (step == 0 or @commands[step] != @commands[step - 1])
+}
+
 pub spec fn sizes_of(scripts: [Script]) -> [Int] { scripts.map(script => script.steps.size) }
 
 pub type Problem = empty | too_long(line: Int) | control_character(line: Int)

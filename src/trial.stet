@@ -3,6 +3,7 @@ import error
 import system
 import ./consoles { Consoles, Rest }
 import ./course { Course, Move }
+import ./overlaps { Overlap, Overlaps }
 import ./schedule { Operator, Schedule }
 import ./script { Script, sizes_of }
 import ./seat { Ending, Seat }
@@ -15,7 +16,14 @@ pub type Happening =
   | ended(Ending)
 
 pub data Event { operator: Operator, happening: Happening }
-pub data Trial { moves: Course, events: List<Event>, endings: List<Ending> }
+
+pub data Trial {
+  moves: Course,
+  events: List<Event>,
+  endings: List<Ending>,
+  overlaps: List<Overlap>,
+}
+
 pub data Run { trial: Trial, final_state: Text }
 
 // The schedule gave a step, counted from 1, to a session that couldn't take it.
@@ -47,7 +55,7 @@ pub fn play<C: Consoles>(edit consoles: C, scripts: [Script], prefix: [Operator]
     room.open(edit consoles, operator)
   }
 
-  var moves = Course()
+  var moves = Course(), overlaps = Overlaps.new()
   loop {
     invariant room.has_played(scripts, moves)
     invariant course.fits(moves, sizes_of(scripts))
@@ -69,6 +77,7 @@ pub fn play<C: Consoles>(edit consoles: C, scripts: [Script], prefix: [Operator]
     ready = share(room.ready(), moves)
     operator = choose(prefix, moves, ready) else break
     if room.seats[operator].state is not :ready { fail NotReady { operator, step: moves.size + 1 } }
+    overlaps.note_step(scripts, room.seats, operator)
     room.type_step(edit consoles, operator)
     room.wake_waiters(edit consoles)
     moves.push(Move { operator, ready })
@@ -76,7 +85,7 @@ pub fn play<C: Consoles>(edit consoles: C, scripts: [Script], prefix: [Operator]
 
   endings = List.filled_by(scripts.size, operator => room.ending_of(operator))
   for operator in copy room.waiting { room.note(operator, :ended(:deadlocked)) }
-  Trial { moves, events: room.events, endings }
+  Trial { moves, events: room.events, endings, overlaps: overlaps.found }
 }
 
 // The search keeps every course, and who is ready seldom changes from one move to the next.
