@@ -1,10 +1,12 @@
 // The course that a trial took: who was given each step, and who else could have been.
 part proofs/course
 
-import ./schedule { Operator, Schedule, is_one_at_a_time }
+import ./schedule { Operator, Schedule, is_one_at_a_time, steps_in }
+import ./script { Script, has_divider }
 
-// A step that was typed, and everyone whose step could have been typed then.
-pub data Move { operator: Operator, ready: Frozen<List<Operator>> }
+// A step that was typed, and everyone whose step could have been typed then. `at_divider` says
+// that the step before it was followed by a divider in its script.
+pub data Move { operator: Operator, ready: Frozen<List<Operator>>, at_divider: Bool }
 pub type Course = List<Move>
 
 pub fn schedule_of(moves: [Move]) -> Schedule { moves.map(move => move.operator) }
@@ -62,6 +64,24 @@ pub spec fn interrupts(moves: [Move], at: Int, operator: Operator) -> Bool {
 pub spec fn is_uninterrupted(moves: [Move], from: Int, to: Int) -> Bool {
   every at, move in moves {
     if from <= at < to { not interrupts(moves, at, move.operator) }
+  }
+}
+
+pub spec fn splits_command(moves: [Move], at: Int, operator: Operator) -> Bool {
+  interrupts(moves, at, operator) and not moves[at].at_divider
+}
+
+// Whether the first `steps` interrupt operators only at dividers.
+pub spec fn keeps_commands_whole(moves: [Move], steps: Int) -> Bool {
+  every at, move in moves {
+    if at < steps { not splits_command(moves, at, move.operator) }
+  }
+}
+
+pub spec fn marks_dividers(moves: [Move], scripts: [Script]) -> Bool {
+  every at in 1..moves.size {
+    moves[at].at_divider
+      == has_divider(scripts, moves[at - 1].operator, steps_of(moves, at, moves[at - 1].operator))
   }
 }
 

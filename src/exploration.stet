@@ -24,6 +24,7 @@ pub type Exploration {
   // budget.
   claim @tally.tried == @search.tried.size and @tally.tried <= @budget
   claim @search.sizes == sizes_of(@scripts) and @tally.sizes == @search.sizes
+  claim @search.scripts == @scripts
 
   // The number that's reported as untried is that of the interleavings still open to the search.
   claim @tally.remainder() == @search.untried()
@@ -45,20 +46,23 @@ pub fn Exploration.new(
 ) -> Exploration {
   require scripts.size > 0
 
-  if not covers_serial_runs(budget, scripts.size) {
-    fail error.other("a budget of {budget} doesn't cover the {scripts.size}! serial runs")
-  }
-
-  sizes = scripts.map(script => Size(script.steps.size))
-  search = Search.new(sizes)
-  tally = Tally.new(sizes)
+  check_budget(budget, scripts)
+  search = Search.new(scripts)
+  tally = Tally.new(search.sizes)
   Exploration { scripts, budget, compares_replies, search, tally }
 }
 
-fn covers_serial_runs(budget: Size, operators: Size) -> Bool {
-  var orders = 1
-  for count in 1..=operators { orders = orders.checked_mul(count) else return false }
-  orders <= budget
+fn check_budget(budget: Size, scripts: [Script]) {
+  orders = tally.count_interleavings(scripts.map(script => script.count_commands()))
+  if orders.to_u64() is some(count) and count <= budget { return }
+
+  runs = if scripts.any(script => script.is_divided()) {
+    "serial runs, which need {orders.decimal().with_commas()}"
+  } else {
+    "{scripts.size}! serial runs"
+  }
+
+  fail error.other(system.unquoted_line("a budget of {budget} doesn't cover the {runs}"))
 }
 
 // `play` runs one trial on a clean exchange. If this fails, the trials before the failure still
@@ -159,7 +163,7 @@ fn Exploration.record(edit self, plan: Plan, run: Run) {
   claim @tally.tried == old @tally.tried + 1 and @budget == old @budget
 
   // No trial is counted without its outcome being judged.
-  claim any Outcomes.record(_, noted, _, _) returned _ {
+  claim any Outcomes.record(_, noted, _, _, _) returned _ {
     noted.final_state == run.final_state and noted.endings == run.trial.endings
   }
 
@@ -169,8 +173,8 @@ fn Exploration.record(edit self, plan: Plan, run: Run) {
   @tally.record(played.moves, plan.start.size)
 
   example = Example.of(played)
-  proof course.serial_means_uninterrupted(played.moves, example.schedule)
-  @outcomes.record(outcome, example, plan.is_serial)
+  proof course.serial_means_whole_commands(played.moves, example.schedule, @scripts)
+  @outcomes.record(outcome, example, plan.is_serial, proof_only(@scripts))
   for blocking in blockings_in(played) { @blockings.increment(blocking) }
 }
 

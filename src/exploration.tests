@@ -1,4 +1,4 @@
-import ./model { Model, Team, scripts_for }
+import ./model { Cuts, Model, Team, commands_for, scripts_for }
 import ./reference { Played }
 
 fn run_model(scripts: [Script], prefix: [Operator], take model: Model) -> Run {
@@ -6,8 +6,8 @@ fn run_model(scripts: [Script], prefix: [Operator], take model: Model) -> Run {
   Run { trial: played, final_state: "{model.number}" }
 }
 
-fn explore(team: Team, budget: Size = 10_000) -> Exploration {
-  scripts = scripts_for(team)
+fn explore(team: Team, budget: Size = 10_000, cuts: Cuts = none) -> Exploration {
+  scripts = scripts_for(team, cuts)
   var exploration = Exploration.new(scripts, budget, compares_replies: false)
   exploration.run((_, prefix) => run_model(scripts, prefix, Model.new(team.size)))
   exploration
@@ -29,16 +29,24 @@ fn outcome_of(played: Played) -> (Int, List<Bool>, List<Int>) {
   (played.number, played.stuck, steps)
 }
 
-fn check_findings(team: Team, budget: Size) {
-  exploration = explore(team, budget)
+fn check_findings(team: Team, budget: Size, cuts: Cuts = none) {
   possible = Map.of(
     reference.play_all(team).filter(played => played.is_possible),
     played => (played.typed, played),
   )
+
+  commands = commands_for(team, cuts)
+  all = possible.values()
+  if all.any(played => reference.waits_in_serial_run(team, commands, played)) {
+    expect cuts is not none
+    expect explore(team, budget, cuts) fails error.Error { .. }
+    return
+  }
+
+  exploration = explore(team, budget, cuts)
   expect exploration.tally.tried == min(budget, possible.size)
 
-  all = possible.values()
-  serial = Set.of(all.filter(played => reference.is_serial(played.typed)).map(outcome_of))
+  serial = Set.of(all.filter(played => reference.is_serial(played.typed, commands)).map(outcome_of))
   tried = exploration.search.tried.map(moves => possible[moves.map(move => Int(move.operator))])
   odd = tried.filter(played => not serial.has(outcome_of(played)))
   anomalies = exploration.outcomes.anomalies()
@@ -73,6 +81,31 @@ test "lost updates and deadlocks are found among three operators" {
   check_findings([[:lock_a, :lock_b, :write], [:lock_b, :lock_a, :write], [:read, :write]], budget)
 }
 
+test "with dividers, they're those that no order of commands has, from the least budget up" (
+  team: Team,
+  cuts: u8,
+  spare: u8,
+) {
+  set_time_limit(120s)
+  counts = commands_for(team, cuts).map(commands => Set.of(commands).size)
+  orders = reference.interleavings(counts).size
+  expect explore(team, orders - 1, cuts) fails error.Error { .. }
+  check_findings(team, orders + Int(spare), cuts)
+}
+
+test "a turn between two commands is no anomaly, but a turn inside one is" {
+  team: Team = [[:read, :write, :write], [:read, :write]]
+  expect explore(team).outcomes.anomalies().size == 2
+  expect explore(team, cuts: 0b0111).outcomes.anomalies().is_empty()
+  expect explore(team, cuts: 0b0010).outcomes.anomalies().size == 1
+  check_findings(team, each(3, 6, 10), 0b0010)
+}
+
+test "a lock that's kept across a divider stops the search" {
+  expect explore([[:lock_a, :unlock], [:lock_a]], cuts: 0b01) fails error.Error { .. }
+  expect explore([[:lock_a, :unlock], [:lock_a]], cuts: 0b00).tally.tried == 3
+}
+
 test "updates under a lock have no anomalies, and their waits are counted" {
   exploration = explore([[:lock_a, :read, :write], [:lock_a, :read, :write]])
   expect exploration.outcomes.anomalies().is_empty()
@@ -82,8 +115,11 @@ test "updates under a lock have no anomalies, and their waits are counted" {
 
 test "the budget has to cover the serial runs" {
   expect explore([[:read], [:read], [:read]], 5) fails error.Error { .. }
-  expect covers_serial_runs(24, 4) and not covers_serial_runs(23, 4)
-  expect not covers_serial_runs(1 << 56, 30)
+
+  script = Script { name: "ann", steps: ["read"] }
+  check_budget(24, List.filled(4, script))
+  expect check_budget(23, List.filled(4, script)) fails error.Error { .. }
+  expect check_budget(1 << 56, List.filled(30, script)) fails error.Error { .. }
 }
 
 test "a serial run that's blocked stops the search" {
@@ -186,7 +222,7 @@ fn check_plays(team: Team, fluke: Fluke, fluke_at: Int, compares_replies: Bool) 
     play = plays[at]
     at += 1
     order = play.order.map(each => Int(each))
-    if reference.is_serial(order) { serial.add(play.outcome) }
+    if reference.is_serial(order, commands_for(team, none)) { serial.add(play.outcome) }
     is_simplest = simplest.get(play.outcome).map(best => turns_and_steps(order) < best) else true
     if is_simplest and not serial.has(play.outcome) {
       again = plays[at]

@@ -84,6 +84,21 @@ test "a script of nothing but dividers is refused" with scenarios {
   })
 }
 
+test "a budget below the number of orders of commands is refused with that number" with scenarios {
+  files = [
+    ("three", "status ACME\n---\n".repeat(3)),
+    ("ann", "halt ACME\nnews\nyes\n---\n".repeat(40)),
+    ("bob", "status ACME\n---\n".repeat(40)),
+  ]
+
+  scenarios.run(main, autostart: false, files: files.map(x => (x.0, x.1.bytes)), () => {
+    expect refusal("explore --divider --- --budget 1679 three three three")
+      == "keystrokes: a budget of 1679 doesn't cover the serial runs, which need 1,680\n"
+    expect refusal("explore --divider --- ann bob").ends_with(" 107,507,208,733,336,176,461,620\n")
+    expect refusal("explore --divider = --budget 5 ann ann ann").ends_with(" need 6\n")
+  })
+}
+
 test "an empty prompt is refused" with scenarios {
   command = each("explore --prompt=", "explore --prompt=a --prompt=", "replay --prompt= ann:1")
   scenarios.run(main, autostart: false, files: [("ann", "halt ACME\n".bytes)], () => {

@@ -80,24 +80,24 @@ pub Model is Consoles {
 pub type Steps = List<Step> where 1 <= it.size <= 3
 pub type Team = List<Steps> where 1 <= it.size <= 3
 
-pub fn scripts_for(team: Team) -> List<Script> { scripts_of(team.map(steps => copy steps[..])) }
-
-// Says where a team's scripts are divided: a bit for each gap between two of an operator's steps.
-pub type Cuts = u8
+// Says where a team's scripts are divided, with a bit for each gap between two of an operator's
+// steps. None stands for running without a divider, which leaves each script as one command.
+pub type Cuts = u8?
 
 pub fn commands_for(team: Team, cuts: Cuts) -> List<List<Size>> {
   List.filled_by(team.size, operator => {
     var commands: List<Size> = [1]
     for gap in 0..team[operator].size - 1 {
-      commands.push(commands[gap] + ((Int(cuts) >> (operator * 2 + gap)) & 1))
+      commands.push(commands[gap] + ((Int(cuts else 0) >> (operator * 2 + gap)) & 1))
     }
 
     commands
   })
 }
 
-pub fn divided_scripts(team: Team, cuts: Cuts) -> List<Script> {
-  var scripts = scripts_for(team)
+pub fn scripts_for(team: Team, cuts: Cuts = none) -> List<Script> {
+  var scripts = scripts_of(team.map(steps => copy steps[..]))
+  if cuts is none { return scripts }
   for operator, commands in commands_for(team, cuts) { scripts[operator].commands = commands }
   scripts
 }

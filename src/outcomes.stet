@@ -1,6 +1,7 @@
 // The distinct outcomes that the trials have had.
 import ./overlaps { Overlap }
 import ./schedule { Schedule, count_turns, is_one_at_a_time, turns }
+import ./script { Script }
 import ./seat { Ending }
 import ./trial { Event, Trial }
 
@@ -36,9 +37,15 @@ pub spec fn Outcomes.shows(self, outcome: Outcome, schedule: Schedule) -> Bool {
 
 pub fn Outcomes.new() -> Outcomes { Outcomes {} }
 
-pub fn Outcomes.record(edit self, outcome: Outcome, example: Example, is_serial: Bool) {
+pub fn Outcomes.record(
+  edit self,
+  outcome: Outcome,
+  example: Example,
+  is_serial: Bool,
+  scripts: ProofOnly<List<Script>>,
+) {
   // The mark is right, and nobody had to wait in a trial that has it.
-  proved require is_serial == is_one_at_a_time(example.schedule)
+  proved require is_serial == is_one_at_a_time(example.schedule, scripts)
   proved require not (is_serial and trial.has_wait(example.events))
 
   claim every other: Outcome {

@@ -1,6 +1,11 @@
 fn Outcomes.see(edit self, final_state: Str, schedule: Schedule) {
   outcome = Outcome { final_state, endings: [], replies: [] }
-  @record(outcome, Example { schedule, events: [], overlaps: [] }, is_serial: false)
+  @record(
+    outcome,
+    Example { schedule, events: [], overlaps: [] },
+    is_serial: false,
+    scripts: proof_only([]),
+  )
 }
 
 test "anomalies are listed by turns and then steps, however often or early they were seen" {

@@ -1,4 +1,4 @@
-import ./model { Cuts, Model, Team, commands_for, divided_scripts, scripts_for }
+import ./model { Model, Team, commands_for, scripts_for }
 import ./reference
 import ./trial
 
@@ -13,18 +13,15 @@ fn overlaps_in(scripts: [Script], order: [Int]) -> List<(Int, Int, Int, Int)> {
   })
 }
 
-fn check_overlaps(team: Team, cuts: Cuts) {
-  scripts = divided_scripts(team, cuts)
+fn check_overlaps(team: Team, cuts: u8) {
+  scripts = scripts_for(team, cuts)
   commands = commands_for(team, cuts)
   for played in reference.play_all(team).filter(each => each.is_possible) {
     expect overlaps_in(scripts, played.typed) == reference.overlaps(team, commands, played)
   }
 }
 
-test "every schedule has just the overlaps of the reference, in its order" (
-  team: Team,
-  cuts: Cuts,
-) {
+test "every schedule has just the overlaps of the reference, in its order" (team: Team, cuts: u8) {
   set_time_limit(120s)
   check_overlaps(team, cuts)
 }
@@ -37,7 +34,7 @@ test "overlaps are right in queues, in deadlocks and after early exits" {
 }
 
 test "a command that began earlier is on the left, whoever's it is" {
-  scripts = divided_scripts([[:read], [:read, :write], [:read, :write]], 0)
+  scripts = scripts_for([[:read], [:read, :write], [:read, :write]], 0)
   expect overlaps_in(scripts, [2, 1, 0]) == [(2, 1, 1, 1), (2, 1, 0, 1), (1, 1, 0, 1)]
 }
 

@@ -11,6 +11,7 @@ pub data Played {
   number: Int,
   stuck: List<Bool>,
   waiting: List<List<Int>>,
+  first_wait: Int?,  // The step after which somebody first had to wait.
 }
 
 pub fn interleavings(left: List<Int>) -> List<List<Int>> {
@@ -36,6 +37,7 @@ fn play(team: Team, order: [Int]) -> Played {
   var next = List.filled(team.size, 0), seen = List.filled(team.size, 0), number = 0
   var owners = [nobody, nobody], queue = List<(Int, Int)>(), typed = List<Int>()
   var waiting = List<List<Int>>()
+  var first_wait: Int? = none
   for operator in order {
     if queue.any(wait => wait.0 == operator) or next[operator] == team[operator].size { break }
     typed.push(operator)
@@ -67,6 +69,8 @@ fn play(team: Team, order: [Int]) -> Played {
       (waiter, lock) = queue.remove(at)
       owners[lock] = waiter
     }
+
+    if first_wait is none and not queue.is_empty() { first_wait = typed.size - 1 }
   }
 
   stuck = List.filled_by(team.size, operator => queue.any(wait => wait.0 == operator))
@@ -75,14 +79,17 @@ fn play(team: Team, order: [Int]) -> Played {
     if not stuck[operator] and next[operator] < steps.size { is_possible = false }
   }
 
-  Played { typed, is_possible, number, stuck, waiting }
+  Played { typed, is_possible, number, stuck, waiting, first_wait }
 }
 
-// Whether each operator's steps all come together.
-pub fn is_serial(order: [Int]) -> Bool {
-  var turns = copy order
+// Whether the steps of each command all come together.
+pub fn is_serial(order: [Int], commands: [List<Size>]) -> Bool {
+  var turns = List.filled_by(order.size, at => {
+    (order[at], commands[order[at]][order[..at].count(each => each == order[at])])
+  })
+
   turns.dedup()
-  turns.size == Set.of(order).size
+  turns.size == Set.of(turns).size
 }
 
 // A command's operator and number, and the first and last steps of a trial that it was under way
@@ -116,4 +123,10 @@ pub fn overlaps(team: Team, commands: [List<Size>], played: Played) -> List<(Int
   }
 
   pairs
+}
+
+// Whether somebody had to wait, though the commands had gone one at a time until then.
+pub fn waits_in_serial_run(team: Team, commands: [List<Size>], played: Played) -> Bool {
+  last = played.first_wait else return false
+  overlaps(team, commands, Played { ..played, typed: played.typed[..last + 1] }).is_empty()
 }

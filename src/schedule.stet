@@ -1,6 +1,6 @@
 // A schedule says whose step comes next, from the first to the last. It's written by turns, as in
 // ann:1,bob:4,ann:2.
-import ./script { Script }
+import ./script { Script, has_divider }
 
 pub type Operator = Size  // The position of their script.
 pub type Schedule = List<Operator>
@@ -22,12 +22,18 @@ pub spec fn turns(schedule: [Operator]) -> Int {
   turns(earlier) + if earlier.last() == schedule.last() { 0 } else { 1 }
 }
 
-// Whether the operators go one at a time: nobody has a step once their turn is over.
-pub spec fn is_one_at_a_time(schedule: [Operator]) -> Bool {
+// Whether the commands go one at a time: a turn ends at a divider, or is that operator's last.
+pub spec fn is_one_at_a_time(schedule: [Operator], scripts: [Script]) -> Bool {
   every at in 1..schedule.size {
     schedule[at] == schedule[at - 1]
+      or has_divider(scripts, schedule[at - 1], steps_in(schedule, at, schedule[at - 1]))
       or every later in at..schedule.size { schedule[later] != schedule[at - 1] }
   }
+}
+
+// How many of the first `steps` are an operator's.
+pub spec fn steps_in(schedule: [Operator], steps: Int, operator: Int) -> Int {
+  if 0 <= steps <= schedule.size { schedule[..steps].count(each => each == operator) } else { 0 }
 }
 
 pub fn count_turns(schedule: [Operator]) -> Int {

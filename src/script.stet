@@ -8,8 +8,19 @@ const max_step_bytes = 4095
 pub data Script { name: Text, steps: List<Text>, commands: List<Size> = [] }
   where steps.size > 0 and (commands.is_empty() or commands.size == steps.size)
 
+pub fn Script.is_divided(self) -> Bool { not @commands.is_empty() }
+
+pub fn Script.count_commands(self) -> Size { @commands.last() else 1 }
+
 pub fn Script.begins_command(self, step: Size) -> Bool {
   step < @commands.size and (step == 0 or @commands[step] != @commands[step - 1])
+}
+
+// Whether a divider follows the first `steps` of an operator's script.
+pub spec fn has_divider(scripts: [Script], operator: Int, steps: Int) -> Bool {
+  0 <= operator < scripts.size
+    and 0 < steps < scripts[operator].commands.size
+    and scripts[operator].commands[steps] != scripts[operator].commands[steps - 1]
 }
 
 pub spec fn sizes_of(scripts: [Script]) -> [Int] { scripts.map(script => script.steps.size) }

@@ -2,17 +2,32 @@
 //
 // The schedules form a tree, and which steps can follow a prefix is only learned by playing it. So
 // each trial follows one open branch to its end, and opens a branch for every other step that could
-// have been taken on the way. Branches that interrupt fewer operators are tried first, where to
-// interrupt is to switch from someone who could have gone on. The serial runs interrupt nobody.
-import ./course { Course, Move, agree, is_schedule_of, is_uninterrupted, rules_out }
+// have been taken on the way. To interrupt is to switch from someone who could have gone on. The
+// serial runs do that only at dividers, and are tried first. Among them, and then among the rest,
+// branches with fewer interruptions come first.
+import ./course {
+  Course, Move, agree, is_schedule_of, is_uninterrupted, keeps_commands_whole, rules_out,
+}
 import ./interleavings { forks_at, forks_between, left_after, ways, ways_via }
 import ./schedule { Operator, Schedule, is_one_at_a_time }
+import ./script { Script, sizes_of }
 
 // All the schedules that follow `along` for `depth` steps, and then give a step to `operator`.
-type Branch { along: Frozen<Course>, depth: Size, operator: Operator, is_serial: Bool }
-  where depth < along.size
+type Branch {
+  along: Frozen<Course>,
+  depth: Size,
+  operator: Operator,
+  is_serial: Bool,
+  interruptions: Int,
+  place: Int,  // Orders the branches that are otherwise equal.
+} where depth < along.size
   claim @is_serial
-    == (is_uninterrupted(@along, 0, @depth) and not course.interrupts(@along, @depth, @operator))
+    == (keeps_commands_whole(@along, @depth)
+      and not course.splits_command(@along, @depth, @operator))
+
+fn comes_before(a: Branch, b: Branch) -> Bool {
+  (not a.is_serial, a.interruptions, a.place) < (not b.is_serial, b.interruptions, b.place)
+}
 
 fn Branch.start(self) -> Course {
   @along[..@depth] + [Move { ..@along[@depth], operator: @operator }]
@@ -44,16 +59,10 @@ spec fn ways_in(open: [Branch], sizes: [Int]) -> Int {
   open.sum(branch => ways_via(sizes, branch.along, branch.depth, branch.operator))
 }
 
-// Any serial branches come first. The others fork from a trial, which shows that they lead to no
-// serial run.
-spec fn is_queued(open: [Branch], may_be_serial: Bool, tried: [Frozen<Course>]) -> Bool {
-  every at, branch in open {
-    if branch.is_serial {
-      may_be_serial and every earlier in 0..at { open[earlier].is_serial }
-    } else {
-      tried.has(branch.along)
-    }
-  }
+// A branch that isn't serial forks from a trial, which shows that it leads to no serial run.
+spec fn is_queued(open: [Branch], tried: [Frozen<Course>]) -> Bool {
+  is_heap(open, comes_before)
+    and every branch in open { branch.is_serial or tried.has(branch.along) }
 }
 
 // The schedule is with the trial at `depth`, and doesn't leave it there for anyone below
@@ -73,7 +82,9 @@ pub data Plan { start: Course, is_serial: Bool }
 
 pub type Search {
   pub readonly sizes: List<Size>,  // The number of steps in each script.
-  open: Deque<Branch>,
+  pub readonly scripts: ProofOnly<List<Script>>,
+  open: Heap<Branch>,
+  opened: Int,  // How many branches there have been.
   pub readonly tried: List<Frozen<Course>> = [],
 }
   // No schedule is counted twice.
@@ -92,12 +103,13 @@ pub type Search {
     ways_via(@sizes, branch.along, branch.depth, branch.operator) >= 1
   }
 
-  claim is_queued(@open.items(), true, @tried)
+  claim is_queued(@open.items(), @tried)
+  claim every done in @tried { course.marks_dividers(done, @scripts) }
 
 // Whether every serial schedule has been tried, or shown to be impossible.
 pub spec fn Search.has_every_serial_run(self) -> Bool {
   every schedule: Schedule {
-    if can_start(schedule, @sizes.size) and is_one_at_a_time(schedule) {
+    if can_start(schedule, @sizes.size) and is_one_at_a_time(schedule, @scripts) {
       is_settled(schedule, @tried)
     }
   }
@@ -119,13 +131,14 @@ pub spec fn Search.is_complete(self) -> Bool {
   }
 }
 
-pub fn Search.new(sizes: [Size]) -> Search {
-  proved require sizes.size > 0 and every size in sizes { size > 0 }
-  claim result.tried.is_empty() and result.sizes == sizes
-  claim result.untried() == ways(sizes)
+pub fn Search.new(scripts: [Script]) -> Search {
+  proved require scripts.size > 0
+  claim result.tried.is_empty() and result.scripts == scripts and result.sizes == sizes_of(scripts)
+  claim result.untried() == ways(result.sizes)
 
+  sizes = scripts.map(script => Size(script.steps.size))
   everyone = Frozen.of(List.filled_by(sizes.size, operator => Operator(operator)))
-  var open = Deque<Branch>()
+  var open = Heap<Branch>()
   for operator in 0..sizes.size {
     invariant every schedule: Schedule {
       chances(schedule, open.items(), []) == if can_start(schedule, operator) { 1 } else { 0 }
@@ -133,14 +146,23 @@ pub fn Search.new(sizes: [Size]) -> Search {
 
     invariant ways_in(open.items(), sizes) == interleavings.ways_below(sizes, operator)
 
-    along = Frozen<Course>.of([Move { operator, ready: everyone }])
+    along = Frozen<Course>.of([Move { operator, ready: everyone, at_divider: false }])
     prove left_after(sizes, along, 0) == sizes
     proof interleavings.there_is_a_way(interleavings.after_step(sizes, operator))
-    open.push_back(Branch { along, depth: 0, operator, is_serial: true })
+    branch = Branch {
+      along,
+      depth: 0,
+      operator,
+      is_serial: true,
+      interruptions: 0,
+      place: operator,
+    }
+
+    open.push(branch, comes_before)
   }
 
   proof interleavings.someone_goes_first(sizes)
-  Search { sizes, open }
+  Search { sizes, scripts: proof_only(scripts), open, opened: sizes.size }
 }
 
 // Returns how the next trial has to begin, or none if no schedule is left.
@@ -152,16 +174,16 @@ pub fn Search.plan(self) -> Plan? {
   prove every each in @open.items() {
     every schedule: Schedule {
       if not each.is_serial
-          and is_one_at_a_time(schedule)
+          and is_one_at_a_time(schedule, @scripts)
           and goes_on_with(schedule, each.along, each.depth, each.operator) {
         is_settled(schedule, @tried)
       }
     }
   } by {
-    course.no_serial_run_interrupts(each.along, schedule, each.depth)
+    course.no_serial_run_splits(each.along, schedule, each.depth, @scripts)
   }
 
-  branch = try @open.first()
+  branch = try @open.peek()
   Plan { start: branch.start(), is_serial: branch.is_serial }
 }
 
@@ -169,16 +191,17 @@ pub fn Search.plan(self) -> Plan? {
 pub fn Search.record(edit self, plan: Plan, moves: [Move]) {
   proved require @is_next(plan) and is_uninterrupted(moves, plan.start.size, moves.size)
   proved require course.is_whole(moves) and course.fits(moves, @sizes)
-  claim @tried.size == old @tried.size + 1 and @sizes == old @sizes
+  proved require course.marks_dividers(moves, @scripts)
+  claim @tried.size == old @tried.size + 1 and @sizes == old @sizes and @scripts == old @scripts
   claim plan.start.size <= moves.size
   claim @untried()
     == (old self).untried()
       - ways(left_after(@sizes, moves, plan.start.size))
       + forks_between(@sizes, moves, plan.start.size, moves.size)
-  claim plan.is_serial == is_uninterrupted(moves, 0, moves.size)
+  claim plan.is_serial == keeps_commands_whole(moves, moves.size)
   claim if (old self).has_every_serial_run() { @has_every_serial_run() }
 
-  followed = @open.pop_front() else panic("a trial was planned")
+  followed = @open.pop(comes_before) else panic("a trial was planned")
   if not moves.starts_with(followed.start()) { panic("a trial follows its plan") }
   along = Frozen.of(copy moves)
   fork = plan.start.size - 1
@@ -199,9 +222,9 @@ pub fn Search.record(edit self, plan: Plan, moves: [Move]) {
     interleavings.one_more_step(@sizes, moves, fork)
   }
 
-  prove followed.is_serial == is_uninterrupted(moves, 0, fork + 1)
+  prove followed.is_serial == keeps_commands_whole(moves, fork + 1)
   for depth in fork + 1..moves.size {
-    invariant is_queued(@open.items(), followed.is_serial, @tried + [along])
+    invariant is_queued(@open.items(), @tried + [along])
     invariant ways_in(@open.items(), @sizes)
       == others + forks_between(@sizes, moves, fork + 1, depth)
 
@@ -227,7 +250,7 @@ pub fn Search.record(edit self, plan: Plan, moves: [Move]) {
 
     interrupts = moves[depth].ready.has(moves[depth - 1].operator)
     for operator in 0..@sizes.size {
-      invariant is_queued(@open.items(), followed.is_serial, @tried + [along])
+      invariant is_queued(@open.items(), @tried + [along])
       invariant ways_in(@open.items(), @sizes)
         == others
           + forks_between(@sizes, moves, fork + 1, depth)
@@ -248,8 +271,19 @@ pub fn Search.record(edit self, plan: Plan, moves: [Move]) {
 
       if operator == moves[depth].operator or not moves[depth].ready.has(operator) { continue }
       proof interleavings.fork_has_a_way(@sizes, moves, depth, operator)
-      branch = Branch { along, depth, operator, is_serial: followed.is_serial and not interrupts }
-      if interrupts { @open.push_back(branch) } else { @open.push_front(branch) }
+
+      // Among its equals, a branch goes last if it adds an interruption, and otherwise first.
+      @opened += 1
+      branch = Branch {
+        along,
+        depth,
+        operator,
+        is_serial: followed.is_serial and (moves[depth].at_divider or not interrupts),
+        interruptions: followed.interruptions + if interrupts { 1 } else { 0 },
+        place: if interrupts { @opened } else { -@opened },
+      }
+
+      @open.push(branch, comes_before)
     }
   }
 

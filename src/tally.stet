@@ -20,6 +20,12 @@ pub spec fn Tally.remainder(self) -> Int { @total.value() - @ruled_out.value() -
 pub fn Tally.new(sizes: [Size]) -> Tally {
   claim result.sizes == sizes and result.tried == 0 and result.remainder() == ways(sizes)
 
+  Tally { sizes, total: count_interleavings(sizes), ruled_out: Nat.zero() }
+}
+
+pub fn count_interleavings(sizes: [Size]) -> Nat {
+  claim result.value() == ways(sizes)
+
   var total = nat(1), placed = List.filled(sizes.size, Size(0))
   for operator, size in sizes {
     invariant total.value() == ways(placed) and placed.size == sizes.size
@@ -38,7 +44,7 @@ pub fn Tally.new(sizes: [Size]) -> Tally {
     }
   }
 
-  Tally { sizes, total, ruled_out: Nat.zero() }
+  total
 }
 
 // The first `planned` moves repeated an earlier trial's, which has accounted for their

@@ -40,6 +40,7 @@ pub spec fn has_wait(events: [Event]) -> Bool {
 pub spec fn Trial.is_play_of(self, scripts: [Script], planned: Int) -> Bool {
   course.is_whole(@moves)
     and course.fits(@moves, sizes_of(scripts))
+    and course.marks_dividers(@moves, scripts)
     and course.is_uninterrupted(@moves, planned, @moves.size)
     and (has_wait(@events) or course.nobody_returns(@moves))
 }
@@ -59,6 +60,7 @@ pub fn play<C: Consoles>(edit consoles: C, scripts: [Script], prefix: [Operator]
   loop {
     invariant room.has_played(scripts, moves)
     invariant course.fits(moves, sizes_of(scripts))
+    invariant course.marks_dividers(moves, scripts)
     invariant course.is_uninterrupted(moves, prefix.size, moves.size)
     invariant every at, move in moves {
       move.ready.has(move.operator) and every other in move.ready {
@@ -77,10 +79,12 @@ pub fn play<C: Consoles>(edit consoles: C, scripts: [Script], prefix: [Operator]
     ready = share(room.ready(), moves)
     operator = choose(prefix, moves, ready) else break
     if room.seats[operator].state is not :ready { fail NotReady { operator, step: moves.size + 1 } }
+    at_divider = moves.last() is some(last)
+      and scripts[last.operator].begins_command(room.seats[last.operator].typed)
     overlaps.note_step(scripts, room.seats, operator)
     room.type_step(edit consoles, operator)
     room.wake_waiters(edit consoles)
-    moves.push(Move { operator, ready })
+    moves.push(Move { operator, ready, at_divider })
   }
 
   endings = List.filled_by(scripts.size, operator => room.ending_of(operator))

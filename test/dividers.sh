@@ -5,6 +5,12 @@ set -eu
 
 replay() { expect_exit 0 "$PROGRAM" replay --exchange ./shell-exchange "$@"; }
 
+explore() {
+  code=$1
+  shift
+  expect_exit "$code" "$PROGRAM" explore --exchange ./shell-exchange "$@"
+}
+
 # A divider is neither typed nor counted, but without the option it's a step like any other.
 steps ann '#' 'echo 1 >> state' '#' '#' '' 'echo 2 >> state' '#'
 replay --divider '#' ann:3 ann
@@ -54,3 +60,84 @@ replay --divider --- ann:1,bob:1,cy:1 ann bob cy
 expect_text out 'bob | [blocked by ann]'
 expect_text out 'Overlap: ann 1 (flock 9) and cy 1'
 refuse_text out 'Overlap: bob'
+
+# A turn between two commands is a serial run.
+steps ann 'limits ACME' 95 120 yes --- 'limits ACME' 80 130 yes
+steps bob 'match BOLT' ACME yes
+expect_exit 0 "$PROGRAM" explore --divider --- ann bob
+expect_output <<'END'
+Serial outcome 1, from 30 schedules. Simplest: ann:8,bob:3
+  ACME trading 80..130
+  BOLT trading 80..130
+  CRUX trading 200..250
+
+Serial outcome 2, from 2 schedules. Simplest: bob:3,ann:8
+  ACME trading 80..130
+  BOLT trading 90..110
+  CRUX trading 200..250
+
+Serial outcome 3, from 28 schedules. Simplest: ann:4,bob:3,ann:4
+  ACME trading 80..130
+  BOLT trading 95..120
+  CRUX trading 200..250
+
+ann was blocked by bob in 15 schedules.
+bob was blocked by ann in 39 schedules.
+Schedules: 165 in all, 60 tried, 105 impossible, 0 untried.
+Every outcome matches a serial run.
+END
+
+# The least budget is spent on the serial runs alone. Here blank lines are the dividers.
+steps ann '' 'limits ACME' 95 120 yes '' '' 'limits BOLT' 45 65 yes ''
+steps bob 'limits ACME' 85 100 yes '' 'limits BOLT' 35 55 yes
+expect_exit 0 "$PROGRAM" explore --divider '' --budget 6 ann bob
+expect_output <<'END'
+Serial outcome 1, from 2 schedules. Simplest: ann:8,bob:8
+  ACME trading 85..100
+  BOLT trading 35..55
+  CRUX trading 200..250
+
+Serial outcome 2, from 2 schedules. Simplest: bob:8,ann:8
+  ACME trading 95..120
+  BOLT trading 45..65
+  CRUX trading 200..250
+
+Serial outcome 3, from 1 schedule. Simplest: ann:4,bob:8,ann:4
+  ACME trading 85..100
+  BOLT trading 45..65
+  CRUX trading 200..250
+
+Serial outcome 4, from 1 schedule. Simplest: bob:4,ann:8,bob:4
+  ACME trading 95..120
+  BOLT trading 35..55
+  CRUX trading 200..250
+
+Schedules: 12,870 in all, 6 tried, 0 impossible, 12,864 untried.
+Every outcome so far matches a serial run.
+END
+
+# What the operators are told in such a run is no anomaly either.
+steps ann 'echo 1 > state' --- 'echo 2 > state'
+steps bob 'cat state'
+explore 0 --replies --divider --- ann bob
+expect_text out 'Serial outcome 3, from 1 schedule. Simplest: ann:1,bob:1,ann:1'
+steps ann 'echo 1 > state' 'echo 2 > state'
+explore 1 --replies --divider --- ann bob
+
+# A lock that's kept across a divider stops the search.
+steps ann 'flock 9' --- 'echo ann >> state'
+steps bob 'flock 9; echo bob >> state'
+explore 2 --divider --- ann bob
+expect_text err 'bob was blocked in the serial run ann:1,bob:1,ann:1'
+expect_output <<'END'
+Serial outcome 1, from 1 schedule. Simplest: ann:2,bob:1
+  ann
+  bob
+
+Serial outcome 2, from 1 schedule. Simplest: bob:1,ann:2
+  bob
+  ann
+
+Schedules: 3 in all, 2 tried, 0 impossible, 1 untried.
+Every outcome so far matches a serial run.
+END

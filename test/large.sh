@@ -16,3 +16,9 @@ steps amend 'limits ACME' 1 2 yes
 expect_exit 0 "$PROGRAM" explore --budget 120 amend amend amend amend amend
 refuse_text out blocked
 expect_text out 'Schedules: 305,540,235,000 in all, 120 tried, '
+
+# The number of serial runs is given in full. For these scripts it has 12,039 digits.
+yes 'status ACME
+---' | head -n 40000 > commands
+expect_exit 2 "$PROGRAM" explore --divider --- commands commands
+test "$(sed 's/.* need //' err | tr -d ',\n' | wc -c)" = 12039

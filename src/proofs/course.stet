@@ -31,24 +31,41 @@ proof fn gets_a_step(moves: [Move], steps: Int, operator: Operator) {
   if moves[steps].operator != operator { gets_a_step(moves, steps + 1, operator) }
 }
 
-// The search marks a trial as serial if it interrupts nobody. That's right unless somebody waited.
-pub proof fn serial_means_uninterrupted(moves: [Move], schedule: [Operator]) {
-  require is_whole(moves), is_schedule_of(schedule, moves)
-  claim if is_one_at_a_time(schedule) { is_uninterrupted(moves, 0, moves.size) }
-  claim if is_uninterrupted(moves, 0, moves.size) and nobody_returns(moves) {
-    is_one_at_a_time(schedule)
+proof fn same_steps(moves: [Move], schedule: [Operator], steps: Int, operator: Int) {
+  require agree(schedule, moves, steps)
+  claim steps_in(schedule, steps, operator) == steps_of(moves, steps, operator)
+  decreases steps
+
+  if steps > 0 { same_steps(moves, schedule, steps - 1, operator) }
+}
+
+// The search marks a trial as serial if it splits no command. That's right unless somebody waited.
+pub proof fn serial_means_whole_commands(moves: [Move], schedule: [Operator], scripts: [Script]) {
+  require is_whole(moves), is_schedule_of(schedule, moves), marks_dividers(moves, scripts)
+  claim if is_one_at_a_time(schedule, scripts) { keeps_commands_whole(moves, moves.size) }
+  claim if keeps_commands_whole(moves, moves.size) and nobody_returns(moves) {
+    is_one_at_a_time(schedule, scripts)
   }
 
   prove every at in 1..moves.size {
-    if interrupts(moves, at, moves[at].operator) { not is_one_at_a_time(schedule) }
+    moves[at].at_divider
+      == has_divider(scripts, schedule[at - 1], steps_in(schedule, at, schedule[at - 1]))
+  } by {
+    same_steps(moves, schedule, at, schedule[at - 1])
+  }
+
+  prove every at in 1..moves.size {
+    if splits_command(moves, at, moves[at].operator) { not is_one_at_a_time(schedule, scripts) }
   } by {
     gets_a_step(moves, at, schedule[at - 1])
   }
 
-  if is_uninterrupted(moves, 0, moves.size) and nobody_returns(moves) {
+  if keeps_commands_whole(moves, moves.size) and nobody_returns(moves) {
     prove every at in 1..moves.size {
       every later in at..moves.size {
-        if schedule[later] == schedule[at - 1] { schedule[at] == schedule[at - 1] }
+        if schedule[later] == schedule[at - 1] {
+          schedule[at] == schedule[at - 1] or moves[at].at_divider
+        }
       }
     } by {
       was_ready_earlier(moves, at, later, schedule[later])
@@ -64,9 +81,21 @@ proof fn was_ready_earlier(moves: [Move], at: Int, later: Int, operator: Operato
   if at < later { was_ready_earlier(moves, at, later - 1, operator) }
 }
 
-// A serial schedule that interrupts someone would never come back to them.
-pub proof fn no_serial_run_interrupts(moves: [Move], schedule: [Operator], steps: Int) {
-  require is_one_at_a_time(schedule), agree(schedule, moves, steps), steps < schedule.size
+// A serial schedule that leaves someone in the middle of a command would never come back to them.
+pub proof fn no_serial_run_splits(
+  moves: [Move],
+  schedule: [Operator],
+  steps: Int,
+  scripts: [Script],
+) {
+  require is_one_at_a_time(schedule, scripts), marks_dividers(moves, scripts)
+  require agree(schedule, moves, steps), steps < schedule.size
   claim rules_out(moves, schedule)
-    or (is_uninterrupted(moves, 0, steps) and not interrupts(moves, steps, schedule[steps]))
+    or (keeps_commands_whole(moves, steps) and not splits_command(moves, steps, schedule[steps]))
+
+  prove every at in 1..=steps {
+    steps_in(schedule, at, schedule[at - 1]) == steps_of(moves, at, schedule[at - 1])
+  } by {
+    same_steps(moves, schedule, at, schedule[at - 1])
+  }
 }
