@@ -112,7 +112,7 @@ fn Exploration.check_repeats(
 ) {
   outcome = @outcome_of(run)
   order = run.trial.schedule()
-  if @outcomes.would_show(outcome, order) and @play_again(order, play) != outcome {
+  if @outcomes.would_show(outcome, Example.of(run.trial)) and @play_again(order, play) != outcome {
     fail @unrepeatable(order, "had two different outcomes")
   }
 }

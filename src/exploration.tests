@@ -13,10 +13,16 @@ fn explore(team: Team, budget: Size = 10_000, cuts: Cuts = none) -> Exploration 
   exploration
 }
 
-fn turns_and_steps(order: [Int]) -> (Int, Int) {
-  var turns = copy order
+fn complexity(team: Team, cuts: Cuts, played: Played) -> (Int, Int, Int) {
+  overlaps = if cuts is none {
+    0
+  } else {
+    reference.overlaps(team, commands_for(team, cuts), played).size
+  }
+
+  var turns = copy played.typed
   turns.dedup()
-  (turns.size, order.size)
+  (overlaps, turns.size, played.typed.size)
 }
 
 // The reference's view of an outcome: the number, who is stuck, and how many steps each had left
@@ -53,12 +59,15 @@ fn check_findings(team: Team, budget: Size, cuts: Cuts = none) {
   expect exploration.outcomes.serial().size == serial.size
   expect anomalies.size == Set.of(odd.map(outcome_of)).size
 
+  var complexities = List<(Int, Int, Int)>()
   for anomaly in anomalies {
     shown = possible[anomaly.sightings.simplest.schedule.map(each => Int(each))]
+    complexities.push(complexity(team, cuts, shown))
     alike = odd.filter(played => outcome_of(played) == outcome_of(shown))
     expect anomaly.outcome.final_state == "{shown.number}"
     expect anomaly.sightings.count == alike.size
-    expect alike.all(played => turns_and_steps(shown.typed) <= turns_and_steps(played.typed))
+    expect alike.min_by(played => complexity(team, cuts, played)) == shown
+    expect anomaly.sightings.simplest.overlaps.is_empty() == (cuts is none)
 
     // The schedule that's printed can be replayed, and tells the same story.
     scripts = exploration.scripts
@@ -67,7 +76,10 @@ fn check_findings(team: Team, budget: Size, cuts: Cuts = none) {
     expect again.final_state == anomaly.outcome.final_state
     expect again.trial.endings == anomaly.outcome.endings
     expect again.trial.events == anomaly.sightings.simplest.events
+    expect again.trial.overlaps == anomaly.sightings.simplest.overlaps
   }
+
+  expect complexities.is_sorted()
 }
 
 test "the anomalies are just the tried outcomes that no serial run has" (team: Team, spare: u8) {
@@ -192,8 +204,14 @@ fn add_fluke(edit run: Run, fluke: Fluke) {
 
 // Explores a model with a fluke in one play, and goes through all the plays that were asked for.
 // Returns how often a simpler trial took the place of one that was shown.
-fn check_plays(team: Team, fluke: Fluke, fluke_at: Int, compares_replies: Bool) -> Int {
-  scripts = scripts_for(team)
+fn check_plays(
+  team: Team,
+  fluke: Fluke,
+  fluke_at: Int,
+  compares_replies: Bool,
+  cuts: Cuts = none,
+) -> Int {
+  scripts = scripts_for(team, cuts)
   var exploration = Exploration.new(scripts, 30, compares_replies)
   var plays = List<Play>(), complaint = ""
   exploration.run((_, prefix) => {
@@ -216,14 +234,15 @@ fn check_plays(team: Team, fluke: Fluke, fluke_at: Int, compares_replies: Bool) 
     expect shown.map(play => play.outcome) == [anomaly.outcome, anomaly.outcome]
   }
 
-  var serial = Set<Outcome>(), simplest = Map<Outcome, (Int, Int)>()
+  var serial = Set<Outcome>(), simplest = Map<Outcome, (Int, Int, Int)>()
   var at = 0, tried = 0, replaced = 0, expected_complaint = ""
   while at < plays.size {
     play = plays[at]
     at += 1
     order = play.order.map(each => Int(each))
-    if reference.is_serial(order, commands_for(team, none)) { serial.add(play.outcome) }
-    is_simplest = simplest.get(play.outcome).map(best => turns_and_steps(order) < best) else true
+    rank = complexity(team, cuts, reference.play(team, order))
+    if reference.is_serial(order, commands_for(team, cuts)) { serial.add(play.outcome) }
+    is_simplest = simplest.get(play.outcome).map(best => rank < best) else true
     if is_simplest and not serial.has(play.outcome) {
       again = plays[at]
       at += 1
@@ -236,7 +255,7 @@ fn check_plays(team: Team, fluke: Fluke, fluke_at: Int, compares_replies: Bool) 
       }
 
       if simplest.has(play.outcome) { replaced += 1 }
-      simplest[play.outcome] = turns_and_steps(order)
+      simplest[play.outcome] = rank
     }
 
     tried += 1
@@ -262,4 +281,10 @@ test "a fluke in any play is never shown, even in a trial that replaces another"
   expect check_plays(team, :state, fluke_at: -1, compares_replies: false) > 0
   (fluke, compares_replies) = (each(Fluke.all), each(false, true))
   for fluke_at in 0..60 { _ = check_plays(team, fluke, fluke_at, compares_replies) }
+}
+
+test "nor is one in a trial that replaces another by having fewer overlaps" {
+  team: Team = [[:read, :write], [:unlock, :write, :unlock]]
+  expect check_plays(team, :state, fluke_at: -1, compares_replies: false, cuts: 0b1100) > 0
+  for fluke_at in 0..15 { _ = check_plays(team, :state, fluke_at, false, 0b1100) }
 }

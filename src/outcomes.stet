@@ -20,8 +20,11 @@ pub data Finding { outcome: Outcome, sightings: Sightings }
 
 pub type Outcomes { seen: Map<Outcome, Sightings> = Map() }
 
-spec fn is_no_harder(a: Schedule, b: Schedule) -> Bool {
-  turns(a) < turns(b) or (turns(a) == turns(b) and a.size <= b.size)
+// Without dividers, no trial has any overlaps.
+spec fn is_no_harder(a: Example, b: Example) -> Bool {
+  if a.overlaps.size != b.overlaps.size { return a.overlaps.size < b.overlaps.size }
+  if turns(a.schedule) != turns(b.schedule) { return turns(a.schedule) < turns(b.schedule) }
+  a.schedule.size <= b.schedule.size
 }
 
 pub spec fn Outcomes.has_anomaly(self) -> Bool {
@@ -57,8 +60,8 @@ pub fn Outcomes.record(
     some(before) => now.count == before.count + 1
       and now.has_serial_run == (before.has_serial_run or is_serial)
       and (now.simplest == example or now.simplest == before.simplest)
-      and is_no_harder(now.simplest.schedule, example.schedule)
-      and is_no_harder(now.simplest.schedule, before.simplest.schedule)
+      and is_no_harder(now.simplest, example)
+      and is_no_harder(now.simplest, before.simplest)
   }
 
   claim every other: Outcome, shown: Schedule {
@@ -66,7 +69,7 @@ pub fn Outcomes.record(
       other == outcome
         and shown == example.schedule
         and not is_serial
-        and (old self).would_show(outcome, example.schedule)
+        and (old self).would_show(outcome, example)
     }
   }
 
@@ -74,13 +77,13 @@ pub fn Outcomes.record(
   edit sightings = @seen.get_or_insert(outcome, first)
   sightings.count += 1
   if is_serial { sightings.has_serial_run = true }
-  if is_simpler(example.schedule, sightings.simplest.schedule) { sightings.simplest = example }
+  if is_simpler(example, sightings.simplest) { sightings.simplest = example }
 }
 
 // Whether a trial that isn't serial would become the one that's shown for an anomaly.
-pub fn Outcomes.would_show(self, outcome: Outcome, schedule: Schedule) -> Bool {
+pub fn Outcomes.would_show(self, outcome: Outcome, example: Example) -> Bool {
   sightings = @seen.get(outcome) else return true
-  not sightings.has_serial_run and is_simpler(schedule, sightings.simplest.schedule)
+  not sightings.has_serial_run and is_simpler(example, sightings.simplest)
 }
 
 // The outcomes that a serial run had.
@@ -97,12 +100,11 @@ pub fn Outcomes.anomalies(self) -> List<Finding> {
 
   claim every j in 0..result.size {
     every i in 0..j {
-      is_no_harder(result[i].sightings.simplest.schedule, result[j].sightings.simplest.schedule)
+      is_no_harder(result[i].sightings.simplest, result[j].sightings.simplest)
     }
   }
 
-  @select(has_serial_run: false)
-    .sorted_by(finding => complexity(finding.sightings.simplest.schedule))
+  @select(has_serial_run: false).sorted_by(finding => complexity(finding.sightings.simplest))
 }
 
 fn Outcomes.select(self, has_serial_run: Bool) -> List<Finding> {
@@ -114,8 +116,8 @@ fn Outcomes.select(self, has_serial_run: Bool) -> List<Finding> {
   findings
 }
 
-fn complexity(schedule: Schedule) -> (Int, Int) { (count_turns(schedule), schedule.size) }
-
-fn is_simpler(schedule: Schedule, other: Schedule) -> Bool {
-  complexity(schedule) < complexity(other)
+fn complexity(example: Example) -> (Int, Int, Int) {
+  (example.overlaps.size, count_turns(example.schedule), example.schedule.size)
 }
+
+fn is_simpler(example: Example, other: Example) -> Bool { complexity(example) < complexity(other) }

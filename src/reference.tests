@@ -33,7 +33,7 @@ pub fn play_all(team: Team) -> List<Played> {
 
 const nobody = -1
 
-fn play(team: Team, order: [Int]) -> Played {
+pub fn play(team: Team, order: [Int]) -> Played {
   var next = List.filled(team.size, 0), seen = List.filled(team.size, 0), number = 0
   var owners = [nobody, nobody], queue = List<(Int, Int)>(), typed = List<Int>()
   var waiting = List<List<Int>>()

@@ -141,3 +141,68 @@ Serial outcome 2, from 1 schedule. Simplest: bob:1,ann:2
 Schedules: 3 in all, 2 tried, 0 impossible, 1 untried.
 Every outcome so far matches a serial run.
 END
+
+# An anomaly names the commands that raced.
+steps ann 'match BOLT' ACME yes
+steps bob 'status CRUX' --- 'match ACME' BOLT yes
+expect_exit 1 "$PROGRAM" explore --divider --- ann bob
+expect_output <<'END'
+Serial outcome 1, from 7 schedules. Simplest: ann:3,bob:4
+  ACME trading 90..110
+  BOLT trading 90..110
+  CRUX trading 200..250
+
+Serial outcome 2, from 2 schedules. Simplest: bob:4,ann:3
+  ACME trading 40..60
+  BOLT trading 40..60
+  CRUX trading 200..250
+
+Anomaly 1, from 6 schedules. Simplest: bob:2,ann:2,bob:1
+  bob | exchange> status CRUX
+  bob | CRUX trading 200..250
+  bob | exchange> match ACME
+  ann | exchange> match BOLT
+  ann | Take the limits of> ACME
+  ann | [blocked by bob]
+  bob | Take the limits of> BOLT
+  bob | [blocked by ann]
+  ann | [deadlocked]
+  bob | [deadlocked]
+  Overlap: bob 2 (match ACME) and ann 1 (match BOLT)
+  Final state:
+    ACME trading 90..110
+    BOLT trading 40..60
+    CRUX trading 200..250
+
+ann was blocked by bob in 7 schedules.
+bob was blocked by ann in 9 schedules.
+Schedules: 35 in all, 15 tried, 20 impossible, 0 untried.
+1 outcome differs from every serial run.
+END
+
+# The schedule with the fewest overlaps is shown, though ann:1,bob:3,ann:1 has fewer turns.
+steps ann 'n=$(cat state)' 'echo $((n+1)) > state'
+steps bob true '#' 'echo 5 > state' '#' true
+sed 's/: > state/echo 0 > state/' shell-exchange > counter-exchange
+chmod +x counter-exchange
+expect_exit 1 "$PROGRAM" explore --exchange ./counter-exchange --divider '#' ann bob
+expect_output <<'END'
+Serial outcome 1, from 3 schedules. Simplest: ann:2,bob:3
+  5
+
+Serial outcome 2, from 3 schedules. Simplest: bob:3,ann:2
+  6
+
+Anomaly 1, from 4 schedules. Simplest: bob:1,ann:1,bob:1,ann:1,bob:1
+  bob | sh> true
+  ann | sh> n=$(cat state)
+  bob | sh> echo 5 > state
+  ann | sh> echo $((n+1)) > state
+  bob | sh> true
+  Overlap: ann 1 (n=$(cat state)) and bob 2 (echo 5 > state)
+  Final state:
+    1
+
+Schedules: 10 in all, 10 tried, 0 impossible, 0 untried.
+1 outcome differs from every serial run.
+END
