@@ -59,6 +59,12 @@ spec fn ways_in(open: [Branch], sizes: [Int]) -> Int {
   open.sum(branch => ways_via(sizes, branch.along, branch.depth, branch.operator))
 }
 
+spec fn each_has_a_way(open: [Branch], sizes: [Int]) -> Bool {
+  every branch in open {
+    ways_via(sizes, branch.along, branch.depth, branch.operator) >= 1
+  }
+}
+
 // A branch that isn't serial forks from a trial, which shows that it leads to no serial run.
 spec fn is_queued(open: [Branch], tried: [Frozen<Course>]) -> Bool {
   is_heap(open, comes_before)
@@ -75,6 +81,26 @@ spec fn awaits_branch(schedule: [Operator], along: [Move], depth: Int, operator:
 proof fn agree_one_more(a: [Operator], b: [Move], steps: Int) {
   require 0 <= steps < b.size
   claim agree(a, b, steps + 1) == goes_on_with(a, b, steps, b[steps].operator)
+}
+
+fn enqueue(edit open: Heap<Branch>, take branch: Branch) {
+  claim every sizes: List<Size> {
+    ways_in(open.items(), sizes)
+      == ways_in((old open).items(), sizes) + ways_in([old branch], sizes)
+  }
+
+  claim every schedule: Schedule {
+    chances(schedule, open.items(), [])
+      == chances(schedule, (old open).items(), []) + chances(schedule, [old branch], [])
+  }
+
+  claim every each in open.items() {
+    identical(each, old branch) or any known in (old open).items() { identical(each, known) }
+  }
+
+  claim if is_heap((old open).items(), comes_before) { is_heap(open.items(), comes_before) }
+
+  open.push(branch, comes_before)
 }
 
 // `start` has the moves that a trial has to begin with, if the exchange repeats itself.
@@ -99,9 +125,7 @@ pub type Search {
   }
 
   // So if none is counted as untried, each has been tried or is impossible.
-  claim every branch in @open.items() {
-    ways_via(@sizes, branch.along, branch.depth, branch.operator) >= 1
-  }
+  claim each_has_a_way(@open.items(), @sizes)
 
   claim is_queued(@open.items(), @tried)
   claim every done in @tried { course.marks_dividers(done, @scripts) }
@@ -158,7 +182,7 @@ pub fn Search.new(scripts: [Script]) -> Search {
       place: operator,
     }
 
-    open.push(branch, comes_before)
+    enqueue(edit open, branch)
   }
 
   proof interleavings.someone_goes_first(sizes)
@@ -224,7 +248,7 @@ pub fn Search.record(edit self, plan: Plan, moves: [Move]) {
 
   prove followed.is_serial == keeps_commands_whole(moves, fork + 1)
   for depth in fork + 1..moves.size {
-    invariant is_queued(@open.items(), @tried + [along])
+    invariant is_queued(@open.items(), @tried + [along]) and each_has_a_way(@open.items(), @sizes)
     invariant ways_in(@open.items(), @sizes)
       == others + forks_between(@sizes, moves, fork + 1, depth)
 
@@ -250,7 +274,7 @@ pub fn Search.record(edit self, plan: Plan, moves: [Move]) {
 
     interrupts = moves[depth].ready.has(moves[depth - 1].operator)
     for operator in 0..@sizes.size {
-      invariant is_queued(@open.items(), @tried + [along])
+      invariant is_queued(@open.items(), @tried + [along]) and each_has_a_way(@open.items(), @sizes)
       invariant ways_in(@open.items(), @sizes)
         == others
           + forks_between(@sizes, moves, fork + 1, depth)
@@ -283,7 +307,7 @@ pub fn Search.record(edit self, plan: Plan, moves: [Move]) {
         place: if interrupts { @opened } else { -@opened },
       }
 
-      @open.push(branch, comes_before)
+      enqueue(edit @open, branch)
     }
   }
 
