@@ -2,9 +2,10 @@
 import error
 import system
 import ./course
+import ./interleavings
 import ./outcomes { Example, Outcome, Outcomes }
 import ./schedule { Operator, Schedule }
-import ./script { Script, sizes_of }
+import ./script { Script, are_divided, sizes_of }
 import ./search { Plan, Search }
 import ./tally { Tally }
 import ./trial { NotReady, Run, Trial }
@@ -32,6 +33,9 @@ pub type Exploration {
   // However early the search stops, nothing is an anomaly while a serial run is still to be played.
   claim if @outcomes.has_anomaly() { @search.has_every_serial_run() }
 
+  // With dividers, every anomaly names an overlap.
+  claim if are_divided(@scripts) { @outcomes.has_overlap_in_each_anomaly() }
+
 // "0 untried" means that every possible schedule was tried.
 pub proof fn nothing_untried_means_complete(explored: Exploration) {
   claim if explored.tally.remainder() == 0 { explored.search.is_complete() }
@@ -53,6 +57,8 @@ pub fn Exploration.new(
 }
 
 fn check_budget(budget: Size, scripts: [Script]) {
+  claim fails == (budget < interleavings.ways(scripts.map(script => script.count_commands())))
+
   orders = tally.count_interleavings(scripts.map(script => script.count_commands()))
   if orders.to_u64() is some(count) and count <= budget { return }
 

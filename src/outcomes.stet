@@ -31,6 +31,12 @@ pub spec fn Outcomes.has_anomaly(self) -> Bool {
   any _, sightings in @seen { not sightings.has_serial_run }
 }
 
+pub spec fn Outcomes.has_overlap_in_each_anomaly(self) -> Bool {
+  every _, sightings in @seen {
+    sightings.has_serial_run or sightings.simplest.overlaps.size > 0
+  }
+}
+
 // Whether the outcome is an anomaly, and that's the schedule that it's reported with.
 pub spec fn Outcomes.shows(self, outcome: Outcome, schedule: Schedule) -> Bool {
   @seen.get(outcome) is some(sightings)

@@ -11,11 +11,39 @@ pub type Overlaps {
   under_way: List<CommandId> = [],  // In the order that they began, as of the latest to begin.
   pub readonly found: List<Overlap> = [],
 }
+  claim @under_way.size <= 1 or not @found.is_empty()
+
+// Whether a session has had some of a command's steps, and is still open for the rest.
+pub spec fn is_partway(seat: Seat, script: Script) -> Bool {
+  seat.state is not :ended(_)
+    and 0 < seat.typed < script.commands.size
+    and script.commands[seat.typed] == script.commands[seat.typed - 1]
+}
+
+pub spec fn Overlaps.has_begun(self, operator: Operator) -> Bool {
+  any command in @under_way { command.operator == operator }
+}
+
+pub spec fn Overlaps.follows(self, scripts: [Script], seats: [Seat]) -> Bool {
+  seats.size == scripts.size and every operator, seat in seats {
+    not is_partway(seat, scripts[operator]) or @has_begun(operator)
+  }
+}
 
 pub fn Overlaps.new() -> Overlaps { Overlaps {} }
 
 // Takes note of a step that's about to be typed.
 pub fn Overlaps.note_step(edit self, scripts: [Script], seats: [Seat], operator: Operator) {
+  proved require @follows(scripts, seats)
+    and operator < seats.size
+    and seats[operator].state is :ready
+  claim @follows(scripts, seats) and @found.size >= old @found.size
+  claim if seats[operator].typed < scripts[operator].commands.size {
+    @has_begun(operator) and every other, seat in seats {
+      if other != operator and is_partway(seat, scripts[other]) { not @found.is_empty() }
+    }
+  }
+
   later = CommandId { operator, first_step: seats[operator].typed }
   if not scripts[operator].begins_command(later.first_step) { return }
 

@@ -23,6 +23,10 @@ pub spec fn has_divider(scripts: [Script], operator: Int, steps: Int) -> Bool {
     and scripts[operator].commands[steps] != scripts[operator].commands[steps - 1]
 }
 
+pub spec fn are_divided(scripts: [Script]) -> Bool {
+  every script in scripts { script.commands.size > 0 }
+}
+
 pub spec fn sizes_of(scripts: [Script]) -> [Int] { scripts.map(script => script.steps.size) }
 
 pub type Problem = empty | too_long(line: Int) | control_character(line: Int)
@@ -35,8 +39,16 @@ pub fn Problem.message(self) -> Text {
   }
 }
 
+spec fn steps_among(lines: [Str], divider: List<u8>?) -> [Str] {
+  lines.filter(line => divider is not some(text) or line.bytes != text)
+}
+
 // Each line but a divider is a step, so a blank one presses Enter.
 pub fn parse(name: Str, text: Str, divider: List<u8>? = none) -> Script {
+  // No divider is a step, and no step is lost or moved.
+  claim if succeeds { result.steps == steps_among(text.lines(), divider) }
+  claim if succeeds { result.is_divided() == (divider is not none) }
+
   var steps = List<Text>(), commands = List<Size>(), command = 1
   for index, line in text.lines() {
     if is_divider(line, divider) {

@@ -5,7 +5,7 @@ import ./consoles { Consoles, Rest }
 import ./course { Course, Move }
 import ./overlaps { Overlap, Overlaps }
 import ./schedule { Operator, Schedule }
-import ./script { Script, sizes_of }
+import ./script { Script, are_divided, sizes_of }
 import ./seat { Ending, Seat }
 
 pub type Happening =
@@ -43,6 +43,12 @@ pub spec fn Trial.is_play_of(self, scripts: [Script], planned: Int) -> Bool {
     and course.marks_dividers(@moves, scripts)
     and course.is_uninterrupted(@moves, planned, @moves.size)
     and (has_wait(@events) or course.nobody_returns(@moves))
+    and shows_splits(@overlaps, @moves, scripts)
+}
+
+// With dividers, there's an overlap if any command was split.
+spec fn shows_splits(found: [Overlap], moves: [Move], scripts: [Script]) -> Bool {
+  not are_divided(scripts) or found.size > 0 or course.keeps_commands_whole(moves, moves.size)
 }
 
 // Follows `prefix`, and from there stays with each operator for as long as they can go on.
@@ -61,6 +67,7 @@ pub fn play<C: Consoles>(edit consoles: C, scripts: [Script], prefix: [Operator]
     invariant room.has_played(scripts, moves)
     invariant course.fits(moves, sizes_of(scripts))
     invariant course.marks_dividers(moves, scripts)
+    invariant overlaps.follows(scripts, room.seats) and shows_splits(overlaps.found, moves, scripts)
     invariant course.is_uninterrupted(moves, prefix.size, moves.size)
     invariant every at, move in moves {
       move.ready.has(move.operator) and every other in move.ready {
@@ -135,6 +142,12 @@ spec fn Room.is_at_same_step(self, before: Room) -> Bool {
     }
 }
 
+spec fn Room.reopens_nothing(self, before: Room) -> Bool {
+  @seats.size == before.seats.size and every at, seat in @seats {
+    seat.state is :ended(_) or before.seats[at].state is not :ended(_)
+  }
+}
+
 spec fn Room.differs_only_for(self, before: Room, operator: Operator) -> Bool {
   @seats.size == before.seats.size
     and every other, seat in @seats { other == operator or seat == before.seats[other] }
@@ -184,6 +197,7 @@ fn Room.type_step<C: Consoles>(edit self, edit consoles: C, operator: Operator) 
 // Follows a session that has been set going, until it comes to rest or has gone.
 fn Room.watch<C: Consoles>(edit self, edit consoles: C, operator: Operator) {
   claim @is_at_same_step(old self) and @differs_only_for(old self, operator)
+  claim @reopens_nothing(old self)
 
   if @seats[operator].state is not :ended(_) {
     reply = consoles.settle(operator)
@@ -221,7 +235,7 @@ fn Room.leave_queue(edit self, operator: Operator) { @waiting.retain(waiter => w
 
 // A session that wakes may free one that's ahead of it, so each wake starts again from the front.
 fn Room.wake_waiters<C: Consoles>(edit self, edit consoles: C) {
-  claim @is_at_same_step(old self)
+  claim @is_at_same_step(old self) and @reopens_nothing(old self)
   claim every other: Operator {
     if (old self).is_ready(other) { @is_ready(other) }
   }
