@@ -31,27 +31,12 @@ proof fn gets_a_step(moves: [Move], steps: Int, operator: Operator) {
   if moves[steps].operator != operator { gets_a_step(moves, steps + 1, operator) }
 }
 
-proof fn same_steps(moves: [Move], schedule: [Operator], steps: Int, operator: Int) {
-  require agree(schedule, moves, steps)
-  claim steps_in(schedule, steps, operator) == steps_of(moves, steps, operator)
-  decreases steps
-
-  if steps > 0 { same_steps(moves, schedule, steps - 1, operator) }
-}
-
 // The search marks a trial as serial if it splits no command. That's right unless somebody waited.
 pub proof fn serial_means_whole_commands(moves: [Move], schedule: [Operator], scripts: [Script]) {
   require is_whole(moves), is_schedule_of(schedule, moves), marks_dividers(moves, scripts)
   claim if is_one_at_a_time(schedule, scripts) { keeps_commands_whole(moves, moves.size) }
   claim if keeps_commands_whole(moves, moves.size) and nobody_returns(moves) {
     is_one_at_a_time(schedule, scripts)
-  }
-
-  prove every at in 1..moves.size {
-    moves[at].at_divider
-      == has_divider(scripts, schedule[at - 1], steps_in(schedule, at, schedule[at - 1]))
-  } by {
-    same_steps(moves, schedule, at, schedule[at - 1])
   }
 
   prove every at in 1..moves.size {
@@ -92,10 +77,4 @@ pub proof fn no_serial_run_splits(
   require agree(schedule, moves, steps), steps < schedule.size
   claim rules_out(moves, schedule)
     or (keeps_commands_whole(moves, steps) and not splits_command(moves, steps, schedule[steps]))
-
-  prove every at in 1..=steps {
-    steps_in(schedule, at, schedule[at - 1]) == steps_of(moves, at, schedule[at - 1])
-  } by {
-    same_steps(moves, schedule, at, schedule[at - 1])
-  }
 }
