@@ -1,7 +1,7 @@
 # Notes
 
 ## Open questions
-None.
+- **Has a command ended if its console dies at a prompt, during another's step?** Not until its next step is typed, which is when the tester notices and the transcript says so. Until then it's under way, and can be named in an overlap. The alternative is to look at every session before each step.
 
 ## Rules that must always hold
 1. My steps are typed in the order I wrote them, and none is skipped or typed twice.

@@ -45,13 +45,45 @@ These two find a deadlock, and play one schedule:
 
 | Option | Meaning |
 |-|-|
-| `--budget N` | The most trials that `explore` runs, 1,000 by default. The serial runs come first, and then the schedules with the fewest interruptions |
+| `--budget N` | The most trials that `explore` runs, 1,000 by default. The serial runs come first, and then the rest, each with the fewest interruptions first |
 | `--replies` | Has `explore` compare all that each console printed, as well as the final state and how each session ended |
 | `--patience TIME` | How long a console may take over a step, or to end, not counting time spent blocked. 10s by default |
 | `--prompt TEXT` | Names a prompt, in place of `> `. Give it once for each, as in `--prompt 'desk> ' --prompt '[y/n] '`. Output has to end in one of them, byte for byte. TEXT can't be empty |
+| `--divider TEXT` | Divides each script into commands, at the lines that are exactly TEXT. An empty TEXT makes blank lines the dividers |
 | `--exchange PROGRAM` | Tests this program in place of the toy |
 
 `explore` exits with 0 if it found no anomaly, 1 if it found some, and 2 if it couldn't go on. After Ctrl-C it reports what it has.
+
+## Scripts of several commands
+By default a serial run has whole scripts, one after another, so a turn that's taken between two of another's finished commands can look like a fault. `--divider` says where the commands end. A divider is never typed or shown, and counts in no schedule. Here are examples/ann.txt and examples/bob.txt, side by side:
+
+    status CRUX       limits BOLT
+    ---               45
+    halt ACME         65
+    news pending      yes
+    yes               ---
+                      limits ACME
+                      95
+                      120
+                      yes
+
+A serial run is then any order of whole commands, with each operator's in their own order. An anomaly, or a replay, also says which commands raced:
+
+    tmp/keystrokes explore --divider --- examples/ann.txt examples/bob.txt
+
+    Anomaly 1, from 416 schedules. Simplest: ann:1,bob:5,ann:3,bob:3
+      ann | exchange> status CRUX
+      …
+      ann | Done: ACME halted 90..110
+      Overlap: bob 2 (limits ACME) and ann 2 (halt ACME)
+      Final state:
+        ACME halted 90..110
+        BOLT trading 45..65
+        CRUX trading 200..250
+
+So ann's second command began while bob's second was under way, which a command is until its last step is answered or its session ends. The simplest schedule is the one with the fewest overlaps, then turns, then steps.
+
+The serial runs grow fast. Two scripts of three commands have 20, three have 1,680, and four have 369,600. They're all played first, and a budget below their number is refused, so leave some over for the other schedules. A session stays open between its commands, and if a lock that it keeps across a divider blocks someone in a serial run, the search stops with code 2.
 
 ## The exchange
 The toy has the stocks ACME, BOLT and CRUX, and the commands `status`, `halt`, `resume`, `limits`, `match` and `quit`. Its two faults are there on purpose. To try it by hand:
@@ -77,6 +109,7 @@ A console may also wait by sleeping and trying again, as SQLite's busy timeout d
 - Each such wait costs `--patience`, and so does each wake that leaves it waiting, so choose a short one.
 - A console that closes its file between tries isn't seen to wait, and gives no prompt in time. The same goes for one that waits for anything but those locks.
 - A console that retries after it's hung up is killed when its patience runs out.
+- Wakes aren't limited. Two sessions that never prompt, and change their locks whenever they run, may wake each other until Ctrl-C.
 
 After its last step, a session is hung up: it gets SIGHUP, and then the end of its input. So a console that saves as it ends has to survive SIGHUP, or have a last step such as `quit`. What it has started gets `--patience` to end, so a process that never does costs that long in every trial.
 
@@ -84,8 +117,11 @@ After its last step, a session is hung up: it gets SIGHUP, and then the end of i
 Proved:
 - No schedule is counted twice. The count of tried schedules is the number of different ones, and is never over the budget. Unless it's stopped or fails, the search goes on until the budget is spent or nothing is untried.
 - The total is the number of ways to interleave the scripts. The untried count is the number of those that begin in a way that the search has yet to play, and every other schedule has been tried or shown to be impossible. So "0 untried" means that every possible schedule was tried.
-- A trial is marked as serial exactly when each operator's steps came all together, and nobody was blocked in a trial with that mark. Every possible serial run is played before any other, so there's no anomaly until they're all done.
-- Each outcome that's recorded keeps a schedule with the fewest turns, and then steps, of those recorded for it. The anomalies are exactly the recorded outcomes that no serial trial had, with the simplest first.
+- A trial is marked as serial exactly when it left an operator only at a divider or for good, and nobody was blocked in a trial with that mark. Every possible serial run is played before any other, so there's no anomaly until they're all done.
+- The check of the budget refuses it exactly when it's below the number of orders of the commands.
+- A script's steps are all its lines but the dividers, in their order.
+- With dividers, the trial that's kept for each anomaly has at least one overlap.
+- Each outcome that's recorded keeps a schedule with the fewest overlaps (without dividers there are none), then turns, then steps, of those recorded for it. The anomalies are exactly the recorded outcomes that no serial trial had, with the simplest first.
 - However the search ends, the schedule that's kept for each anomaly was played again, and had that anomaly's outcome again.
 - Each trial that's counted has its final state and its endings recorded as an outcome.
 - A step is taken from a script only if its session was last noted as being at a prompt, and it's always the next step.
@@ -93,6 +129,7 @@ Proved:
 
 Where the proofs stop:
 - What's "possible" goes by which sessions the trials found ready for each step. That's right if the exchange repeats itself, and if prompts, waits and wakes were seen rightly. Seeing those, noting them for the right session, and typing a step, are only tested.
+- Numbering and counting a script's commands, and finding exactly which of them overlapped, are only tested.
 - Handing the second play its schedule, making an outcome from what the exchange printed, and printing the report and its numbers, are only tested.
 
 Checked at run time, where a failure stops the search:
@@ -101,5 +138,5 @@ Checked at run time, where a failure stops the search:
 - An anomaly has to come out the same twice. An exchange that varies only in trials that aren't shown, or happens to agree with itself, isn't caught.
 
 Tested:
-- On a model exchange, against a plain list of every interleaving: each possible schedule is tried, with the fewest interruptions first, the counts and the anomalies are right, and replaying an anomaly's schedule tells the same story. With a fluke in any one play, just the trials that are to be shown are played twice, and only first plays are counted.
-- On real terminals: blocked, slow, silent, crashed and deadlocked sessions, pauses that look like prompts, named prompts, waits that retry (SQLite's among them), hangs beside another's lock, anomalies that don't repeat, locks on parts of a file, several waits in one session, work in threads, children, jobs, orphans and daemons, `--patience`, saving and waiting after a hang-up, output that isn't UTF-8, replaying a finding, getting the same report twice, and leaving no process behind. Those have only been run on x86-64, as root.
+- On a model exchange, with and without dividers, against a plain list of every interleaving: each possible schedule is tried, with the fewest interruptions first among the serial runs and among the rest, the counts, the overlaps and the anomalies are right, and replaying an anomaly's schedule tells the same story. With a fluke in any one play, just the trials that are to be shown are played twice, and only first plays are counted.
+- On real terminals: blocked, slow, silent, crashed and deadlocked sessions, pauses that look like prompts, named prompts, waits that retry (SQLite's among them), hangs beside another's lock, anomalies that don't repeat, scripts of several commands, locks on parts of a file, several waits in one session, work in threads, children, jobs, orphans and daemons, `--patience`, saving and waiting after a hang-up, output that isn't UTF-8, replaying a finding, getting the same report twice, and leaving no process behind. Those have only been run on x86-64, as root.

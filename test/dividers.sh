@@ -206,3 +206,8 @@ Anomaly 1, from 4 schedules. Simplest: bob:1,ann:1,bob:1,ann:1,bob:1
 Schedules: 10 in all, 10 tried, 0 impossible, 0 untried.
 1 outcome differs from every serial run.
 END
+
+# The README's example.
+expect_exit 0 "$PROGRAM" replay --divider --- ann:1,bob:5,ann:3,bob:3 "$examples/ann.txt" "$examples/bob.txt"
+test "$(grep Overlap out)" = 'Overlap: bob 2 (limits ACME) and ann 2 (halt ACME)'
+expect_state 'ACME halted 90..110' 'BOLT trading 45..65' 'CRUX trading 200..250'

@@ -1,0 +1,5 @@
+status CRUX
+---
+halt ACME
+news pending
+yes
