@@ -121,7 +121,7 @@ Proved:
 - The check of the budget refuses it exactly when it's below the number of orders of the commands.
 - A script's steps are all its lines but the dividers, in their order.
 - With dividers, the trial that's kept for each anomaly has at least one overlap.
-- Each outcome that's recorded keeps a schedule with the fewest overlaps (without dividers there are none), then turns, then steps, of those recorded for it. The anomalies are exactly the recorded outcomes that no serial trial had, with the simplest first.
+- Each outcome that's recorded keeps a schedule with the fewest overlaps, then turns, then steps, of those recorded for it. The anomalies are exactly the recorded outcomes that no serial trial had, with the simplest first.
 - However the search ends, the schedule that's kept for each anomaly was played again, and had that anomaly's outcome again.
 - Each trial that's counted has its final state and its endings recorded as an outcome.
 - A step is taken from a script only if its session was last noted as being at a prompt, and it's always the next step.
@@ -129,7 +129,7 @@ Proved:
 
 Where the proofs stop:
 - What's "possible" goes by which sessions the trials found ready for each step. That's right if the exchange repeats itself, and if prompts, waits and wakes were seen rightly. Seeing those, noting them for the right session, and typing a step, are only tested.
-- Numbering and counting a script's commands, and finding exactly which of them overlapped, are only tested.
+- Numbering and counting a script's commands, and finding exactly which of them overlapped, are only tested. So is there being no overlaps without `--divider`.
 - Handing the second play its schedule, making an outcome from what the exchange printed, and printing the report and its numbers, are only tested.
 
 Checked at run time, where a failure stops the search:
