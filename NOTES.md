@@ -1,14 +1,15 @@
 # Notes
 
 ## Open questions
-- **Has a command ended if its console dies at a prompt, during another's step?** Not until its next step is typed, which is when the tester notices and the transcript says so. Until then it's under way, and can be named in an overlap. The alternative is to look at every session before each step.
+- **Does the setup fail if its console exits with a code other than 0 after it's hung up?** Yes. The ticket excuses only a kill at that point, and a save that failed would leave the wrong opening state. So a console that answers every hang-up with such a code needs a last step such as `quit`. The alternative is to ignore that code, as for an operator.
+- **May the setup leave a different state each time?** No. The operators go on from "whatever the setup left", but rule 5 still holds, so the search stops with code 2.
 
 ## Rules that must always hold
 1. My steps are typed in the order I wrote them, and none is skipped or typed twice.
 2. Nothing is typed into my session while it's blocked.
 3. No schedule is tried or counted twice. The second play of an anomaly is only a check, and isn't a trial.
 4. The report tells me truly how many schedules remain untried, and no more are tried than my budget.
-5. Every trial starts from the same clean state.
+5. Every trial starts from the same clean state. With a setup, that's the state that it leaves.
 6. An outcome is reported as an anomaly exactly when some trial had it and no serial run has it, however small my budget. With dividers, a serial run is any run of whole commands, one at a time.
 7. The schedule that I'm shown for an outcome is the simplest that was found, and replaying it gives that outcome.
 8. When I name my prompts, nothing is typed into my session except at one of them.
@@ -16,6 +17,8 @@
 10. Every anomaly that I'm shown came out the same twice from the schedule shown, and that schedule is counted once.
 11. A divider is never typed, and no step is lost or moved because of one.
 12. With dividers, every anomaly names at least one overlap, and its lines name exactly the commands that overlapped in the schedule shown.
+13. No operator's console opens until all of my setup has been typed and its session is over.
+14. My setup's steps are never interleaved with an operator's, and add to no number in the report.
 
 ## Other rules that a user would notice
 - An outcome is the exchange's final state, and how each session ended. What the operators were told counts only with `--replies`.
@@ -24,7 +27,7 @@
 - The simplest schedule has the fewest turns, where a turn is a stretch of one operator's steps, and then the fewest steps. With `--divider`, the fewest overlaps come before both. Of equals, the first found is kept. Anomalies are listed with the simplest first, and serial outcomes in the order that they were found.
 - Among the serial runs, and then among the rest, the schedules with the fewest interruptions come first. Leaving an operator at a divider counts as one.
 - A divider has to be the whole line, byte for byte, so with an empty TEXT a line of spaces is still a step. Dividers at either end of a script, or several in a row, make no empty command.
-- A command is under way from when its first step is typed until its last step is answered or its session ends. So it's under way while its last step is blocked, but not while its session waits for a lock after being hung up.
+- A command is under way from when its first step is typed until its last step is answered or its session ends. So it's under way while its last step is blocked, but not while its session waits for a lock after being hung up. If a console dies at a prompt during another's step, its command is under way until the tester notices, at its next step.
 - If a console leaves a named prompt by itself, its next step waits `--patience` for another. If it gives none, or is blocked first, the search stops with code 2.
 - A session is hung up as soon as its last step is answered, which frees its locks. Whatever stays on is killed after `--patience`. It can still be blocked, woken or deadlocked on its way out, but what it prints then is lost.
 - A console's output is read at about 1.5 MB a second, and that time counts toward `--patience`.
@@ -37,6 +40,7 @@
 - A trial that ends with steps left over, as in a deadlock, counts as one schedule, and the others that begin with it count as impossible.
 - A budget that doesn't cover the serial runs is refused before any trial. With `--divider`, that's the number of orders of the commands, even if a session would end early, and the message gives it in full.
 - The search stops with code 2, and reports what it has, if a serial run is blocked (as by a lock kept across a divider) or gives no prompt, if a console doesn't open at a prompt, or if a trial repeats the start of an earlier one and the sessions that are ready for each step aren't the same as before.
+- With `--setup`, the opening states are compared after the setup, and not between `init` and the setup.
 - An anomaly's second play is judged by its outcome alone, and one that can't follow the schedule counts as different. If it's interrupted, or fails in any other way, the trial stays untried.
 - A blank line in a script presses Enter, unless it's the divider. A script is refused if it has no steps, or a step with a control character (even a tab) or of over 4,095 bytes. A divider may have either, since it isn't typed.
 - An operator's name is the file's name up to its first dot, with `_` for a space, a comma or a colon. A repeated name gets -2, -3 and so on.
