@@ -8,13 +8,15 @@ import ./prompts { Prompts }
 import ./schedule { Operator }
 import ./script { Script }
 import ./sessions { Sessions }
-import ./trial { Run }
+import ./transcript
+import ./trial { NotReady, Run }
 
 pub type Exchange {
   program: Command,
   folder: Path,
   patience: Duration,
   prompts: Prompts,
+  setup: Script?,
   clean_state: Text? = none,  // What `show` printed before the first trial.
 }
 
@@ -24,8 +26,9 @@ pub fn Exchange.new(
   scratch: Path,
   patience: Duration,
   take prompts: Prompts,
+  take setup: Script?,
 ) -> Exchange {
-  Exchange { program, folder: "{scratch}/exchange", patience, prompts }
+  Exchange { program, folder: "{scratch}/exchange", patience, prompts, setup }
 }
 
 // Plays one trial on a fresh exchange.
@@ -34,7 +37,7 @@ pub fn Exchange.run(edit self, scripts: [Script], prefix: [Operator]) -> Run {
   claim before Sessions.new(_, _, _) { Exchange.reset returned _ }
 
   @reset()
-  var sessions = Sessions.new("{@program} console {any_argument(@folder)}", @patience, @prompts)
+  var sessions = @new_sessions()
   played = trial.play(edit sessions, scripts, prefix) catch e {
     sessions.close()
     fail e
@@ -42,6 +45,10 @@ pub fn Exchange.run(edit self, scripts: [Script], prefix: [Operator]) -> Run {
 
   sessions.close()
   Run { trial: played, final_state: @show() }
+}
+
+fn Exchange.new_sessions(self) -> Sessions {
+  Sessions.new("{@program} console {any_argument(@folder)}", @patience, @prompts)
 }
 
 fn Exchange.reset(edit self) {
@@ -53,12 +60,40 @@ fn Exchange.reset(edit self) {
   }
 
   _ = @call("init", "{@program} init {any_argument(@folder)}")
+  if @setup is some(setup) {
+    @set_up(setup) catch e { fail error.other("the setup failed: {e}") }
+  }
+
   state = @show()
   if @clean_state is some(first) and first != state {
+    if @setup is not none {
+      fail error.other(
+        "after the setup, the exchange wasn't in the same state as for the first trial"
+      )
+    }
+
     fail error.other("the exchange didn't start in the same state as for the first trial")
   }
 
   @clean_state = state
+}
+
+// The setup is played like a trial of one script, of which only the ending matters.
+fn Exchange.set_up(self, setup: Script) {
+  var sessions = @new_sessions()
+  played = trial.play(edit sessions, [setup], []) catch e {
+    sessions.close()
+    match e {
+      NotReady(_) => panic("an empty schedule can always be followed")
+      else => fail e
+    }
+  }
+
+  sessions.close()
+  ending = played.endings[0]
+  if ending is not :finished {
+    fail error.other(system.unquoted_line(transcript.describe(ending)))
+  }
 }
 
 fn Exchange.show(self) -> Text { @call("show", "{@program} show {any_argument(@folder)}") }

@@ -31,6 +31,7 @@ data Explore {
   patience: Patience = 10s,  // how long a console may take over a step
   prompts: PromptTexts,      // what a prompt ends in, in place of "> "
   divider: cli.AnyText?,     // the line that divides a script into commands
+  setup: cli.File?,          // a script to type before the operators' consoles open
 }
 
 data Replay {
@@ -38,6 +39,7 @@ data Replay {
   patience: Patience = 10s,  // how long a console may take over a step
   prompts: PromptTexts,      // what a prompt ends in, in place of "> "
   divider: cli.AnyText?,     // the line that divides a script into commands
+  setup: cli.File?,          // a script to type before the operators' consoles open
 }
 
 type Toy =
@@ -48,11 +50,17 @@ type Toy =
 Action is cli.Cli
 
 Explore is cli.Cli {
-  exchange as "--exchange PROGRAM", prompts as "--prompt TEXT", divider as "--divider TEXT"
+  exchange as "--exchange PROGRAM",
+  prompts as "--prompt TEXT",
+  divider as "--divider TEXT",
+  setup as "--setup FILE"
 }
 
 Replay is cli.Cli {
-  exchange as "--exchange PROGRAM", prompts as "--prompt TEXT", divider as "--divider TEXT"
+  exchange as "--exchange PROGRAM",
+  prompts as "--prompt TEXT",
+  divider as "--divider TEXT",
+  setup as "--setup FILE"
 }
 
 Toy is cli.Cli
@@ -75,6 +83,11 @@ fn read_scripts(files: [cli.File], divider: cli.AnyText?) -> List<Script> {
   scripts
 }
 
+// It's read by itself, so it takes no name from an operator.
+fn read_setup(file: cli.File?, divider: cli.AnyText?) -> Script? {
+  read_scripts([try file], divider)[0]
+}
+
 fn exchange_program(chosen: cli.Setting?) -> Command {
   if chosen is some(program) { "{program.setting()}" } else { "/proc/self/exe toy" }
 }
@@ -84,10 +97,12 @@ fn named_prompts(texts: PromptTexts) -> Prompts {
 }
 
 fn explore(scripts: List<Script>, options: Explore) -> u8 {
+  setup = read_setup(options.setup, options.divider)
   var explored = Exploration.new(scripts, options.budget, options.replies)
   io.with_temp_folder(scratch => {
     program = exchange_program(options.exchange)
-    var exchange = Exchange.new(program, scratch, options.patience, named_prompts(options.prompts))
+    prompts = named_prompts(options.prompts)
+    var exchange = Exchange.new(program, scratch, options.patience, prompts, setup)
     explored.run((team, prefix) => exchange.run(team, prefix))
   }) catch e {
     // What was found before the search had to stop is still true.
@@ -105,13 +120,15 @@ fn print_report(explored: Exploration) {
 }
 
 fn replay(turns: Str, scripts: [Script], options: Replay) -> u8 {
+  setup = read_setup(options.setup, options.divider)
   prefix = schedule.parse(turns, scripts) catch problem {
     fail error.other("{system.unquoted_line(problem.message())}")
   }
 
   played = io.with_temp_folder(scratch => {
     program = exchange_program(options.exchange)
-    var exchange = Exchange.new(program, scratch, options.patience, named_prompts(options.prompts))
+    prompts = named_prompts(options.prompts)
+    var exchange = Exchange.new(program, scratch, options.patience, prompts, setup)
     exchange.run(scripts, prefix) catch NotReady { operator, step } {
       name = system.unquoted_line(scripts[operator].name)
       fail error.other("{name} can't take step {step}: that session is blocked or has ended")

@@ -84,6 +84,22 @@ test "a script of nothing but dividers is refused" with scenarios {
   })
 }
 
+test "a setup is refused for the same faults as an operator's script" with scenarios {
+  command = each("explore --divider ---", "replay --divider --- ann:1")
+  faulty = each("missing", "empty", "dividers", "tabbed", "long")
+  files: List<(Text, Text)> = [
+    ("ann", "status ACME\n"),
+    ("empty", ""),
+    ("dividers", "---\n"),
+    ("tabbed", "a\n---\nb\tc\n"),
+    ("long", "x".repeat(4096)),
+  ]
+
+  scenarios.run(main, autostart: false, files: files.map(x => (x.0, x.1.bytes)), () => {
+    expect refusal("{command} --setup {faulty} ann") == refusal("{command} ann {faulty}")
+  })
+}
+
 test "a budget below the number of orders of commands is refused with that number" with scenarios {
   files = [
     ("three", "status ACME\n---\n".repeat(3)),
