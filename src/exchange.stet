@@ -89,8 +89,13 @@ fn Exchange.set_up(self, setup: Script) {
     }
   }
 
+  // Unlike an operator's, its exit code counts even after it's hung up, as when it fails to save.
+  var ending = played.endings[0]
+  if ending is :finished and sessions.exit_code(0) is some(code) and code != 0 {
+    ending = :exited(code, 0)
+  }
+
   sessions.close()
-  ending = played.endings[0]
   if ending is not :finished {
     fail error.other(system.unquoted_line(transcript.describe(ending)))
   }

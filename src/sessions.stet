@@ -25,6 +25,7 @@ type Line {
   session: Session?,
   time_used: Duration = 0s,  // How long it has run since its last step. Time spent blocked is free.
   wait: Wait? = none,
+  exit_code: Int? = none,
 }
 
 pub type Sessions {
@@ -84,8 +85,10 @@ pub Sessions is Consoles {
   }
 
   fn see_off(edit self, operator: Operator) -> List<Operator>? {
-    if not @session(operator).has_ended() and @await_rest(operator) is :blocked(holders) {
-      return holders
+    match @await_rest(operator) {
+      :blocked(holders) => return holders
+      :exited(code) => @lines[operator].exit_code = code
+      else => {}
     }
 
     @session(operator).freeze(@patience)
@@ -93,6 +96,9 @@ pub Sessions is Consoles {
     none
   }
 }
+
+// Returns the code of a console that has been seen off, or none if it was killed.
+pub fn Sessions.exit_code(self, operator: Operator) -> Int? { @lines[operator].exit_code }
 
 // Kills the consoles that are still open, and returns once their processes are gone.
 pub fn Sessions.close(take self) {

@@ -127,6 +127,8 @@ expect_failure 'killed by signal 9' 'kill -9 $$' :
 expect_failure 'killed by signal 1' : 'kill -HUP $$'
 expect_failure 'exited with code 0 and 1 step left' exit :
 expect_failure 'exited with code 3' : 'exit 3'
+expect_failure 'exited with code 5' "trap '' HUP; trap 'exit 5' EXIT"
+expect_failure 'exited with code 6' "trap '' HUP; trap 'sleep 0.1; exit 6' EXIT"
 
 with_setup 2 replay --patience 2s --prompt 'desk$ ' ann:1 ann
 expect_text err "the setup failed: console 1 didn't open at a prompt. It printed: sh>"
