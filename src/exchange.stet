@@ -34,7 +34,16 @@ pub fn Exchange.new(
 // Plays one trial on a fresh exchange.
 pub fn Exchange.run(edit self, scripts: [Script], prefix: [Operator]) -> Run {
   claim if succeeds { result.trial.is_play_of(scripts, prefix.size) }
-  claim before Sessions.new(_, _, _) { Exchange.reset returned _ }
+  claim if succeeds { Exchange.reset returned _ }
+
+  // Only the setup has a console before the reset is over.
+  claim before Sessions.new(_, _, _) {
+    Exchange.reset returned _ or (old @setup is not none and Sessions.new never called)
+  }
+
+  claim before trial.play(_, team, _) {
+    Exchange.reset returned _ or (old @setup is some(setup) and team == [setup])
+  }
 
   @reset()
   var sessions = @new_sessions()
@@ -52,6 +61,8 @@ fn Exchange.new_sessions(self) -> Sessions {
 }
 
 fn Exchange.reset(edit self) {
+  claim if succeeds and old @setup is some(setup) { Exchange.set_up(_, setup) returned _ }
+
   {
     io.remove_tree(@folder, durable: false)
     io.make_folders(@folder, durable: false)
@@ -80,6 +91,17 @@ fn Exchange.reset(edit self) {
 
 // The setup is played like a trial of one script, of which only the ending matters.
 fn Exchange.set_up(self, setup: Script) {
+  // All of it was played, by itself, and then its session was closed.
+  claim if succeeds {
+    any trial.play(_, team, _) returned played {
+      team == [setup] and played.count_steps(0) == setup.steps.size
+    }
+  }
+
+  claim if succeeds {
+    after trial.play returned _ { Sessions.close returned _ }
+  }
+
   var sessions = @new_sessions()
   played = trial.play(edit sessions, [setup], []) catch e {
     sessions.close()

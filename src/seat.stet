@@ -18,6 +18,7 @@ pub type Seat {
 }
   claim @typed <= @steps.size
   claim if @state is :ready { @typed < @steps.size }
+  claim if @state is :ended(:finished) { @typed == @steps.size }
 
 pub fn Seat.new(script: Script) -> Seat {
   claim result.steps == script.steps and result.typed == 0 and result.state is :working

@@ -31,6 +31,10 @@ pub data NotReady { operator: Operator, step: Int }
 
 pub fn Trial.schedule(self) -> Schedule { course.schedule_of(@moves) }
 
+pub spec fn Trial.count_steps(self, operator: Int) -> Int {
+  course.steps_of(@moves, @moves.size, operator)
+}
+
 pub spec fn has_wait(events: [Event]) -> Bool {
   any event in events { event.happening is :blocked(_) }
 }
@@ -54,6 +58,11 @@ spec fn shows_splits(found: [Overlap], moves: [Move], scripts: [Script]) -> Bool
 // Follows `prefix`, and from there stays with each operator for as long as they can go on.
 pub fn play<C: Consoles>(edit consoles: C, scripts: [Script], prefix: [Operator]) -> Trial {
   claim if succeeds { result.is_play_of(scripts, prefix.size) }
+  claim if succeeds {
+    result.endings.size == scripts.size and every operator, ending in result.endings {
+      if ending is :finished { result.count_steps(operator) == scripts[operator].steps.size }
+    }
+  }
 
   var room = Room { seats: scripts.map(Seat.new) }
   for operator in 0..scripts.size {
