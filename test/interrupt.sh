@@ -29,3 +29,21 @@ test -z "$(ls -A scratch)"
 start_search
 kill -KILL $search
 timeout 20 sh -c "while test -e /proc/$(cat stuck); do sleep 0.05; done"
+
+# A signal during the third trial's setup is no failure of the setup.
+rm stuck
+mkdir setup-scratch
+steps opening "echo >> $PWD/plays" \
+  "test \$(wc -l < $PWD/plays) = 3 && echo \$\$ > $PWD/stuck && sleep 600"
+TMPDIR=$PWD/setup-scratch "$PROGRAM" explore --exchange ./shell-exchange --setup opening ann bob \
+  > out 2> err &
+search=$!
+timeout 20 sh -c 'until test -s stuck; do sleep 0.05; done'
+kill -TERM $search
+code=0
+wait $search || code=$?
+test $code = 143
+expect_text out 'Schedules: 3 in all, 2 tried, 0 impossible, 1 untried.'
+refuse_text err setup
+test ! -e "/proc/$(cat stuck)"
+test -z "$(ls -A setup-scratch)"

@@ -22,3 +22,9 @@ yes 'status ACME
 ---' | head -n 40000 > commands
 expect_exit 2 "$PROGRAM" explore --divider --- commands commands
 test "$(sed 's/.* need //' err | tr -d ',\n' | wc -c)" = 12039
+
+# A long setup is typed to its end.
+cat longer amend > opening
+steps ann 'status ACME'
+expect_exit 0 "$PROGRAM" replay --setup opening ann:1 ann
+expect_text out 'ann | ACME trading 1..2'
