@@ -50,6 +50,7 @@ These two find a deadlock, and play one schedule:
 | `--patience TIME` | How long a console may take over a step, or to end, not counting time spent blocked. 10s by default |
 | `--prompt TEXT` | Names a prompt, in place of `> `. Give it once for each, as in `--prompt 'desk> ' --prompt '[y/n] '`. Output has to end in one of them, byte for byte. TEXT can't be empty |
 | `--divider TEXT` | Divides each script into commands, at the lines that are exactly TEXT. An empty TEXT makes blank lines the dividers |
+| `--setup FILE` | Types this script into a console of its own after every `init`, before the operators' consoles open |
 | `--exchange PROGRAM` | Tests this program in place of the toy |
 
 `explore` exits with 0 if it found no anomaly, 1 if it found some, and 2 if it couldn't go on. After Ctrl-C it reports what it has.
@@ -84,6 +85,23 @@ A serial run is then any order of whole commands, with each operator's in their 
 So ann's second command began while bob's second was under way, which a command is until its last step is answered or its session ends. The simplest schedule is the one with the fewest overlaps, then turns, then steps.
 
 The serial runs grow fast. Two scripts of three commands have 20, three have 1,680, and four have 369,600. They're all played first, and a budget below their number is refused, so leave some over for the other schedules. A session stays open between its commands, and if a lock that it keeps across a divider blocks someone in a serial run, the search stops with code 2.
+
+## A setup for the opening state
+A stock has to be halted before anyone can race over resuming it. `--setup` takes those steps as a script of their own:
+
+    tmp/keystrokes explore --setup examples/halt.txt examples/resume.txt examples/limits.txt
+
+    Anomaly 1, from 33 schedules. Simplest: resume:1,limits:4,resume:2
+      resume | exchange> resume ACME
+      …
+      limits | Done: ACME halted 95..120
+      resume | Reason> news out
+      resume | Mark ACME as trading (news out)? yes/no> yes
+      resume | Done: ACME trading 90..110
+
+It's read and typed like an operator's script, with the same `--divider`, `--prompt` and `--patience`, after every `init`. Its session is then hung up, and is over, with all that it started, before any operator's console opens. Its answers aren't judged, but it has to leave the same state each time. It's in no schedule, count, transcript or overlap, uses none of the budget and takes no name, so the same file may be an operator's script too.
+
+The setup fails if its console doesn't open at a prompt, gives no prompt in time, is killed before its last step is answered, or exits with steps left. It also fails if the console exits with a code other than 0, even after it's hung up. A last step such as `quit` is fine. On a failure the program says what happened and stops with code 2, and `explore` reports the trials that it had finished.
 
 ## The exchange
 The toy has the stocks ACME, BOLT and CRUX, and the commands `status`, `halt`, `resume`, `limits`, `match` and `quit`. Its two faults are there on purpose. To try it by hand:
@@ -125,18 +143,19 @@ Proved:
 - However the search ends, the schedule that's kept for each anomaly was played again, and had that anomaly's outcome again.
 - Each trial that's counted has its final state and its endings recorded as an outcome.
 - A step is taken from a script only if its session was last noted as being at a prompt, and it's always the next step.
-- A trial's sessions are set up only after its reset has succeeded. What a reset does is checked at run time, as below.
+- The operators' sessions are started only after the trial's reset has succeeded. With `--setup`, a reset succeeds only if every step of the setup was played, with no other script beside it, and its session was then closed. What else a reset does is checked at run time, as below.
 
 Where the proofs stop:
 - What's "possible" goes by which sessions the trials found ready for each step. That's right if the exchange repeats itself, and if prompts, waits and wakes were seen rightly. Seeing those, noting them for the right session, and typing a step, are only tested.
 - Numbering and counting a script's commands, and finding exactly which of them overlapped, are only tested. So is there being no overlaps without `--divider`.
+- Handing `--setup` to the reset, its coming after `init`, its adding to no number in the report, and which endings make it fail, are only tested. So is a closed session's leaving no process behind.
 - Handing the second play its schedule, making an outcome from what the exchange printed, and printing the report and its numbers, are only tested.
 
 Checked at run time, where a failure stops the search:
-- Each trial gets an emptied folder and a new `init`, and `show` has to print the same as it did before the first.
+- Each trial gets an emptied folder, a new `init` and any setup, and `show` then has to print the same as it did before the first.
 - A trial has to begin as planned, with the same sessions ready for each of those steps as when they were first played.
 - An anomaly has to come out the same twice. An exchange that varies only in trials that aren't shown, or happens to agree with itself, isn't caught.
 
 Tested:
 - On a model exchange, with and without dividers, against a plain list of every interleaving: each possible schedule is tried, with the fewest interruptions first among the serial runs and among the rest, the counts, the overlaps and the anomalies are right, and replaying an anomaly's schedule tells the same story. With a fluke in any one play, just the trials that are to be shown are played twice, and only first plays are counted.
-- On real terminals: blocked, slow, silent, crashed and deadlocked sessions, pauses that look like prompts, named prompts, waits that retry (SQLite's among them), hangs beside another's lock, anomalies that don't repeat, scripts of several commands, locks on parts of a file, several waits in one session, work in threads, children, jobs, orphans and daemons, `--patience`, saving and waiting after a hang-up, output that isn't UTF-8, replaying a finding, getting the same report twice, and leaving no process behind. Those have only been run on x86-64, as root.
+- On real terminals: blocked, slow, silent, crashed and deadlocked sessions, pauses that look like prompts, named prompts, waits that retry (SQLite's among them), hangs beside another's lock, anomalies that don't repeat, scripts of several commands, setups that save slowly, fail or vary, locks on parts of a file, several waits in one session, work in threads, children, jobs, orphans and daemons, `--patience`, saving and waiting after a hang-up, output that isn't UTF-8, replaying a finding, getting the same report twice, and leaving no process behind. Those have only been run on x86-64, as root.

@@ -1,0 +1,3 @@
+resume ACME
+news out
+yes
