@@ -134,21 +134,22 @@ After its last step, a session is hung up: it gets SIGHUP, and then the end of i
 ## What's proved, and what's tested
 Proved:
 - No schedule is counted twice. The count of tried schedules is the number of different ones, and is never over the budget. Unless it's stopped or fails, the search goes on until the budget is spent or nothing is untried.
-- The total is the number of ways to interleave the scripts. The untried count is the number of those that begin in a way that the search has yet to play, and every other schedule has been tried or shown to be impossible. So "0 untried" means that every possible schedule was tried.
-- A trial is marked as serial exactly when it left an operator only at a divider or for good, and nobody was blocked in a trial with that mark. Every possible serial run is played before any other, so there's no anomaly until they're all done.
-- The check of the budget refuses it exactly when it's below the number of orders of the commands.
+- The total is the number of ways to interleave the scripts. The untried count is how many of those the search has still to reach, and all the others have been tried or shown to be impossible. So "0 untried" means that every possible schedule was tried.
+- A trial counts as serial exactly when each turn in it ends at a divider or is that operator's last. Nobody was seen to be blocked in such a trial. Every possible serial run is played before any other, so there's no anomaly until they're all done.
+- A budget is refused exactly when it's below the number of orders of the commands.
 - A script's steps are all its lines but the dividers, in their order.
 - With dividers, the trial that's kept for each anomaly has at least one overlap.
-- Each outcome that's recorded keeps a schedule with the fewest overlaps, then turns, then steps, of those recorded for it. The anomalies are exactly the recorded outcomes that no serial trial had, with the simplest first.
+- Each trial that's counted has its final state and its sessions' endings recorded as an outcome. The anomalies are exactly the recorded outcomes that no serial trial had, with the simplest first.
+- The schedule that's kept for an outcome is the simplest of those that had it: the one with the fewest overlaps, then turns, then steps.
 - However the search ends, the schedule that's kept for each anomaly was played again, and had that anomaly's outcome again.
-- Each trial that's counted has its final state and its endings recorded as an outcome.
-- A step is taken from a script only if its session was last noted as being at a prompt, and it's always the next step.
-- The operators' sessions are started only after the trial's reset has succeeded. With `--setup`, a reset succeeds only if every step of the setup was played, with no other script beside it, and its session was then closed. What else a reset does is checked at run time, as below.
+- Each operator's steps are taken in their order, and only when that session was last seen at a prompt.
+- No operator's console opens until the exchange has been reset for that trial. With `--setup`, that includes playing every step of the setup, by itself, and then closing its session. The rest of the reset is checked at run time, as below.
 
 Where the proofs stop:
-- What's "possible" goes by which sessions the trials found ready for each step. That's right if the exchange repeats itself, and if prompts, waits and wakes were seen rightly. Seeing those, noting them for the right session, and typing a step, are only tested.
-- Numbering and counting a script's commands, and finding exactly which of them overlapped, are only tested. So is there being no overlaps without `--divider`.
-- Handing `--setup` to the reset, its coming after `init`, its adding to no number in the report, and which endings make it fail, are only tested. So is a closed session's leaving no process behind.
+- The proofs go by what the tester saw. Seeing prompts, waits, wakes and endings, noting them for the right session, and typing a step, are only tested. So a schedule is "impossible" if a trial didn't find its session ready, which is right only if the exchange repeats itself.
+- It isn't proved that a session is still at its prompt when its step is typed. Without `--prompt`, a console that leaves its prompt by itself, as when a question times out, gets its next step even if it's blocked by then. And one that exits with code 0 while it waits for its last step counts as finished, which can hide an anomaly.
+- Finding where a script's commands begin and end, counting them, and finding exactly which of them overlapped, are only tested. So is there being no overlaps without `--divider`.
+- Handing `--setup` to the reset, its coming after `init`, its adding to no number in the report, and which endings make it fail, are only tested. So is a closed session's leaving no process behind. Nothing checks that the setup's work was saved: a console that's killed after its hang-up, even in the middle of a save, doesn't fail the setup.
 - Handing the second play its schedule, making an outcome from what the exchange printed, and printing the report and its numbers, are only tested.
 
 Checked at run time, where a failure stops the search:
