@@ -11,3 +11,74 @@ steps bob \
 expect_exit 2 "$PROGRAM" replay --exchange ./shell-exchange ann:1,bob:1,ann:1,bob:1 ann bob
 expect_text err "console 2 left its prompt by itself, and didn't come back to one"
 test ! -s out
+
+# Ann has the lock. During her second step, bob's console leaves its question for the work in $2.
+# The options follow.
+play_leaving() {
+  wanted=$1
+  steps ann 'flock 9' ': > go; until test -e left; do sleep 0.01; done' :
+  steps bob "printf 'Sure?> '; until test -e go; do read -t 0.05; done; $2" 'echo ran >> state'
+  echo "leaving for: $2"
+  shift 2
+  expect_exit "$wanted" "$PROGRAM" replay --exchange ./shell-exchange --patience 3s "$@" \
+    ann:1,bob:1,ann:1,bob:1 ann bob
+}
+
+# Checks that the run goes the same way whether or not the prompts are named.
+play_both_ways() {
+  play_leaving "$1" "$2" --prompt '> '
+  cat out err > named
+  play_leaving "$1" "$2"
+  cat out err | diff named -
+}
+
+expect_stop() {
+  play_both_ways 2 "$1"
+  expect_text err "console 2 left its prompt by itself, and didn't come back to one"
+}
+
+# However it's blocked, it gets no step, even if it prompts or listens meanwhile.
+for wait in 'flock 9' 'printf "Wait> "; flock 9' 'sleep 0.2; flock 9' 'flock 9 & read' \
+  'until flock -n 9; do sleep 0.05; done'; do
+  expect_stop ": > left; $wait"
+done
+
+# However it spends its time away, its step waits for another prompt. Listening isn't enough.
+for away in 'sleep 1.5' 'x=$(sleep 1.5)' 'timeout 1.5 sh -c "while :; do :; done"'; do
+  play_both_ways 0 "echo Too late; : > left; $away; read -t 0 && echo early >> state"
+  expect_state ran
+  expect_text out 'bob | Sure?> Too late'
+  expect_text out 'bob | sh> echo ran >> state'
+done
+
+expect_stop 'echo Too late; : > left; sleep 1.5; read'
+
+# One that's still waiting for its terminal gets its step, whatever it has printed, and whatever
+# else it has going on that doesn't block it.
+for notice in 'echo ACME was halted' 'printf ...' 'seq 20000' 'echo Saving; sleep 600 & :' \
+  'echo Saving; flock 8; flock lock8 true & :'; do
+  play_leaving 0 ": > left; $notice; read -r step; flock -u 8; eval \"\$step\""
+  expect_state ran
+done
+
+# Its notice is shown once, with the step's answer.
+steps ann 'tty > terminal' 'rm terminal; echo ann >> state'
+steps bob 'test -e terminal && echo "ACME was halted" > $(cat terminal)'
+expect_exit 0 "$PROGRAM" replay --exchange ./shell-exchange ann:1,bob:1,ann:1 ann bob
+expect_output <<'END'
+ann | sh> tty > terminal
+bob | sh> test -e terminal && echo "ACME was halted" > $(cat terminal)
+ann | sh> rm terminal; echo ann >> state
+ann | ACME was halted
+Final state:
+  ann
+END
+
+expect_exit 0 "$PROGRAM" explore --exchange ./shell-exchange ann bob
+expect_output <<'END'
+Serial outcome 1, from 3 schedules. Simplest: ann:2,bob:1
+  ann
+
+Schedules: 3 in all, 3 tried, 0 impossible, 0 untried.
+Every outcome matches a serial run.
+END
