@@ -6,7 +6,7 @@
 
 ## Rules that must always hold
 1. My steps are typed in the order I wrote them, and none is skipped or typed twice.
-2. Nothing is typed into my session while it's blocked.
+2. Nothing is typed into my session while it's blocked, whether or not I name my prompts.
 3. No schedule is tried or counted twice. The second play of an anomaly is only a check, and isn't a trial.
 4. The report tells me truly how many schedules remain untried, and no more are tried than my budget.
 5. Every trial starts from the same clean state. With a setup, that's the state that it leaves.
@@ -28,7 +28,7 @@
 - Among the serial runs, and then among the rest, the schedules with the fewest interruptions come first. Leaving an operator at a divider counts as one.
 - A divider has to be the whole line, byte for byte, so with an empty TEXT a line of spaces is still a step. Dividers at either end of a script, or several in a row, make no empty command.
 - A command is under way from when its first step is typed until its last step is answered or its session ends. So it's under way while its last step is blocked, but not while its session waits for a lock after being hung up. If a console dies at a prompt during another's step, its command is under way until the tester notices, at its next step.
-- If a console leaves a named prompt by itself, its next step waits `--patience` for another. If it gives none, or is blocked first, the search stops with code 2.
+- Without `--prompt`, a console has left its prompt if, at its turn, it's blocked, is asleep and not waiting for its terminal, or runs for 250 ms without printing. One that left and is waiting for its terminal again by then can't be told from one that printed a notice. It gets its step, and what it printed is shown after that step.
 - A session is hung up as soon as its last step is answered, which frees its locks. Whatever stays on is killed after `--patience`. It can still be blocked, woken or deadlocked on its way out, but what it prints then is lost.
 - A console's output is read at about 1.5 MB a second, and that time counts toward `--patience`.
 - States and replies are compared byte for byte, though a byte that isn't UTF-8 is shown as U+FFFD.

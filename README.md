@@ -117,7 +117,9 @@ Any program can take its place if it keeps all its state in a folder, and has th
 | `PROGRAM console FOLDER` | Talks on a terminal, and whenever it wants a line, prints a prompt that ends in `> `, or in a `--prompt`, and waits for that terminal |
 | `PROGRAM show FOLDER` | Prints the state, with nothing that varies by itself, such as the time |
 
-Output that ends in `> ` is a *prompt* only if the console is asleep, and one of its threads is waiting for the terminal. So a pause after `90 -> ` isn't one. The tester finds that thread by nudging the terminal several times, so one whose timer fired at just those moments could pass for it, though that's very unlikely. And a console that listens even in the middle of a step, as an event loop may, looks just the same in a pause, so it may get its next step early, and have it while it's blocked. The remedy is to name the real prompts with `--prompt`. Only output that ends in one of those then counts, and the console still has to be asleep and waiting for its terminal. That's checked again just before each step, so a console that prints a notice after a named prompt has to prompt again.
+Output that ends in `> ` is a *prompt* only if the console is asleep, and one of its threads is waiting for the terminal. So a pause after `90 -> ` isn't one. The tester finds that thread by nudging the terminal several times, so one whose timer fired at just those moments could pass for it, though that's very unlikely. And a console that listens even in the middle of a step, as an event loop may, looks just the same in a pause, so it may get its next step early, and have it while it's blocked. The remedy is to name the real prompts with `--prompt`. Only output that ends in one of those then counts, and the console still has to be asleep and waiting for its terminal.
+
+A console may leave its prompt by itself, as when a question times out, so it's checked again just before each step. If it's no longer waiting for its terminal, the step waits `--patience` for another prompt. If none comes, or the session is blocked first, the run stops with code 2. A console that has only printed a notice gets its step, unless its prompts are named, when it has to prompt again.
 
 A session is its console and every process that it starts, even a daemon, so consoles can't share one. It's *blocked* when /proc shows one of those processes waiting for an flock or fcntl lock that another session holds. They're all stopped until the lock changes hands, so only one console runs at a time, and a schedule repeats. This has two costs:
 - A stopped process can't be rescued by a timeout, or by the kernel's check for fcntl deadlocks. So every cycle of waits is reported as a deadlock, even if the console would have backed out of it.
@@ -147,7 +149,7 @@ Proved:
 
 Where the proofs stop:
 - The proofs go by what the tester saw. Seeing prompts, waits, wakes and endings, noting them for the right session, and typing a step, are only tested. So a schedule is "impossible" if a trial didn't find its session ready, which is right only if the exchange repeats itself.
-- It isn't proved that a session is still at its prompt when its step is typed. Without `--prompt`, a console that leaves its prompt by itself, as when a question times out, gets its next step even if it's blocked by then. And one that exits with code 0 while it waits for its last step counts as finished, which can hide an anomaly.
+- It isn't proved that a session is still at its prompt when its step is typed. That's checked just before, but a console isn't stopped meanwhile, so it could leave in the instant between. And one that exits with code 0 while it waits for its last step counts as finished, which can hide an anomaly.
 - Finding where a script's commands begin and end, counting them, and finding exactly which of them overlapped, are only tested. So is there being no overlaps without `--divider`.
 - Handing `--setup` to the reset, its coming after `init`, its adding to no number in the report, and which endings make it fail, are only tested. So is a closed session's leaving no process behind. Nothing checks that the setup's work was saved: a console that's killed after its hang-up, even in the middle of a save, doesn't fail the setup.
 - Handing the second play its schedule, making an outcome from what the exchange printed, and printing the report and its numbers, are only tested.
@@ -159,4 +161,4 @@ Checked at run time, where a failure stops the search:
 
 Tested:
 - On a model exchange, with and without dividers, against a plain list of every interleaving: each possible schedule is tried, with the fewest interruptions first among the serial runs and among the rest, the counts, the overlaps and the anomalies are right, and replaying an anomaly's schedule tells the same story. With a fluke in any one play, just the trials that are to be shown are played twice, and only first plays are counted.
-- On real terminals: blocked, slow, silent, crashed and deadlocked sessions, pauses that look like prompts, named prompts, waits that retry (SQLite's among them), hangs beside another's lock, anomalies that don't repeat, scripts of several commands, setups that save slowly, fail or vary, locks on parts of a file, several waits in one session, work in threads, children, jobs, orphans and daemons, `--patience`, saving and waiting after a hang-up, output that isn't UTF-8, replaying a finding, getting the same report twice, and leaving no process behind. Those have only been run on x86-64, as root.
+- On real terminals: blocked, slow, silent, crashed and deadlocked sessions, pauses that look like prompts, named prompts, consoles that leave a prompt or print a notice, waits that retry (SQLite's among them), hangs beside another's lock, anomalies that don't repeat, scripts of several commands, setups that save slowly, fail or vary, locks on parts of a file, several waits in one session, work in threads, children, jobs, orphans and daemons, `--patience`, saving and waiting after a hang-up, output that isn't UTF-8, replaying a finding, getting the same report twice, and leaving no process behind. Those have only been run on x86-64, as root.

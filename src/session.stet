@@ -19,14 +19,18 @@ pub type Session {
   console: Int,  // Its first process.
   keeper: Int?,  // The console's parent, which adopts its orphans. None if it ended at once.
   terminal: net.ConnId,
-  answer: List<u8> = [],     // All that it has printed since it was last sent a line.
-  reported: Size = 0,        // How much of that `take_output` has returned.
-  frozen: List<Int> = [],    // The processes that we've stopped, with parents first.
-  ending: Activity? = none,  // Its exit status, which can only be collected once.
+  answer: List<u8> = [],            // What it has printed, from when it was last sent a line.
+  reported: Size = 0,               // How much of that `take_output` has returned.
+  frozen: List<Int> = [],           // The processes that we've stopped, with parents first.
+  at_prompt: List<Thread>? = none,  // Its threads, as they were left at its latest prompt.
+  ending: Activity? = none,         // Its exit status, which can only be collected once.
 }
 
 // What a console was doing at one moment.
 pub type Activity = busy | at_prompt | waiting(List<LockWait>) | exited(Int) | killed(Int)
+
+// A moment at which all of a session's threads were still, and all of its output had been read.
+pub data Lull { threads: List<Thread>, sleepers: List<Sleeper>, waits: List<LockWait> }
 
 pub fn Session.open(command: Command) -> Session {
   // With no echo, all that we read is the console's own, so a step can't pass for a prompt.
@@ -56,9 +60,10 @@ pub fn Session.open(command: Command) -> Session {
   Session { child, console, keeper: procfs.parent_of(console), terminal }
 }
 
-// Types a line and presses Enter. If the console has gone, the next `look` says so.
+// Types a line and presses Enter. If the console has gone, the next `look` says so. Output that
+// hasn't been taken becomes part of the line's answer.
 pub fn Session.send(edit self, line: Str, patience: Duration) {
-  @answer.clear()
+  @answer.remove_range(0, @reported)
   @reported = 0
   if tasks.limit_waits(patience, () => Net.write(@terminal, "{line}\r")) is not :sent | :closed {
     fail error.other("a console's terminal wouldn't take a line")
@@ -73,34 +78,58 @@ pub fn Session.look(edit self, processor: Processor, prompts: Prompts) -> Activi
     return ending
   }
 
+  lull = @find_lull(processor) else return :busy
+  if not lull.waits.is_empty() { return :waiting(lull.waits) }
+  if not prompts.recognize(@answer) or @own(lull.threads).is_empty() { return :busy }
+  readers = @terminal_readers(lull.sleepers, processor).map(reader => reader.thread)
+  if readers.is_empty() or @read_output() { return :busy }
+
+  // The nudges made the readers run.
+  @at_prompt = lull.threads.map(was => readers.first_where(now => now.id == was.id) else was)
+  :at_prompt
+}
+
+// Whether none of its threads has run since `look` found it at a prompt.
+pub fn Session.is_undisturbed(self) -> Bool { @at_prompt == retry(() => @threads()) }
+
+pub fn Session.find_lull(edit self, processor: Processor) -> Lull? {
   // Reading first lets one look do for a console that has already answered.
   _ = @read_output()
 
   // If no thread ran while we found nothing to read, then we have all that it's going to say.
   threads = @threads()
-  if @read_output() or not procfs.is_asleep(threads) { return :busy }
+  if @read_output() or not procfs.is_asleep(threads) { return none }
   sleepers = procfs.sleepers_in(threads, processor)
   waits = procfs.lock_waits(sleepers)
-  if @threads() != threads { return :busy }
-  if not waits.is_empty() { return :waiting(waits) }
-  if not prompts.recognize(@answer) or @own(threads).is_empty() { return :busy }
-  if @awaits_terminal(sleepers, processor) and not @read_output() { :at_prompt } else { :busy }
+  if @threads() == threads { Lull { threads, sleepers, waits } } else { none }
 }
 
-// Tells a prompt from a pause after output that only looks like one. /proc doesn't list the files
-// that a poll or a select waits for, so this nudges the terminal and sees who stirs.
+// Whether it was waiting for its terminal in the lull, or none if it has stirred too much to tell.
+pub fn Session.was_listening(self, lull: Lull, processor: Processor) -> Bool? {
+  if not @terminal_readers(lull.sleepers, processor).is_empty() { return true }
+  if @threads() == lull.threads { false } else { none }
+}
+
+// Whether it has printed more, or has a thread that could be waiting for its terminal.
+pub fn Session.is_printing_or_reading(edit self, processor: Processor) -> Bool {
+  @read_output()
+    or procfs.sleepers_in(@threads(), processor).any(sleeper => sleeper.call is :input(_, _))
+}
+
+// Picks those that are waiting for the terminal, which tells a prompt from a pause. /proc doesn't
+// list the files that a poll or a select waits for, so this nudges the terminal and sees who stirs.
 //
 // A thread may also stir because its own timer fired. But a timer that keeps up with a run of
 // nudges won't then lie still for as long, and fire again just at the next.
-fn Session.awaits_terminal(self, sleepers: [Sleeper], processor: Processor) -> Bool {
+fn Session.terminal_readers(self, sleepers: [Sleeper], processor: Processor) -> List<Sleeper> {
   var readers = @stirred_by_nudge(sleepers, processor)
   started = Clock.monotonic()
   for _ in 0..nudges_in_a_run { readers = @stirred_by_nudge(readers, processor) }
-  if readers.is_empty() { return false }
+  if readers.is_empty() { return [] }
 
   polling.sleep(Clock.monotonic() - started)
   readers.retain(reader => reader.thread.look_again() == reader.thread)
-  not @stirred_by_nudge(readers, processor).is_empty()
+  @stirred_by_nudge(readers, processor)
 }
 
 // Returns those that woke and went back to waiting for input, or nobody if anything else happened.
@@ -129,6 +158,9 @@ fn Session.nudge(self) -> Bool {
 // Whether the console has gone, with all that it started.
 pub fn Session.has_ended(self) -> Bool { Exec.has_ended(@child) }
 
+// Whether the console itself is still there, whatever else it has started.
+pub fn Session.has_console(self) -> Bool { not @own(retry(() => @threads())).is_empty() }
+
 // Returns the threads of the console and of all that it has started.
 pub fn Session.threads(self) -> List<Thread> {
   if @keeper is some(keeper) and not @has_ended() { procfs.descendants_of(keeper) } else { [] }
@@ -142,7 +174,7 @@ fn Session.own(self, threads: [Thread]) -> List<Thread> {
 // Returns whether the console has ended. If so, this kills what it left running, since `look` can't
 // say how it ended until that has gone too.
 pub fn Session.kill_leftovers(edit self, patience: Duration) -> Bool {
-  if not @own(retry(() => @threads())).is_empty() { return false }
+  if @has_console() { return false }
   @freeze(patience)
   @kill_frozen()
   true

@@ -14,6 +14,9 @@ import ./prompts { Prompts }
 import ./schedule { Operator }
 import ./session { Session }
 
+// How long a console may run without printing, and still be taken to be printing a notice.
+const longest_notice = 250ms
+
 data Block { wait: LockWait, wanted: List<Lock>, holders: List<Operator> }
 
 // Why a console is frozen.
@@ -45,10 +48,11 @@ pub Sessions is Consoles {
   fn open(edit self) { @lines.push(Line { session: Session.open(@command) }) }
 
   // A console isn't frozen at its prompt, so it may have left it, as when a question times out.
-  // Only named prompts are looked for again.
+  // Only a named prompt has to be repeated after a notice.
   fn confirm_prompt(edit self, operator: Operator) -> List<u8> {
-    if not @prompts.are_named() { return [] }
-    @lines[operator].time_used = 0s
+    started = Clock.monotonic()
+    if not @prompts.are_named() and @is_still_waiting(operator) { return [] }
+    @lines[operator].time_used = Clock.monotonic() - started
     if @await_rest(operator) is :blocked(_) | :silent {
       fail error.other(
         "console {operator + 1} left its prompt by itself, and didn't come back to one"
@@ -113,6 +117,23 @@ fn Sessions.session(self, operator: Operator) -> edit Session {
   @lines[operator].session else panic("a session that has gone isn't used")
 }
 
+// Whether a console that was at a prompt is waiting for its terminal yet, and isn't blocked. One
+// look may not tell, since it may be printing a notice, or have a timer that keeps waking it.
+fn Sessions.is_still_waiting(edit self, operator: Operator) -> Bool {
+  if @session(operator).is_undisturbed() { return true }
+
+  var last_sign = Clock.monotonic()
+  poll(@patience, () => {
+    if not @session(operator).has_console() { return false }
+    if @session(operator).is_printing_or_reading(@processor) { last_sign = Clock.monotonic() }
+    if Clock.monotonic() - last_sign > longest_notice { return false }
+
+    lull = try @session(operator).find_lull(@processor)
+    if not @blocks(operator, lull.waits).is_empty() { return false }
+    @session(operator).was_listening(lull, @processor)
+  }) else false
+}
+
 fn Sessions.await_rest(edit self, operator: Operator) -> Rest {
   started = Clock.monotonic()
   rest = poll(@patience - @lines[operator].time_used, () => @find_rest(operator))
@@ -138,13 +159,7 @@ fn Sessions.give_up(edit self, operator: Operator) -> Rest {
 
 // Returns none if no other console is in the way, since the waits may then end by themselves.
 fn Sessions.hold(edit self, operator: Operator, waits: [LockWait]) -> Rest? {
-  var blocks = List<Block>()
-  for wait in waits {
-    wanted = procfs.wanted_by(wait)
-    holders = @holders(operator, wait, wanted)
-    if not holders.is_empty() { blocks.push(Block { wait, wanted, holders }) }
-  }
-
+  blocks = @blocks(operator, waits)
   if blocks.is_empty() { return none }
   @session(operator).freeze(@patience)
 
@@ -152,6 +167,18 @@ fn Sessions.hold(edit self, operator: Operator, waits: [LockWait]) -> Rest? {
   holders.dedup()
   @lines[operator].wait = :in_kernel(blocks)
   :blocked(holders)
+}
+
+// Picks the waits that another console is holding up.
+fn Sessions.blocks(self, waiter: Operator, waits: [LockWait]) -> List<Block> {
+  var blocks = List<Block>()
+  for wait in waits {
+    wanted = procfs.wanted_by(wait)
+    holders = @holders(waiter, wait, wanted)
+    if not holders.is_empty() { blocks.push(Block { wait, wanted, holders }) }
+  }
+
+  blocks
 }
 
 // Takes a silent session to be waiting, if there are locks that it could be waiting for. It's
