@@ -13,7 +13,16 @@ pub fn scripts_of(team: [List<Step>]) -> List<Script> {
   })
 }
 
-pub data Desk { rest: Rest = :prompt, seen: Int = 0, wants: Int? = none, typed: List<Text> = [] }
+// A console that ends by itself, at the prompt that follows so many steps.
+pub data Eviction { after_steps: Int, rest: Rest }
+
+pub data Desk {
+  rest: Rest = :prompt,
+  seen: Int = 0,
+  wants: Int? = none,
+  typed: List<Text> = [],
+  eviction: Eviction? = none,
+}
 
 pub data Model { desks: List<Desk>, number: Int = 0, holders: [Operator?; 2] = [none, none] }
 
@@ -55,7 +64,13 @@ pub Model is Consoles {
   }
 
   fn settle(edit self, operator: Operator) -> Reply {
-    Reply { output: [], rest: @desks[operator].rest }
+    edit desk = @desks[operator]
+    reply = Reply { output: [], rest: desk.rest }
+    if desk.rest is :prompt and desk.eviction is some(end) and end.after_steps == desk.typed.size {
+      desk.rest = end.rest
+    }
+
+    reply
   }
 
   fn wake(edit self, operator: Operator) -> Bool {

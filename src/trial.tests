@@ -1,4 +1,4 @@
-import ./model { Model, Step, Team, scripts_for, scripts_of }
+import ./model { Eviction, Model, Step, Team, scripts_for, scripts_of }
 
 fn play_model(team: [List<Step>], prefix: [Operator]) -> Trial {
   var model = Model.new(team.size)
@@ -54,4 +54,49 @@ test "whatever the schedule asks, a console gets its own steps in order" (
   var model = Model.new(team.size)
   _ = play(edit model, scripts, choices.map(choice => Int(choice) % team.size)) catch NotReady(_) {}
   for operator, desk in model.desks { expect scripts[operator].steps.starts_with(desk.typed) }
+}
+
+// Plays a schedule that's made of the choices, each among those who are ready by then.
+fn play_choices(model: Model, scripts: [Script], choices: [u8]) -> (Trial, Model) {
+  var prefix = List<Operator>()
+  loop {
+    var used = copy model
+    trial = play(edit used, scripts, prefix)
+    if prefix.size == min(choices.size, trial.moves.size) { return (trial, used) }
+    ready = trial.moves[prefix.size].ready
+    prefix.push(ready[Int(choices[prefix.size]) % ready.size])
+  }
+}
+
+fn shown_as_typed(trial: Trial, operator: Operator) -> List<Text> {
+  trial.events.filter_map(event => {
+    if event.operator == operator and event.happening is :typed(line) { copy line } else { none }
+  })
+}
+
+test "whenever and however a console ends, just the steps that it got count as typed" (
+  team: Team,
+  cuts: u8,
+  choices: List<u8>,
+  fates: [(u8, u8); 3],
+) {
+  ways: List<Rest> = [:exited(0), :exited(3), :killed(15)]
+  var evicting = Model.new(team.size), quitting = scripts_for(team, cuts)
+  for operator, steps in team {
+    (after_steps, way) = (Int(fates[operator].0) % 4, Int(fates[operator].1) % ways.size)
+    evicting.desks[operator].eviction = Eviction { after_steps, rest: ways[way] }
+    if after_steps < steps.size { quitting[operator].steps[after_steps] = "quit" }
+  }
+
+  (trial, model) = play_choices(evicting, scripts_for(team, cuts), choices)
+  for operator, desk in model.desks {
+    expect shown_as_typed(trial, operator) == desk.typed
+    left = team[operator].size - desk.typed.size
+    if trial.endings[operator] is :finished { expect left == 0 }
+    if trial.endings[operator] is :exited(_, reported) { expect reported == left }
+  }
+
+  // Its turn stays in the schedule, as if it had quit in that step.
+  (same, _) = play_choices(Model.new(team.size), quitting, choices)
+  expect trial.moves == same.moves and trial.overlaps == same.overlaps
 }

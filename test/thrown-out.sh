@@ -19,3 +19,37 @@ Anomaly 1, from 1 schedule. Simplest: ann:1,bob:1,ann:1
 Schedules: 3 in all, 3 tried, 0 impossible, 0 untried.
 1 outcome differs from every serial run.
 END
+
+# Bob's step makes ann's console run $1, when she has two steps to go. The options follow.
+throw_out() {
+  steps ann "echo \$\$ > pid; trap '$1' USR1" 'echo one >> state' 'echo two >> state'
+  steps bob 'flock 9; kill -USR1 $(cat pid)' 'echo bob >> state'
+  shift
+  expect_exit 0 "$PROGRAM" replay --exchange ./shell-exchange --patience 2s "$@" \
+    ann:1,bob:1,ann:1,bob:1 ann bob
+  refuse_text out 'echo one'
+}
+
+# Checks all that's shown of ann after her first step, whether or not the prompts are named.
+expect_story() {
+  for prompt in '' 'sh> '; do
+    throw_out "$1" ${prompt:+--prompt "$prompt"}
+    story=$(sed -n '2,$s/^ann | //p' out | paste -s -d ,)
+    test "$story" = "$2" || { echo "expected '$2', but got: $(cat out)"; exit 1; }
+  done
+}
+
+left='[exited with code 0 and 2 steps left]'
+expect_story 'exit 0' "$left"
+expect_story 'exit 3' '[exited with code 3 and 2 steps left]'
+expect_story 'kill -KILL $$' '[killed by signal 9]'
+expect_story 'sleep 0.5; exit 0' "$left"
+expect_story 'echo Thrown out; exit 0' "sh> Thrown out,$left"
+expect_story 'printf Bye; exit 0' "sh> Bye,$left"
+
+# What it leaves running doesn't get the step either, and may be blocked like any other.
+expect_story 'trap "" HUP; head -n 1 <&1 >> state & exit 0' "$left"
+expect_state bob
+expect_story 'trap "" HUP; (sleep 0.2; flock 9; echo job >> state) & exit 0' \
+  "[blocked by bob],[woken],$left"
+expect_state bob job
