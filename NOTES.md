@@ -19,6 +19,7 @@
 12. With dividers, every anomaly names at least one overlap, and its lines name exactly the commands that overlapped in the schedule shown.
 13. No operator's console opens until all of my setup has been typed and its session is over.
 14. My setup's steps are never interleaved with an operator's, and add to no number in the report.
+15. A step that never reached my console is never shown or counted as typed.
 
 ## Other rules that a user would notice
 - An outcome is the exchange's final state, and how each session ended. What the operators were told counts only with `--replies`.
@@ -27,7 +28,8 @@
 - The simplest schedule has the fewest turns, where a turn is a stretch of one operator's steps, and then the fewest steps. With `--divider`, the fewest overlaps come before both. Of equals, the first found is kept. Anomalies are listed with the simplest first, and serial outcomes in the order that they were found.
 - Among the serial runs, and then among the rest, the schedules with the fewest interruptions come first. Leaving an operator at a divider counts as one.
 - A divider has to be the whole line, byte for byte, so with an empty TEXT a line of spaces is still a step. Dividers at either end of a script, or several in a row, make no empty command.
-- A command is under way from when its first step is typed until its last step is answered or its session ends. So it's under way while its last step is blocked, but not while its session waits for a lock after being hung up. If a console dies at a prompt during another's step, its command is under way until the tester notices, at its next step.
+- A command is under way from when its first step is typed until its last step is answered or its session ends. So it's under way while its last step is blocked, but not while its session waits for a lock after being hung up. If a console dies at a prompt during another's step, its command is under way until the tester notices, at its next step. If that step would have begun a command, the command has its overlaps, though it's never typed.
+- The prompt that a console ended at is shown only if it printed more. What it left running may still be blocked and woken, before its ending is shown.
 - Without `--prompt`, a console has left its prompt if, at its turn, it's blocked, is asleep and not waiting for its terminal, or runs for 250 ms without printing. One that left and is waiting for its terminal again by then can't be told from one that printed a notice. It gets its step, and what it printed is shown after that step.
 - A session is hung up as soon as its last step is answered, which frees its locks. Whatever stays on is killed after `--patience`. It can still be blocked, woken or deadlocked on its way out, but what it prints then is lost.
 - A console's output is read at about 1.5 MB a second, and that time counts toward `--patience`.

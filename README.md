@@ -119,7 +119,7 @@ Any program can take its place if it keeps all its state in a folder, and has th
 
 Output that ends in `> ` is a *prompt* only if the console is asleep, and one of its threads is waiting for the terminal. So a pause after `90 -> ` isn't one. The tester finds that thread by nudging the terminal several times, so one whose timer fired at just those moments could pass for it, though that's very unlikely. And a console that listens even in the middle of a step, as an event loop may, looks just the same in a pause, so it may get its next step early, and have it while it's blocked. The remedy is to name the real prompts with `--prompt`. Only output that ends in one of those then counts, and the console still has to be asleep and waiting for its terminal.
 
-A console may leave its prompt by itself, as when a question times out, so it's checked again just before each step. If it's no longer waiting for its terminal, the step waits `--patience` for another prompt. If none comes, or the session is blocked first, the run stops with code 2. A console that has only printed a notice gets its step, unless its prompts are named, when it has to prompt again.
+A console may leave its prompt by itself, as when a question times out, so it's checked again just before each step. If it's no longer waiting for its terminal, the step waits `--patience` for another prompt. If none comes, or the session is blocked first, the run stops with code 2. A console that has only printed a notice gets its step, unless its prompts are named, when it has to prompt again. If the console has ended by then, the step keeps its place in the schedule, but isn't typed, and counts among the steps left.
 
 A session is its console and every process that it starts, even a daemon, so consoles can't share one. It's *blocked* when /proc shows one of those processes waiting for an flock or fcntl lock that another session holds. They're all stopped until the lock changes hands, so only one console runs at a time, and a schedule repeats. This has two costs:
 - A stopped process can't be rescued by a timeout, or by the kernel's check for fcntl deadlocks. So every cycle of waits is reported as a deadlock, even if the console would have backed out of it.
@@ -149,7 +149,7 @@ Proved:
 
 Where the proofs stop:
 - The proofs go by what the tester saw. Seeing prompts, waits, wakes and endings, noting them for the right session, and typing a step, are only tested. So a schedule is "impossible" if a trial didn't find its session ready, which is right only if the exchange repeats itself.
-- It isn't proved that a session is still at its prompt when its step is typed. That's checked just before, but a console isn't stopped meanwhile, so it could leave in the instant between. And one that exits with code 0 while it waits for its last step counts as finished, which can hide an anomaly.
+- It isn't proved that a session is still at its prompt when its step is typed. That's checked just before, but a console isn't stopped meanwhile, so it could leave in the instant between.
 - Finding where a script's commands begin and end, counting them, and finding exactly which of them overlapped, are only tested. So is there being no overlaps without `--divider`.
 - Handing `--setup` to the reset, its coming after `init`, its adding to no number in the report, and which endings make it fail, are only tested. So is a closed session's leaving no process behind. Nothing checks that the setup's work was saved: a console that's killed after its hang-up, even in the middle of a save, doesn't fail the setup.
 - Handing the second play its schedule, making an outcome from what the exchange printed, and printing the report and its numbers, are only tested.

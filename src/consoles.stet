@@ -18,9 +18,9 @@ pub trait Consoles {
   // Starts the next operator's console.
   open(edit self) fails error.Error
 
-  // Makes sure of a console's prompt before its next line, and returns any more that it has
-  // printed.
-  confirm_prompt(edit self, operator: Operator) -> List<u8> fails error.Error
+  // Makes sure of a console's prompt before its next line. Any other rest means that the console
+  // has ended, though what it left running may be blocked.
+  confirm_prompt(edit self, operator: Operator) -> Reply fails error.Error
 
   // Types a line into a console that's at its prompt.
   send(edit self, operator: Operator, line: Str) fails error.Error

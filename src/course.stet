@@ -4,7 +4,7 @@ part proofs/course
 import ./schedule { Operator, Schedule, is_one_at_a_time, steps_in }
 import ./script { Script, has_divider }
 
-// A step that was typed, and everyone whose step could have been typed then. `at_divider` says
+// A step in a schedule, and everyone whose step could have come then. `at_divider` says
 // that the step before it was followed by a divider in its script.
 pub data Move { operator: Operator, ready: Frozen<List<Operator>>, at_divider: Bool }
 pub type Course = List<Move>

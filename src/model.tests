@@ -48,7 +48,9 @@ fn Model.unlock(edit self, operator: Operator) {
 pub Model is Consoles {
   fn open(edit self) {}
 
-  fn confirm_prompt(edit self, _operator: Operator) -> List<u8> { [] }
+  fn confirm_prompt(edit self, operator: Operator) -> Reply {
+    Reply { output: [], rest: @desks[operator].rest }
+  }
 
   fn send(edit self, operator: Operator, line: Str) {
     if @desks[operator].rest is not :prompt { panic("a console that wasn't ready was sent a line") }

@@ -16,8 +16,8 @@ pub type Overlaps {
 // Whether a session has had some of a command's steps, and is still open for the rest.
 pub spec fn is_partway(seat: Seat, script: Script) -> Bool {
   seat.state is not :ended(_)
-    and 0 < seat.typed < script.commands.size
-    and script.commands[seat.typed] == script.commands[seat.typed - 1]
+    and 0 < seat.scheduled < script.commands.size
+    and script.commands[seat.scheduled] == script.commands[seat.scheduled - 1]
 }
 
 pub spec fn Overlaps.has_begun(self, operator: Operator) -> Bool {
@@ -32,19 +32,19 @@ pub spec fn Overlaps.follows(self, scripts: [Script], seats: [Seat]) -> Bool {
 
 pub fn Overlaps.new() -> Overlaps { Overlaps {} }
 
-// Takes note of a step that's about to be typed.
+// Takes note of the step that's next in the schedule.
 pub fn Overlaps.note_step(edit self, scripts: [Script], seats: [Seat], operator: Operator) {
   proved require @follows(scripts, seats)
     and operator < seats.size
     and seats[operator].state is :ready
   claim @follows(scripts, seats) and @found.size >= old @found.size
-  claim if seats[operator].typed < scripts[operator].commands.size {
+  claim if seats[operator].scheduled < scripts[operator].commands.size {
     @has_begun(operator) and every other, seat in seats {
       if other != operator and is_partway(seat, scripts[other]) { not @found.is_empty() }
     }
   }
 
-  later = CommandId { operator, first_step: seats[operator].typed }
+  later = CommandId { operator, first_step: seats[operator].scheduled }
   if not scripts[operator].begins_command(later.first_step) { return }
 
   @under_way.retain(each => is_in_command(seats[each.operator], scripts[each.operator]))
@@ -55,7 +55,7 @@ pub fn Overlaps.note_step(edit self, scripts: [Script], seats: [Seat], operator:
 // A command is under way until its last step is answered, or its session ends.
 fn is_in_command(seat: Seat, script: Script) -> Bool {
   match seat.state {
-    :ready => not script.begins_command(seat.typed)
+    :ready => not script.begins_command(seat.scheduled)
     :working | :blocked => true
     :ended(_) => false
   }

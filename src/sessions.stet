@@ -49,17 +49,21 @@ pub Sessions is Consoles {
 
   // A console isn't frozen at its prompt, so it may have left it, as when a question times out.
   // Only a named prompt has to be repeated after a notice.
-  fn confirm_prompt(edit self, operator: Operator) -> List<u8> {
+  fn confirm_prompt(edit self, operator: Operator) -> Reply {
     started = Clock.monotonic()
-    if not @prompts.are_named() and @is_still_waiting(operator) { return [] }
+    if not @prompts.are_named() and @is_still_waiting(operator) {
+      return Reply { output: [], rest: :prompt }
+    }
+
     @lines[operator].time_used = Clock.monotonic() - started
-    if @await_rest(operator) is :blocked(_) | :silent {
+    rest = @await_rest(operator)
+    if rest is :blocked(_) | :silent and @session(operator).has_console() {
       fail error.other(
         "console {operator + 1} left its prompt by itself, and didn't come back to one"
       )
     }
 
-    @session(operator).take_output()
+    Reply { output: @session(operator).take_output(), rest }
   }
 
   fn send(edit self, operator: Operator, line: Str) {

@@ -18,7 +18,7 @@ pub fn lines(events: [Event], scripts: [Script]) -> List<Text> {
       :blocked(holders) =>
         remark(edit screen, "blocked by {holders.map(at => scripts[at].name).join(" and ")}")
       :woken => remark(edit screen, "woken")
-      :ended(:finished) => screen.clear()
+      :missed | :ended(:finished) => screen.clear()
       :ended(ending) => remark(edit screen, describe(ending))
     }
 

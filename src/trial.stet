@@ -10,6 +10,7 @@ import ./seat { Ending, Seat }
 
 pub type Happening =
   | typed(Text)
+  | missed  // Its step came up, but it had ended at its prompt without a word.
   | said(List<u8>)
   | blocked(by: List<Operator>)
   | woken
@@ -96,9 +97,9 @@ pub fn play<C: Consoles>(edit consoles: C, scripts: [Script], prefix: [Operator]
     operator = choose(prefix, moves, ready) else break
     if room.seats[operator].state is not :ready { fail NotReady { operator, step: moves.size + 1 } }
     at_divider = moves.last() is some(last)
-      and scripts[last.operator].begins_command(room.seats[last.operator].typed)
+      and scripts[last.operator].begins_command(room.seats[last.operator].scheduled)
     overlaps.note_step(scripts, room.seats, operator)
-    room.type_step(edit consoles, operator)
+    room.offer_step(edit consoles, operator)
     room.wake_waiters(edit consoles)
     moves.push(Move { operator, ready, at_divider })
   }
@@ -138,16 +139,16 @@ spec fn Room.is_ready(self, operator: Operator) -> Bool {
 spec fn Room.has_played(self, scripts: [Script], moves: [Move]) -> Bool {
   @seats.size == scripts.size and every operator, seat in @seats {
     seat.steps == scripts[operator].steps
-      and seat.typed == course.steps_of(moves, moves.size, operator)
+      and seat.scheduled == course.steps_of(moves, moves.size, operator)
   }
 }
 
-// No step has been typed, and no wait forgotten.
+// No step has come up, and no wait forgotten.
 spec fn Room.is_at_same_step(self, before: Room) -> Bool {
   @seats.size == before.seats.size
     and (has_wait(@events) or not has_wait(before.events))
     and every at, seat in @seats {
-      seat.steps == before.seats[at].steps and seat.typed == before.seats[at].typed
+      seat.steps == before.seats[at].steps and seat.scheduled == before.seats[at].scheduled
     }
 }
 
@@ -188,16 +189,23 @@ fn Room.open<C: Consoles>(edit self, edit consoles: C, operator: Operator) {
   @note(operator, :said(reply.output))
 }
 
-fn Room.type_step<C: Consoles>(edit self, edit consoles: C, operator: Operator) {
+// Types an operator's next step, unless their console has ended.
+fn Room.offer_step<C: Consoles>(edit self, edit consoles: C, operator: Operator) {
   proved require operator < @seats.size and @seats[operator].state is :ready
   claim @differs_only_for(old self, operator)
-  claim @seats[operator].typed == (old @seats)[operator].typed + 1
+  claim @seats[operator].scheduled == (old @seats)[operator].scheduled + 1
   claim @seats[operator].steps == (old @seats)[operator].steps
   claim has_wait(@events) or not has_wait(old @events)
 
+  reply = consoles.confirm_prompt(operator)
+  if not reply.output.is_empty() { @note(operator, :said(reply.output)) }
+  if reply.rest is not :prompt {
+    if reply.output.is_empty() { @note(operator, :missed) }
+    @seats[operator].miss_step()
+    return @follow_rest(edit consoles, operator, reply.rest)
+  }
+
   line = @seats[operator].take_step()
-  output = consoles.confirm_prompt(operator)
-  if not output.is_empty() { @note(operator, :said(output)) }
   consoles.send(operator, line)
   @note(operator, :typed(line))
   @watch(edit consoles, operator)
@@ -208,15 +216,22 @@ fn Room.watch<C: Consoles>(edit self, edit consoles: C, operator: Operator) {
   claim @is_at_same_step(old self) and @differs_only_for(old self, operator)
   claim @reopens_nothing(old self)
 
-  if @seats[operator].state is not :ended(_) {
-    reply = consoles.settle(operator)
-    @note(operator, :said(reply.output))
-    @come_to_rest(operator, reply.rest)
-    :ended(ending) = @seats[operator].state else return
-    consoles.hang_up(operator)
-    @note(operator, :ended(ending))
-  }
+  if @seats[operator].state is :ended(_) { return @see_off(edit consoles, operator) }
+  reply = consoles.settle(operator)
+  @note(operator, :said(reply.output))
+  @follow_rest(edit consoles, operator, reply.rest)
+}
 
+// Takes note of where a session came to rest, and hangs it up if that's its end.
+fn Room.follow_rest<C: Consoles>(edit self, edit consoles: C, operator: Operator, rest: Rest) {
+  @come_to_rest(operator, rest)
+  :ended(ending) = @seats[operator].state else return
+  consoles.hang_up(operator)
+  @note(operator, :ended(ending))
+  @see_off(edit consoles, operator)
+}
+
+fn Room.see_off<C: Consoles>(edit self, edit consoles: C, operator: Operator) {
   match consoles.see_off(operator) {
     some(holders) => @join_queue(operator, holders)
     none => @leave_queue(operator)
