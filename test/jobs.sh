@@ -28,3 +28,70 @@ END
 # A setup's job is over before the operators begin.
 expect_exit 0 "$PROGRAM" replay --exchange ./shell-exchange --setup ann bob:1 bob
 expect_state 0 1
+
+make_python_exchange
+
+# A job says whether it got SIGHUP. Its work takes until a while after the hang-up.
+cat > job <<'END'
+#!/bin/bash
+trap 'echo hung up >> state; exit' HUP
+mkfifo quiet
+exec 5<> quiet
+echo $$ > started
+until ! test -t 1; do read -t 0.01 -u 5; done
+read -t 0.6 -u 5
+echo done >> state
+END
+
+# This one is in the foreground, and saves when its input ends.
+cat > editor <<'END'
+#!/bin/bash
+printf 'editor> '
+read -r line
+sleep 0.3
+echo saved >> state
+END
+
+printf '#!/bin/sh\n./shell-exchange "$@"\nexit\n' > wrapped-exchange
+chmod +x job editor wrapped-exchange
+
+# Checks that the steps leave the same state as on a terminal that's just closed.
+compare() {
+  exchange=$1
+  shift
+  echo "$exchange: $*"
+  steps ann "$@"
+  "$python" "$(dirname "$0")/plain_terminal.py" "$exchange" ann > real &
+  expect_exit 0 "$PROGRAM" replay --exchange "$exchange" ann:1 ann
+  wait $!
+  expect_state "$(cat real)"
+}
+
+started='until test -s started; do sleep 0.01; done'
+job=$PWD/job
+for console in : 'trap "" HUP' 'trap "sleep 0.05; exit" HUP'; do
+  for start in "$job &" "timeout 60 $job &" "set -m; $job &" "set -m; $job | cat &" \
+    "set -m; ($job &) &" "setsid $job &" "setsid timeout 60 $job &"; do
+    compare ./shell-exchange "$start" "$started; $console"
+  done
+done
+
+compare ./wrapped-exchange "timeout 60 $job &" "$started"
+compare ./wrapped-exchange "$job &" "$started"
+
+# A job that the console had stopped does get SIGHUP, as nobody is left to continue it.
+compare ./shell-exchange "set -m; $job &" "$started; kill -STOP \$!; sleep 0.05"
+
+# A console that ignores SIGHUP goes on waiting for its foreground job.
+compare ./shell-exchange 'trap "" HUP' "$PWD/editor"
+compare ./shell-exchange 'trap "" HUP; set -m' "$PWD/editor"
+
+# So does a shell between the two, which isn't in the foreground and gets no signal.
+steps inner "trap 'echo hung up >> state' HUP; env --ignore-signal=HUP $PWD/editor; echo \$? >> state"
+compare ./shell-exchange "bash --norc -i $PWD/inner"
+
+# The job also lives if its session gave no prompt in time.
+steps ann "timeout 60 $job & $started; sleep 60"
+expect_exit 0 "$PROGRAM" replay --exchange ./shell-exchange --patience 3s ann:1 ann
+expect_text out 'ann | [gave no prompt in time]'
+expect_state done
