@@ -32,6 +32,7 @@
 - The prompt that a console ended at is shown only if it printed more. What it left running may still be blocked and woken, before its ending is shown.
 - Without `--prompt`, a console has left its prompt if, at its turn, it's blocked, is asleep and not waiting for its terminal, or runs for 250 ms without printing. One that left and is waiting for its terminal again by then can't be told from one that printed a notice. It gets its step, and what it printed is shown after that step.
 - A session is hung up as soon as its last step is answered, which frees its locks. Whatever stays on is killed after `--patience`. It can still be blocked, woken or deadlocked on its way out, but what it prints then is lost.
+- During a hang-up, daemons, the console's own process group and its foreground job are stopped until the console ends or sleeps, so that SIGHUP comes before the end of their input. So a console with job control that catches SIGHUP and carries on sees that job stop, and may end without it. One that ignores SIGHUP doesn't, as its job is left running.
 - A console's output is read at about 1.5 MB a second, and that time counts toward `--patience`.
 - States and replies are compared byte for byte, though a byte that isn't UTF-8 is shown as U+FFFD.
 - A session that gives no prompt in time is hung up too, and the others go on. That ending is part of the outcome.

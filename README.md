@@ -131,7 +131,7 @@ A console may also wait by sleeping and trying again, as SQLite's busy timeout d
 - A console that retries after it's hung up is killed when its patience runs out.
 - Wakes aren't limited. Two sessions that never prompt, and change their locks whenever they run, may wake each other until Ctrl-C.
 
-After its last step, a session is hung up: it gets SIGHUP, and then the end of its input. So a console that saves as it ends has to survive SIGHUP, or have a last step such as `quit`. What it has started gets `--patience` to end, so a process that never does costs that long in every trial.
+After its last step, a session is hung up, as when a real terminal is closed: the console gets SIGHUP, and then the end of its input. So one that saves as it ends has to survive SIGHUP, or have a last step such as `quit`. When the console ends, its foreground process group gets SIGHUP too, but a daemon or a job with a group of its own, as under `timeout`, doesn't. What it has started gets `--patience` to end, so a process that never does costs that long in every trial.
 
 ## What's proved, and what's tested
 Proved:
@@ -161,4 +161,4 @@ Checked at run time, where a failure stops the search:
 
 Tested:
 - On a model exchange, with and without dividers, against a plain list of every interleaving: each possible schedule is tried, with the fewest interruptions first among the serial runs and among the rest, the counts, the overlaps and the anomalies are right, and replaying an anomaly's schedule tells the same story. With a fluke in any one play, just the trials that are to be shown are played twice, and only first plays are counted.
-- On real terminals: blocked, slow, silent, crashed and deadlocked sessions, pauses that look like prompts, named prompts, consoles that leave a prompt or print a notice, waits that retry (SQLite's among them), hangs beside another's lock, anomalies that don't repeat, scripts of several commands, setups that save slowly, fail or vary, locks on parts of a file, several waits in one session, work in threads, children, jobs, orphans and daemons, `--patience`, saving and waiting after a hang-up, output that isn't UTF-8, replaying a finding, getting the same report twice, and leaving no process behind. Those have only been run on x86-64, as root.
+- On real terminals: blocked, slow, silent, crashed and deadlocked sessions, pauses that look like prompts, named prompts, consoles that leave a prompt or print a notice, waits that retry (SQLite's among them), hangs beside another's lock, anomalies that don't repeat, scripts of several commands, setups that save slowly, fail or vary, locks on parts of a file, several waits in one session, work in threads, children, jobs, orphans and daemons, `--patience`, saving and waiting after a hang-up, which jobs a hang-up signals (against a plain pseudo-terminal), output that isn't UTF-8, replaying a finding, getting the same report twice, and leaving no process behind. Those have only been run on x86-64, as root.

@@ -10,6 +10,16 @@ pub type RunState = running | asleep | stopped | dead
 // that's asleep in two equal looks didn't run between them.
 pub data Thread { process: Int, id: Int, state: RunState, switches: (Int, Int) }
 
+// A process's place in job control. `foreground` is the group that has its terminal.
+pub data Standing {
+  process: Int,
+  parent: Int,
+  group: Int,
+  session: Int,
+  foreground: Int,
+  ignores_hang_up: Bool,
+}
+
 // The two kinds of lock on a file, neither of which keeps the other out.
 pub type LockKind = flock | fcntl
 
@@ -100,6 +110,12 @@ fn read_thread(process: Int, id: Int) -> Thread {
 }
 
 pub fn Thread.look_again(self) -> Thread { read_thread(@process, @id) }
+
+// Returns the standing of each process that the threads belong to.
+pub fn standings(threads: [Thread]) -> List<Standing> {
+  processes = threads.chunks_by(thread => thread.process).map(siblings => siblings[0].process)
+  processes.map(process => parse_stat(process, read("/proc/{process}/stat")))
+}
 
 // Whether none of a process's own threads can run.
 pub fn has_stopped(process: Int) -> Bool {
@@ -214,6 +230,20 @@ fn parse_status(process: Int, id: Int, status: Str) -> Thread {
   yielded = number(field(status, "voluntary_ctxt_switches:"))
   preempted = number(field(status, "nonvoluntary_ctxt_switches:"))
   Thread { process, id, state, switches: (yielded, preempted) }
+}
+
+// The fields that are needed follow the process's name, which may have anything in it.
+fn parse_stat(process: Int, stat: Str) -> Standing {
+  fields = (stat.cut_last(')').1 else "").words().list()
+  ignored = fields.get(30) else fail error.other("/proc has too little on process {process}")
+  Standing {
+    process,
+    parent: number(fields[1]),
+    group: number(fields[2]),
+    session: number(fields[3]),
+    foreground: number(fields[5]),
+    ignores_hang_up: number(ignored) % 2 == 1,  // SIGHUP has the lowest bit.
+  }
 }
 
 // Returns none for a call that waits for neither a lock nor input.

@@ -5,6 +5,7 @@ import io
 import net
 import tasks
 import unix
+import ./jobs
 import ./polling { retry, wait_until }
 import ./procfs { LockWait, Processor, Sleeper, Thread }
 import ./prompts { Prompts }
@@ -229,10 +230,20 @@ pub fn Session.finish_try(edit self, patience: Duration) {
 // foreground job. So they're frozen meanwhile, or each would race with its signal.
 pub fn Session.hang_up(edit self, patience: Duration) {
   @freeze(patience)
+  @thaw_jobs()
   Net.close(@terminal)
   if @frozen.has(@console) { signal(@console, :cont) }
   _ = wait_until(patience, () => @own(@threads()).all(thread => thread.state is :asleep))
   @thaw()
+}
+
+// Thaws the jobs that a hang-up would harm just because they're frozen.
+fn Session.thaw_jobs(edit self) {
+  processes = retry(() => procfs.standings(@threads()))
+  console = processes.first_where(each => each.process == @console) else return
+  for job in reverse jobs.must_run(console, processes) {
+    if @frozen.find(job.process) is some(at) { signal(@frozen.remove(at), :cont) }
+  }
 }
 
 // A frozen session does nothing more.
