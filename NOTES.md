@@ -1,8 +1,7 @@
 # Notes
 
 ## Open questions
-- **Does the setup fail if its console exits with a code other than 0 after it's hung up?** Yes. The ticket excuses only a kill at that point, and a save that failed would leave the wrong opening state. So a console that answers every hang-up with such a code needs a last step such as `quit`. The alternative is to ignore that code, as for an operator.
-- **May the setup leave a different state each time?** No. The operators go on from "whatever the setup left", but rule 5 still holds, so the search stops with code 2.
+None.
 
 ## Rules that must always hold
 1. My steps are typed in the order I wrote them, and none is skipped or typed twice.
@@ -13,7 +12,7 @@
 6. An outcome is reported as an anomaly exactly when some trial had it and no serial run has it, however small my budget. With dividers, a serial run is any run of whole commands, one at a time.
 7. The schedule that I'm shown for an outcome is the simplest that was found, and replaying it gives that outcome.
 8. When I name my prompts, nothing is typed into my session except at one of them.
-9. A console that really hangs is never passed as sound.
+9. A console that hangs, in a step or on its way out, is never passed as sound.
 10. Every anomaly that I'm shown came out the same twice from the schedule shown, and that schedule is counted once.
 11. A divider is never typed, and no step is lost or moved because of one.
 12. With dividers, every anomaly names at least one overlap, and its lines name exactly the commands that overlapped in the schedule shown.
@@ -31,10 +30,11 @@
 - A command is under way from when its first step is typed until its last step is answered or its session ends. So it's under way while its last step is blocked, but not while its session waits for a lock after being hung up. If a console dies at a prompt during another's step, its command is under way until the tester notices, at its next step. If that step would have begun a command, the command has its overlaps, though it's never typed.
 - The prompt that a console ended at is shown only if it printed more. What it left running may still be blocked and woken, before its ending is shown.
 - Without `--prompt`, a console has left its prompt if, at its turn, it's blocked, is asleep and not waiting for its terminal, or runs for 250 ms without printing. One that left and is waiting for its terminal again by then can't be told from one that printed a notice. It gets its step, and what it printed is shown after that step.
-- A session is hung up as soon as its last step is answered, which frees its locks. Whatever stays on is killed after `--patience`. It can still be blocked, woken or deadlocked on its way out, but what it prints then is lost.
+- A session is hung up as soon as its last step is answered, which frees its locks. It can still be blocked, woken or deadlocked on its way out, but what it prints then is lost.
 - During a hang-up, daemons, the console's own process group and its foreground job are stopped until the console ends or sleeps, so that SIGHUP comes before the end of their input. So a console with job control that catches SIGHUP and carries on sees that job stop, and may end without it. One that ignores SIGHUP doesn't, as its job is left running.
 - A console's output is read at about 1.5 MB a second, and that time counts toward `--patience`.
 - States and replies are compared byte for byte, though a byte that isn't UTF-8 is shown as U+FFFD.
+- If a console doesn't end in time in the serial runs too, that's listed under the serial outcome. It's then no anomaly, so `explore` may exit with 0.
 - A session that gives no prompt in time is hung up too, and the others go on. That ending is part of the outcome.
 - Blocked sessions are woken one at a time, with the longest wait first. One that waits in the kernel is woken only when there's a change in who is in its way. A lock on other bytes of the file isn't in the way, and nor is a reader's in a reader's.
 - For a session whose patience ran out, every lock that another has on any of its open files counts, whatever its kind or bytes. It's woken if one comes or goes, or changes its holder, mode or bytes, but not if it's let go and taken again within a step.
@@ -43,6 +43,7 @@
 - A trial that ends with steps left over, as in a deadlock, counts as one schedule, and the others that begin with it count as impossible.
 - A budget that doesn't cover the serial runs is refused before any trial. With `--divider`, that's the number of orders of the commands, even if a session would end early, and the message gives it in full.
 - The search stops with code 2, and reports what it has, if a serial run is blocked (as by a lock kept across a divider) or gives no prompt, if a console doesn't open at a prompt, or if a trial repeats the start of an earlier one and the sessions that are ready for each step aren't the same as before.
+- A setup whose console answers every hang-up with a code other than 0 needs a last step such as `quit`.
 - With `--setup`, the opening states are compared after the setup, and not between `init` and the setup.
 - An anomaly's second play is judged by its outcome alone, and one that can't follow the schedule counts as different. If it's interrupted, or fails in any other way, the trial stays untried.
 - A blank line in a script presses Enter, unless it's the divider. A script is refused if it has no steps, or a step with a control character (even a tab) or of over 4,095 bytes. A divider may have either, since it isn't typed.

@@ -101,7 +101,7 @@ A stock has to be halted before anyone can race over resuming it. `--setup` take
 
 It's read and typed like an operator's script, with the same `--divider`, `--prompt` and `--patience`, after every `init`. Its session is then hung up, and is over, with all that it started, before any operator's console opens. Its answers aren't judged, but it has to leave the same state each time. It's in no schedule, count, transcript or overlap, uses none of the budget and takes no name, so the same file may be an operator's script too.
 
-The setup fails if its console doesn't open at a prompt, gives no prompt in time, is killed before its last step is answered, or exits with steps left. It also fails if the console exits with a code other than 0, even after it's hung up. A last step such as `quit` is fine. On a failure the program says what happened and stops with code 2, and `explore` reports the trials that it had finished.
+The setup fails if its console doesn't open at a prompt, gives no prompt in time, is killed before its last step is answered, exits with steps left, or doesn't end in time. It also fails if the console exits with a code other than 0, even after it's hung up. A last step such as `quit` is fine. On a failure the program says what happened and stops with code 2, and `explore` reports the trials that it had finished.
 
 ## The exchange
 The toy has the stocks ACME, BOLT and CRUX, and the commands `status`, `halt`, `resume`, `limits`, `match` and `quit`. Its two faults are there on purpose. To try it by hand:
@@ -128,10 +128,12 @@ A session is its console and every process that it starts, even a daemon, so con
 A console may also wait by sleeping and trying again, as SQLite's busy timeout does. That can't surely be told from a hang, so one rule decides: a session whose patience runs out in a step is blocked by the sessions that hold flock or fcntl locks on files that it has open. It's woken when those locks change, and gets its whole patience again. With no such lock, it *gave no prompt in time*. So a console that really hangs ends up with that remark, or deadlocked. The limits are:
 - Each such wait costs `--patience`, and so does each wake that leaves it waiting, so choose a short one.
 - A console that closes its file between tries isn't seen to wait, and gives no prompt in time. The same goes for one that waits for anything but those locks.
-- A console that retries after it's hung up is killed when its patience runs out.
+- A console that retries after it's hung up isn't seen to wait, and doesn't end in time.
 - Wakes aren't limited. Two sessions that never prompt, and change their locks whenever they run, may wake each other until Ctrl-C.
 
-After its last step, a session is hung up, as when a real terminal is closed: the console gets SIGHUP, and then the end of its input. So one that saves as it ends has to survive SIGHUP, or have a last step such as `quit`. When the console ends, its foreground process group gets SIGHUP too, but a daemon or a job with a group of its own, as under `timeout`, doesn't. What it has started gets `--patience` to end, so a process that never does costs that long in every trial.
+After its last step, a session is hung up, as when a real terminal is closed: the console gets SIGHUP, and then the end of its input. So one that saves as it ends has to survive SIGHUP, or have a last step such as `quit`. When the console ends, its foreground process group gets SIGHUP too, but a daemon or a job with a group of its own, as under `timeout`, doesn't. All of them get `--patience` to end, so a process that never does costs that long in every trial.
+
+If the console itself is still there by then, it's killed, and it *didn't end in time*. That ending is shown and compared like any other, and doesn't stop the search, even in a serial run. A session that gave no prompt in time keeps that ending. What an ended console left running is killed with no remark.
 
 ## What's proved, and what's tested
 Proved:
@@ -151,7 +153,7 @@ Where the proofs stop:
 - The proofs go by what the tester saw. Seeing prompts, waits, wakes and endings, noting them for the right session, and typing a step, are only tested. So a schedule is "impossible" if a trial didn't find its session ready, which is right only if the exchange repeats itself.
 - It isn't proved that a session is still at its prompt when its step is typed. That's checked just before, but a console isn't stopped meanwhile, so it could leave in the instant between.
 - Finding where a script's commands begin and end, counting them, and finding exactly which of them overlapped, are only tested. So is there being no overlaps without `--divider`.
-- Handing `--setup` to the reset, its coming after `init`, its adding to no number in the report, and which endings make it fail, are only tested. So is a closed session's leaving no process behind. Nothing checks that the setup's work was saved: a console that's killed after its hang-up, even in the middle of a save, doesn't fail the setup.
+- Handing `--setup` to the reset, its coming after `init`, its adding to no number in the report, and which endings make it fail, are only tested. So is a closed session's leaving no process behind. Nothing checks that the setup's work was saved: a console that dies of a signal after its hang-up, or a job that's killed when patience runs out, doesn't fail the setup, even in the middle of a save.
 - Handing the second play its schedule, making an outcome from what the exchange printed, and printing the report and its numbers, are only tested.
 
 Checked at run time, where a failure stops the search:
@@ -161,4 +163,4 @@ Checked at run time, where a failure stops the search:
 
 Tested:
 - On a model exchange, with and without dividers, against a plain list of every interleaving: each possible schedule is tried, with the fewest interruptions first among the serial runs and among the rest, the counts, the overlaps and the anomalies are right, and replaying an anomaly's schedule tells the same story. With a fluke in any one play, just the trials that are to be shown are played twice, and only first plays are counted.
-- On real terminals: blocked, slow, silent, crashed and deadlocked sessions, pauses that look like prompts, named prompts, consoles that leave a prompt or print a notice, waits that retry (SQLite's among them), hangs beside another's lock, anomalies that don't repeat, scripts of several commands, setups that save slowly, fail or vary, locks on parts of a file, several waits in one session, work in threads, children, jobs, orphans and daemons, `--patience`, saving and waiting after a hang-up, which jobs a hang-up signals (against a plain pseudo-terminal), output that isn't UTF-8, replaying a finding, getting the same report twice, and leaving no process behind. Those have only been run on x86-64, as root.
+- On real terminals: blocked, slow, silent, crashed and deadlocked sessions, pauses that look like prompts, named prompts, consoles that leave a prompt or print a notice, waits that retry (SQLite's among them), hangs beside another's lock, anomalies that don't repeat, scripts of several commands, setups that save slowly, fail or vary, locks on parts of a file, several waits in one session, work in threads, children, jobs, orphans and daemons, `--patience`, saving, waiting and hanging after a hang-up, consoles that end before their turn, which jobs a hang-up signals (against a plain pseudo-terminal), output that isn't UTF-8, replaying a finding, getting the same report twice, and leaving no process behind. Those have only been run on x86-64, as root.

@@ -14,6 +14,12 @@ pub type Rest =
 // The output needn't be UTF-8, and may end in the middle of a character.
 pub data Reply { output: List<u8>, rest: Rest }
 
+// What came of waiting for a console that was hung up.
+pub type Departure =
+  | gone
+  | overdue  // The console itself was still there when its time ran out, and has been killed.
+  | blocked(by: List<Operator>)
+
 pub trait Consoles {
   // Starts the next operator's console.
   open(edit self) fails error.Error
@@ -35,6 +41,6 @@ pub trait Consoles {
   hang_up(edit self, operator: Operator) fails error.Error
 
   // Waits for a console that was hung up to go, which frees its locks. If it's blocked on its way,
-  // this returns by whom, and is called again after `wake`.
-  see_off(edit self, operator: Operator) -> List<Operator>? fails error.Error
+  // this is called again after `wake`.
+  see_off(edit self, operator: Operator) -> Departure fails error.Error
 }

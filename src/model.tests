@@ -1,5 +1,5 @@
 // A tiny exchange in memory, with one number and two locks.
-import ./consoles { Consoles, Reply, Rest }
+import ./consoles { Consoles, Departure, Reply, Rest }
 import ./schedule { Operator }
 import ./script { Script }
 
@@ -22,6 +22,7 @@ pub data Desk {
   wants: Int? = none,
   typed: List<Text> = [],
   eviction: Eviction? = none,
+  stays_on: Bool = false,  // After it's hung up.
 }
 
 pub data Model { desks: List<Desk>, number: Int = 0, holders: [Operator?; 2] = [none, none] }
@@ -87,9 +88,9 @@ pub Model is Consoles {
 
   fn hang_up(edit self, operator: Operator) { @desks[operator].rest = :killed(1) }
 
-  fn see_off(edit self, operator: Operator) -> List<Operator>? {
+  fn see_off(edit self, operator: Operator) -> Departure {
     @unlock(operator)
-    none
+    if @desks[operator].stays_on { :overdue } else { :gone }
   }
 }
 

@@ -7,6 +7,7 @@ pub type Ending =
   | exited(code: Int, steps_left: Int)
   | killed(signal: Int)
   | silent
+  | overdue  // It hung on its way out.
   | deadlocked
 
 pub type State = working | ready | blocked | ended(Ending)
@@ -65,4 +66,15 @@ pub fn Seat.come_to_rest(edit self, rest: Rest) {
     :killed(signal) => :ended(:killed(signal))
     :silent => :ended(:silent)
   }
+}
+
+// Its console outlasted the hang-up. Returns whether that's now its ending, as it is unless the
+// console had already hung in a step.
+pub fn Seat.overstay(edit self) -> Bool {
+  proved require @state is :ended(_)
+  claim @typed == old @typed and @scheduled == old @scheduled and @steps == old @steps
+
+  if @state is :ended(:silent) { return false }
+  @state = :ended(:overdue)
+  true
 }

@@ -7,7 +7,7 @@
 // A console may also wait by sleeping and trying again, which looks just like a hang. So one that
 // runs out of time in a step is blocked too, if others have locks on the files that it has open.
 import error
-import ./consoles { Consoles, Reply, Rest }
+import ./consoles { Consoles, Departure, Reply, Rest }
 import ./polling { poll, retry }
 import ./procfs { HeldLock, Lock, LockWait, Processor }
 import ./prompts { Prompts }
@@ -92,16 +92,18 @@ pub Sessions is Consoles {
     @lines[operator].time_used = Clock.monotonic() - started
   }
 
-  fn see_off(edit self, operator: Operator) -> List<Operator>? {
-    match @await_rest(operator) {
-      :blocked(holders) => return holders
-      :exited(code) => @lines[operator].exit_code = code
-      else => {}
+  fn see_off(edit self, operator: Operator) -> Departure {
+    rest = @await_rest(operator)
+    if rest is :exited(code) { @lines[operator].exit_code = code }
+    departure: Departure = match rest {
+      :blocked(holders) => return :blocked(holders)
+      :exited(_) | :killed(_) => :gone
+      :prompt | :silent => :overdue
     }
 
     @session(operator).freeze(@patience)
     @lines[operator].close()
-    none
+    departure
   }
 }
 

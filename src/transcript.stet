@@ -46,6 +46,7 @@ pub fn describe(ending: Ending) -> Text {
     :exited(code, left) => "exited with code {code} and {left.with_noun("step", "steps")} left"
     :killed(signal) => "killed by signal {signal}"
     :silent => "gave no prompt in time"
+    :overdue => "didn't end in time"
     :deadlocked => "deadlocked"
   }
 }

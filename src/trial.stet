@@ -233,9 +233,12 @@ fn Room.follow_rest<C: Consoles>(edit self, edit consoles: C, operator: Operator
 
 fn Room.see_off<C: Consoles>(edit self, edit consoles: C, operator: Operator) {
   match consoles.see_off(operator) {
-    some(holders) => @join_queue(operator, holders)
-    none => @leave_queue(operator)
+    :blocked(holders) => return @join_queue(operator, holders)
+    :overdue => if @seats[operator].overstay() { @note(operator, :ended(:overdue)) }
+    :gone => {}
   }
+
+  @leave_queue(operator)
 }
 
 fn Room.come_to_rest(edit self, operator: Operator, rest: Rest) {

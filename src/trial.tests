@@ -100,3 +100,25 @@ test "whenever and however a console ends, just the steps that it got count as t
   (same, _) = play_choices(Model.new(team.size), quitting, choices)
   expect trial.moves == same.moves and trial.overlaps == same.overlaps
 }
+
+test "a console that hangs on its way out changes its own ending, and nothing else" (
+  team: Team,
+  choices: List<u8>,
+  stays_on: [Bool; 3],
+) {
+  scripts = scripts_for(team, 0)
+  var model = Model.new(team.size)
+  (sound, _) = play_choices(model, scripts, choices)
+  var endings = copy sound.endings
+  for operator, steps in team {
+    if not stays_on[operator] or steps.has(:quit) or endings[operator] is :deadlocked { continue }
+    model.desks[operator].stays_on = true
+    endings[operator] = :overdue
+  }
+
+  (trial, _) = play_choices(model, scripts, choices)
+  expect trial.endings == endings and trial.moves == sound.moves
+  for operator, ending in endings {
+    expect trial.events.has(Event { operator, happening: :ended(:overdue) }) == (ending is :overdue)
+  }
+}
