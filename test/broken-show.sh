@@ -36,3 +36,58 @@ ann | sh> n=$(wc -l < state)
 bob | sh> n=$(wc -l < state); echo $n >> state
 ann | sh> echo $n >> state
 END
+
+# Checks that a search stops at the schedule $1, and that a replay of it stops in the same words,
+# having printed all but the final state. The options and scripts follow.
+expect_found_again() {
+  schedule=$1
+  shift
+  expect_stop explore "$@"
+  expect_text err " $schedule, the exchange's show failed"
+  mv err message
+  expect_exit 0 "$PROGRAM" replay --exchange ./shell-exchange "$schedule" "$@"
+  sed '/^Final state:$/,$d' out > story
+  expect_stop replay "$schedule" "$@"
+  diff message err
+  expect_output < story
+}
+
+# That's so however `show` fails, and however much it has to say.
+for FAULT in 'exit 3' 'kill -SEGV $$' 'exec sleep 60' 'seq 30000 >&2; exit 1'; do
+  expect_found_again ann:1,bob:1,ann:1 ann bob
+done
+
+FAULT='exit 1'
+expect_found_again ann:1,bob:1,ann:1 --divider --- ann bob
+expect_text out 'Overlap: ann 1'
+
+cp ann 'zoë "z"'
+expect_found_again 'zoë_"z":1,bob:1,zoë_"z":1' 'zoë "z"' bob
+
+# It's so after a serial run, and after a trial that leaves steps over.
+steps cy 'echo 0 >> state'
+expect_found_again ann:2,cy:1 ann cy
+steps dee 'flock 8; n=$(wc -l < state)' 'echo $n >> state; flock 9' :
+steps eve 'flock 9; n=$(wc -l < state)' 'echo $n >> state; flock 8' :
+expect_found_again dee:1,eve:2,dee:1 dee eve
+expect_text out '[deadlocked]'
+
+# A replay gives all of its schedule, though it was told only the start, and however long that is.
+{ cat cy; yes : | head -n 299; } > long
+cp long other
+turns=$(yes long:1,other:1 | head -n 299 | paste -s -d ,)
+expect_stop replay "$turns" long other
+expect_text err " ${turns%1}2,long:1, the exchange's show failed"
+
+# It's so in an anomaly's second play.
+FAULT="test ! -e $PWD/shown || exit 1; : > $PWD/shown"
+expect_stop explore ann bob
+expect_text err " ann:1,bob:1,ann:1, the exchange's show failed"
+expect_text out '2 tried, 0 impossible, 1 untried.'
+
+# No schedule is blamed for the opening state.
+FAULT='exit 1'
+steps opening 'echo 0 >> state' 'echo 0 >> state'
+expect_stop replay --setup opening ann:1 ann
+expect_text err "keystrokes: the exchange's show failed"
+test ! -s out
