@@ -46,6 +46,7 @@ None.
 - A setup whose console answers every hang-up with a code other than 0 needs a last step such as `quit`.
 - With `--setup`, the opening states are compared after the setup, and not between `init` and the setup.
 - An anomaly's second play is judged by its outcome alone, and one that can't follow the schedule counts as different. If it's interrupted, or fails in any other way, the trial stays untried.
+- A trial after which `show` fails stays untried. If `show` fails on the opening state, no schedule is named.
 - A blank line in a script presses Enter, unless it's the divider. A script is refused if it has no steps, or a step with a control character (even a tab) or of over 4,095 bytes. A divider may have either, since it isn't typed.
 - An operator's name is the file's name up to its first dot, with `_` for a space, a comma or a colon. A repeated name gets -2, -3 and so on.
 - `replay` takes the start of a schedule too. After it, each operator goes on for as long as they can. A schedule that begins with `-` needs `--` before it.

@@ -117,6 +117,12 @@ Any program can take its place if it keeps all its state in a folder, and has th
 | `PROGRAM console FOLDER` | Talks on a terminal, and whenever it wants a line, prints a prompt that ends in `> `, or in a `--prompt`, and waits for that terminal |
 | `PROGRAM show FOLDER` | Prints the state, with nothing that varies by itself, such as the time |
 
+If `show` fails after a schedule was played, as it may on a corrupt state, the search stops with code 2 and reports its earlier trials. The message gives the schedule:
+
+    keystrokes: after the schedule ann:1,bob:1,ann:1, the exchange's show failed with code 1: corrupt
+
+`replay` of that schedule prints the transcript and any overlaps, with no final state, and stops with the same code and message.
+
 Output that ends in `> ` is a *prompt* only if the console is asleep, and one of its threads is waiting for the terminal. So a pause after `90 -> ` isn't one. The tester finds that thread by nudging the terminal several times, so one whose timer fired at just those moments could pass for it, though that's very unlikely. And a console that listens even in the middle of a step, as an event loop may, looks just the same in a pause, so it may get its next step early, and have it while it's blocked. The remedy is to name the real prompts with `--prompt`. Only output that ends in one of those then counts, and the console still has to be asleep and waiting for its terminal.
 
 A console may leave its prompt by itself, as when a question times out, so it's checked again just before each step. If it's no longer waiting for its terminal, the step waits `--patience` for another prompt. If none comes, or the session is blocked first, the run stops with code 2. A console that has only printed a notice gets its step, unless its prompts are named, when it has to prompt again. If the console has ended by then, the step keeps its place in the schedule, but isn't typed, and counts among the steps left.
@@ -163,4 +169,4 @@ Checked at run time, where a failure stops the search:
 
 Tested:
 - On a model exchange, with and without dividers, against a plain list of every interleaving: each possible schedule is tried, with the fewest interruptions first among the serial runs and among the rest, the counts, the overlaps and the anomalies are right, and replaying an anomaly's schedule tells the same story. With a fluke in any one play, just the trials that are to be shown are played twice, and only first plays are counted.
-- On real terminals: blocked, slow, silent, crashed and deadlocked sessions, pauses that look like prompts, named prompts, consoles that leave a prompt or print a notice, waits that retry (SQLite's among them), hangs beside another's lock, anomalies that don't repeat, scripts of several commands, setups that save slowly, fail or vary, locks on parts of a file, several waits in one session, work in threads, children, jobs, orphans and daemons, `--patience`, saving, waiting and hanging after a hang-up, consoles that end before their turn, which jobs a hang-up signals (against a plain pseudo-terminal), output that isn't UTF-8, replaying a finding, getting the same report twice, and leaving no process behind. Those have only been run on x86-64, as root.
+- On real terminals: blocked, slow, silent, crashed and deadlocked sessions, pauses that look like prompts, named prompts, consoles that leave a prompt or print a notice, waits that retry (SQLite's among them), hangs beside another's lock, anomalies that don't repeat, a `show` that fails, scripts of several commands, setups that save slowly, fail or vary, locks on parts of a file, several waits in one session, work in threads, children, jobs, orphans and daemons, `--patience`, saving, waiting and hanging after a hang-up, consoles that end before their turn, which jobs a hang-up signals (against a plain pseudo-terminal), output that isn't UTF-8, replaying a finding, getting the same report twice, and leaving no process behind. Those have only been run on x86-64, as root.

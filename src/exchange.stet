@@ -9,7 +9,7 @@ import ./schedule { Operator }
 import ./script { Script }
 import ./sessions { Sessions }
 import ./transcript
-import ./trial { NotReady, Run }
+import ./trial { NotReady, Run, Trial }
 
 pub type Exchange {
   program: Command,
@@ -19,6 +19,9 @@ pub type Exchange {
   setup: Script?,
   clean_state: Text? = none,  // What `show` printed before the first trial.
 }
+
+// A trial was played, but `show` then failed. The reason names the trial's schedule.
+pub data ShowFailed { trial: Trial, reason: error.Error }
 
 // Every trial uses the same path, so that an exchange may print it.
 pub fn Exchange.new(
@@ -53,7 +56,12 @@ pub fn Exchange.run(edit self, scripts: [Script], prefix: [Operator]) -> Run {
   }
 
   sessions.close()
-  Run { trial: played, final_state: @show() }
+  final_state = @show() catch e {
+    turns = system.unquoted_line(schedule.format(played.schedule(), scripts))
+    fail ShowFailed { trial: played, reason: error.other("after the schedule {turns}, {e}") }
+  }
+
+  Run { trial: played, final_state }
 }
 
 fn Exchange.new_sessions(self) -> Sessions {

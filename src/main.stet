@@ -4,7 +4,7 @@ import io
 import sockets
 import system
 import tasks
-import ./exchange { Exchange }
+import ./exchange { Exchange, ShowFailed }
 import ./exploration { Exploration }
 import ./prompts { Prompts }
 import ./report
@@ -103,7 +103,9 @@ fn explore(scripts: List<Script>, options: Explore) -> u8 {
     program = exchange_program(options.exchange)
     prompts = named_prompts(options.prompts)
     var exchange = Exchange.new(program, scratch, options.patience, prompts, setup)
-    explored.run((team, prefix) => exchange.run(team, prefix))
+    explored.run((team, prefix) => {
+      exchange.run(team, prefix) catch ShowFailed { reason, .. } { fail reason }
+    })
   }) catch e {
     // What was found before the search had to stop is still true.
     if explored.tally.tried > 0 { print_report(explored) }
@@ -133,7 +135,10 @@ fn replay(turns: Str, scripts: [Script], options: Replay) -> u8 {
       name = system.unquoted_line(scripts[operator].name)
       fail error.other("{name} can't take step {step}: that session is blocked or has ended")
     }
-  })
+  }) catch ShowFailed { trial: unshown, reason } {
+    io.write_stdout(report.of_story(unshown, scripts))
+    fail reason
+  }
 
   io.write_stdout(report.of_trial(played, scripts))
   0

@@ -6,7 +6,7 @@ import ./overlaps { CommandId }
 import ./schedule
 import ./script { Script }
 import ./transcript
-import ./trial { Run }
+import ./trial { Run, Trial }
 
 // The summary comes last, where it's still on the screen.
 pub fn of_exploration(explored: Exploration) -> Text {
@@ -39,19 +39,27 @@ pub fn of_trial(run: Run, scripts: [Script]) -> Text {
   trial_lines(Example.of(run.trial), run.final_state, scripts).join("\n") + "\n"
 }
 
+// For a trial whose final state couldn't be shown.
+pub fn of_story(played: Trial, scripts: [Script]) -> Text {
+  story_lines(Example.of(played), scripts).join("\n") + "\n"
+}
+
 fn heading(title: Str, finding: Finding, scripts: [Script]) -> Text {
   simplest = schedule.format(finding.sightings.simplest.schedule, scripts)
   "{title}, from {schedules(finding.sightings.count)}. Simplest: {simplest}"
 }
 
 fn trial_lines(shown: Example, final_state: Str, scripts: [Script]) -> List<Text> {
+  story_lines(shown, scripts) + ["Final state:"] + indented(state_lines(final_state))
+}
+
+fn story_lines(shown: Example, scripts: [Script]) -> List<Text> {
   var lines = transcript.lines(shown.events, scripts)
   for overlap in shown.overlaps {
     lines.push("Overlap: {label(overlap.earlier, scripts)} and {label(overlap.later, scripts)}")
   }
 
-  lines.push("Final state:")
-  lines + indented(state_lines(final_state))
+  lines
 }
 
 fn label(command: CommandId, scripts: [Script]) -> Text {
