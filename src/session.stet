@@ -24,6 +24,7 @@ pub type Session {
   reported: Size = 0,               // How much of that `take_output` has returned.
   frozen: List<Int> = [],           // The processes that we've stopped, with parents first.
   at_prompt: List<Thread>? = none,  // Its threads, as they were left at its latest prompt.
+  readers: List<Thread> = [],       // Those of them that were waiting for the terminal.
   ending: Activity? = none,         // Its exit status, which can only be collected once.
 }
 
@@ -87,11 +88,16 @@ pub fn Session.look(edit self, processor: Processor, prompts: Prompts) -> Activi
 
   // The nudges made the readers run.
   @at_prompt = lull.threads.map(was => readers.first_where(now => now.id == was.id) else was)
+  @readers = readers
   :at_prompt
 }
 
-// Whether none of its threads has run since `look` found it at a prompt.
-pub fn Session.is_undisturbed(self) -> Bool { @at_prompt == retry(() => @threads()) }
+// Whether none of its threads has run or ended since `look` found it at a prompt. Only they could
+// have started another.
+pub fn Session.is_undisturbed(self) -> Bool {
+  threads = @at_prompt else return false
+  threads.all(thread => thread.look_again() == thread) catch io.Error(_) { false }
+}
 
 pub fn Session.find_lull(edit self, processor: Processor) -> Lull? {
   // Reading first lets one look do for a console that has already answered.
@@ -107,6 +113,8 @@ pub fn Session.find_lull(edit self, processor: Processor) -> Lull? {
 
 // Whether it was waiting for its terminal in the lull, or none if it has stirred too much to tell.
 pub fn Session.was_listening(self, lull: Lull, processor: Processor) -> Bool? {
+  if @own(lull.threads).is_empty() { return false }
+  if @readers.any(reader => lull.threads.has(reader)) { return true }
   if not @terminal_readers(lull.sleepers, processor).is_empty() { return true }
   if @threads() == lull.threads { false } else { none }
 }
@@ -239,6 +247,7 @@ pub fn Session.hang_up(edit self, patience: Duration) {
 
 // Thaws the jobs that a hang-up would harm just because they're frozen.
 fn Session.thaw_jobs(edit self) {
+  if @frozen.all(process => process == @console) { return }
   processes = retry(() => procfs.standings(@threads()))
   console = processes.first_where(each => each.process == @console) else return
   for job in reverse jobs.must_run(console, processes) {

@@ -130,13 +130,14 @@ fn Sessions.is_still_waiting(edit self, operator: Operator) -> Bool {
 
   var last_sign = Clock.monotonic()
   poll(@patience, () => {
+    if @session(operator).find_lull(@processor) is some(lull) {
+      if not @blocks(operator, lull.waits).is_empty() { return false }
+      if @session(operator).was_listening(lull, @processor) is some(answer) { return answer }
+    }
+
     if not @session(operator).has_console() { return false }
     if @session(operator).is_printing_or_reading(@processor) { last_sign = Clock.monotonic() }
-    if Clock.monotonic() - last_sign > longest_notice { return false }
-
-    lull = try @session(operator).find_lull(@processor)
-    if not @blocks(operator, lull.waits).is_empty() { return false }
-    @session(operator).was_listening(lull, @processor)
+    if Clock.monotonic() - last_sign > longest_notice { false } else { none }
   }) else false
 }
 
