@@ -86,7 +86,7 @@ expect_state ran
 
 # It may end instead, or never come back.
 leave_prompt 0 ': > left; exit 3'
-expect_text out 'bob | [exited with code 3]'
+expect_text out 'bob | [exited with code 3 and 1 step left]'
 leave_prompt 2 "echo Too late; : > left; read && echo early > $PWD/heard"
 expect_text err "console 2 left its prompt by itself, and didn't come back to one"
 test ! -e heard
