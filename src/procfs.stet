@@ -111,6 +111,11 @@ fn read_thread(process: Int, id: Int) -> Thread {
 
 pub fn Thread.look_again(self) -> Thread { read_thread(@process, @id) }
 
+// Whether none of the threads has run or ended since it was seen.
+pub fn are_unchanged(threads: [Thread]) -> Bool {
+  threads.all(thread => thread.look_again() == thread) catch io.Error(_) { false }
+}
+
 // Returns the standing of each process that the threads belong to.
 pub fn standings(threads: [Thread]) -> List<Standing> {
   processes = threads.chunks_by(thread => thread.process).map(siblings => siblings[0].process)

@@ -92,11 +92,9 @@ pub fn Session.look(edit self, processor: Processor, prompts: Prompts) -> Activi
   :at_prompt
 }
 
-// Whether none of its threads has run or ended since `look` found it at a prompt. Only they could
-// have started another.
+// Whether it's just as `look` left it at a prompt. Only those threads could have started another.
 pub fn Session.is_undisturbed(self) -> Bool {
-  threads = @at_prompt else return false
-  threads.all(thread => thread.look_again() == thread) catch io.Error(_) { false }
+  @at_prompt is some(threads) and procfs.are_unchanged(threads)
 }
 
 pub fn Session.find_lull(edit self, processor: Processor) -> Lull? {
@@ -239,9 +237,14 @@ pub fn Session.finish_try(edit self, patience: Duration) {
 pub fn Session.hang_up(edit self, patience: Duration) {
   @freeze(patience)
   @thaw_jobs()
+  stopped = @own(retry(() => @threads()))
   Net.close(@terminal)
-  if @frozen.has(@console) { signal(@console, :cont) }
-  _ = wait_until(patience, () => @own(@threads()).all(thread => thread.state is :asleep))
+
+  // Linux continues the console, unless it has given up its terminal. To do so again would undo a
+  // stop of its own.
+  if @frozen.has(@console) and procfs.are_unchanged(stopped) { signal(@console, :cont) }
+  @frozen.retain(process => process != @console)
+  _ = wait_until(patience, () => @own(@threads()).all(thread => thread.state is not :running))
   @thaw()
 }
 

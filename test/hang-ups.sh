@@ -53,3 +53,8 @@ for locks in book 'book, ledger' 'ledger, book'; do
     diff in-step after-step
   done
 done
+
+# A console that has given up its terminal gets no signal, and ends with its input.
+steps ann 'ignore_hang_up(); import termios; ioctl(0, termios.TIOCNOTTY); farewell = "log(1)"'
+expect_remarks '' ann:1 ann
+expect_state 1
