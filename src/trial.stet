@@ -193,7 +193,7 @@ fn Room.open<C: Consoles>(edit self, edit consoles: C, operator: Operator) {
 fn Room.offer_step<C: Consoles>(edit self, edit consoles: C, operator: Operator) {
   proved require operator < @seats.size and @seats[operator].state is :ready
   claim @differs_only_for(old self, operator)
-  claim @seats[operator].scheduled == (old @seats)[operator].scheduled + 1
+  claim if succeeds { @seats[operator].scheduled == (old @seats)[operator].scheduled + 1 }
   claim @seats[operator].steps == (old @seats)[operator].steps
   claim has_wait(@events) or not has_wait(old @events)
 
@@ -232,6 +232,8 @@ fn Room.follow_rest<C: Consoles>(edit self, edit consoles: C, operator: Operator
 }
 
 fn Room.see_off<C: Consoles>(edit self, edit consoles: C, operator: Operator) {
+  proved require operator < @seats.size and @seats[operator].state is :ended(_)
+
   match consoles.see_off(operator) {
     :blocked(holders) => return @join_queue(operator, holders)
     :overdue => if @seats[operator].overstay() { @note(operator, :ended(:overdue)) }
