@@ -152,11 +152,12 @@ Proved:
 - Each trial that's counted has its final state and its sessions' endings recorded as an outcome. The anomalies are exactly the recorded outcomes that no serial trial had, with the simplest first.
 - The schedule that's kept for an outcome is the simplest of those that had it: the one with the fewest overlaps, then turns, then steps.
 - However the search ends, the schedule that's kept for each anomaly was played again, and had that anomaly's outcome again.
-- Each operator's steps are taken in their order, and only when that session was last seen at a prompt.
-- No operator's console opens until the exchange has been reset for that trial. With `--setup`, that includes playing every step of the setup, by itself, and then closing its session. The rest of the reset is checked at run time, as below.
+- Each operator's steps are taken in their order. One is sent to a console only if the check just before it found that console ready.
+- A session that finished has as many steps shown as typed as its script has. For one that exited, the steps left are just those that aren't shown as typed.
+- No operator's console opens until the exchange has been reset for that trial. With `--setup`, that includes playing every step of the setup, by itself, to the ending "finished", and then closing its session. The rest of the reset is checked at run time, as below.
 
 Where the proofs stop:
-- The proofs go by what the tester saw. Seeing prompts, waits, wakes and endings, noting them for the right session, and typing a step, are only tested. So a schedule is "impossible" if a trial didn't find its session ready, which is right only if the exchange repeats itself.
+- The proofs go by what the tester saw. Seeing prompts, waits, wakes and endings, noting them for the right session, typing a step, and showing as typed just the steps that were sent, are only tested. So are hang-ups, and a console's not ending in time. So a schedule is "impossible" if a trial didn't find its session ready, which is right only if the exchange repeats itself.
 - It isn't proved that a session is still at its prompt when its step is typed. That's checked just before, but a console isn't stopped meanwhile, so it could leave in the instant between.
 - Finding where a script's commands begin and end, counting them, and finding exactly which of them overlapped, are only tested. So is there being no overlaps without `--divider`.
 - Handing `--setup` to the reset, its coming after `init`, its adding to no number in the report, and which endings make it fail, are only tested. So is a closed session's leaving no process behind. Nothing checks that the setup's work was saved: a console that dies of a signal after its hang-up, or a job that's killed when patience runs out, doesn't fail the setup, even in the middle of a save.
@@ -168,5 +169,5 @@ Checked at run time, where a failure stops the search:
 - An anomaly has to come out the same twice. An exchange that varies only in trials that aren't shown, or happens to agree with itself, isn't caught.
 
 Tested:
-- On a model exchange, with and without dividers, against a plain list of every interleaving: each possible schedule is tried, with the fewest interruptions first among the serial runs and among the rest, the counts, the overlaps and the anomalies are right, and replaying an anomaly's schedule tells the same story. With a fluke in any one play, just the trials that are to be shown are played twice, and only first plays are counted.
+- On a model exchange, with and without dividers, against a plain list of every interleaving: each possible schedule is tried, with the fewest interruptions first among the serial runs and among the rest, the counts, the overlaps and the anomalies are right, and replaying an anomaly's schedule tells the same story. With a fluke in any one play, just the trials that are to be shown are played twice, and only first plays are counted. Whenever a console ends or hangs, its ending and transcript agree with the steps that it got.
 - On real terminals: blocked, slow, silent, crashed and deadlocked sessions, pauses that look like prompts, named prompts, consoles that leave a prompt or print a notice, waits that retry (SQLite's among them), hangs beside another's lock, anomalies that don't repeat, a `show` that fails, scripts of several commands, setups that save slowly, fail or vary, locks on parts of a file, several waits in one session, work in threads, children, jobs, orphans and daemons, `--patience`, saving, waiting and hanging after a hang-up, consoles that end before their turn, which jobs a hang-up signals (against a plain pseudo-terminal), output that isn't UTF-8, replaying a finding, getting the same report twice, and leaving no process behind. Those have only been run on x86-64, as root.

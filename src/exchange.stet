@@ -48,6 +48,13 @@ pub fn Exchange.run(edit self, scripts: [Script], prefix: [Operator]) -> Run {
     Exchange.reset returned _ or (old @setup is some(setup) and team == [setup])
   }
 
+  // A step is sent only to the console whose prompt was the last to be confirmed.
+  claim before Sessions.send(_, sent_to, _) {
+    last Sessions.confirm_prompt(_, asked) returned seen
+      and asked == sent_to
+      and seen.rest is :prompt
+  }
+
   @reset()
   var sessions = @new_sessions()
   played = trial.play(edit sessions, scripts, prefix) catch e {
@@ -102,7 +109,9 @@ fn Exchange.set_up(self, setup: Script) {
   // All of it was played, by itself, and then its session was closed.
   claim if succeeds {
     any trial.play(_, team, _) returned played {
-      team == [setup] and played.count_steps(0) == setup.steps.size
+      team == [setup]
+        and played.count_steps(0) == setup.steps.size
+        and played.endings[0] is :finished
     }
   }
 

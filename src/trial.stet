@@ -40,6 +40,11 @@ pub spec fn has_wait(events: [Event]) -> Bool {
   any event in events { event.happening is :blocked(_) }
 }
 
+// How many of an operator's steps a transcript shows as typed.
+spec fn count_typed(events: [Event], operator: Int) -> Int {
+  events.count(event => event.operator == operator and event.happening is :typed(_))
+}
+
 // What the search relies on in a trial, whatever the consoles do. Its first `planned` steps were
 // chosen for it.
 pub spec fn Trial.is_play_of(self, scripts: [Script], planned: Int) -> Bool {
@@ -62,6 +67,18 @@ pub fn play<C: Consoles>(edit consoles: C, scripts: [Script], prefix: [Operator]
   claim if succeeds {
     result.endings.size == scripts.size and every operator, ending in result.endings {
       if ending is :finished { result.count_steps(operator) == scripts[operator].steps.size }
+    }
+  }
+
+  // The steps that an ending counts as left are just those that aren't shown as typed.
+  claim if succeeds {
+    every operator, ending in result.endings {
+      untyped = scripts[operator].steps.size - count_typed(result.events, operator)
+      match ending {
+        :finished => untyped == 0
+        :exited(_, left) => untyped == left
+        else => true
+      }
     }
   }
 
@@ -105,7 +122,12 @@ pub fn play<C: Consoles>(edit consoles: C, scripts: [Script], prefix: [Operator]
   }
 
   endings = List.filled_by(scripts.size, operator => room.ending_of(operator))
-  for operator in copy room.waiting { room.note(operator, :ended(:deadlocked)) }
+  for operator in copy room.waiting {
+    invariant every at, seat in room.seats { seat.typed == count_typed(room.events, at) }
+
+    room.note(operator, :ended(:deadlocked))
+  }
+
   Trial { moves, events: room.events, endings, overlaps: overlaps.found }
 }
 
@@ -140,6 +162,7 @@ spec fn Room.has_played(self, scripts: [Script], moves: [Move]) -> Bool {
   @seats.size == scripts.size and every operator, seat in @seats {
     seat.steps == scripts[operator].steps
       and seat.scheduled == course.steps_of(moves, moves.size, operator)
+      and seat.typed == count_typed(@events, operator)
   }
 }
 
@@ -148,7 +171,10 @@ spec fn Room.is_at_same_step(self, before: Room) -> Bool {
   @seats.size == before.seats.size
     and (has_wait(@events) or not has_wait(before.events))
     and every at, seat in @seats {
-      seat.steps == before.seats[at].steps and seat.scheduled == before.seats[at].scheduled
+      seat.steps == before.seats[at].steps
+        and seat.scheduled == before.seats[at].scheduled
+        and seat.typed == before.seats[at].typed
+        and count_typed(@events, at) == count_typed(before.events, at)
     }
 }
 
@@ -193,9 +219,18 @@ fn Room.open<C: Consoles>(edit self, edit consoles: C, operator: Operator) {
 fn Room.offer_step<C: Consoles>(edit self, edit consoles: C, operator: Operator) {
   proved require operator < @seats.size and @seats[operator].state is :ready
   claim @differs_only_for(old self, operator)
-  claim if succeeds { @seats[operator].scheduled == (old @seats)[operator].scheduled + 1 }
+  claim if succeeds {
+    @seats[operator].scheduled == (old @seats)[operator].scheduled + 1
+  }
+
   claim @seats[operator].steps == (old @seats)[operator].steps
   claim has_wait(@events) or not has_wait(old @events)
+  claim if succeeds {
+    every other, seat in @seats {
+      count_typed(@events, other) - count_typed(old @events, other)
+        == seat.typed - (old @seats)[other].typed
+    }
+  }
 
   reply = consoles.confirm_prompt(operator)
   if not reply.output.is_empty() { @note(operator, :said(reply.output)) }
