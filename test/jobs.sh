@@ -39,7 +39,7 @@ mkfifo quiet
 exec 5<> quiet
 echo $$ > started
 until ! test -t 1; do read -t 0.01 -u 5; done
-read -t 0.6 -u 5
+read -t 1 -u 5
 echo done >> state
 END
 

@@ -82,3 +82,13 @@ Serial outcome 1, from 3 schedules. Simplest: ann:2,bob:1
 Schedules: 3 in all, 3 tried, 0 impossible, 0 untried.
 Every outcome matches a serial run.
 END
+
+# The same goes for a console whose timers keep waking it, even if they print.
+make_python_exchange
+steps ann 'open("go", "w"); time.sleep(0.3)'
+for seconds in 0.005 0.1; do
+  wait="select([0], [], [], $seconds)[0] or os.path.exists('go') and print('tick')"
+  steps bob "say('name> '); any($wait for _ in range(9999)); log(input())" bob
+  expect_remarks '' bob:1,ann:1,bob:1 ann bob
+  expect_state bob
+done
