@@ -1,7 +1,7 @@
 # Notes
 
 ## Open questions
-None.
+- **Should a foreground job be stopped during the hang-up of a console that has job control and catches SIGHUP?** It is, so that a console that passes the signal on, as interactive bash does, has the same outcome every time. But one that carries on instead sees its job stop, and may end without it, which sends the job a SIGHUP that a real terminal wouldn't have. The tester can't tell the two apart beforehand. The alternative is to leave the job running, and let its SIGHUP race with the end of its input.
 
 ## Rules that must always hold
 1. My steps are typed in the order I wrote them, and none is skipped or typed twice.
@@ -31,7 +31,7 @@ None.
 - The prompt that a console ended at is shown only if it printed more. What it left running may still be blocked and woken, before its ending is shown.
 - Without `--prompt`, a console has left its prompt if, at its turn, it's blocked, is asleep and not waiting for its terminal, or runs for 250 ms without printing. One that left and is waiting for its terminal again by then can't be told from one that printed a notice. It gets its step, and what it printed is shown after that step.
 - A session is hung up as soon as its last step is answered, which frees its locks. It can still be blocked, woken or deadlocked on its way out, but what it prints then is lost.
-- During a hang-up, daemons, the console's own process group and its foreground job are stopped until the console ends or sleeps, so that SIGHUP comes before the end of their input. So a console with job control that catches SIGHUP and carries on sees that job stop, and may end without it. One that ignores SIGHUP doesn't, as its job is left running.
+- During a hang-up, daemons, the console's own process group and its foreground job are stopped until the console ends or sleeps, so that SIGHUP comes before the end of their input. A foreground job with a group of its own is left running if the console ignores SIGHUP, or if a shell in the background started it.
 - A console's output is read at about 1.5 MB a second, and that time counts toward `--patience`.
 - States and replies are compared byte for byte, though a byte that isn't UTF-8 is shown as U+FFFD.
 - If a console doesn't end in time in the serial runs too, that's listed under the serial outcome. It's then no anomaly, so `explore` may exit with 0.

@@ -137,7 +137,7 @@ A console may also wait by sleeping and trying again, as SQLite's busy timeout d
 - A console that retries after it's hung up isn't seen to wait, and doesn't end in time.
 - Wakes aren't limited. Two sessions that never prompt, and change their locks whenever they run, may wake each other until Ctrl-C.
 
-After its last step, a session is hung up, as when a real terminal is closed: the console gets SIGHUP, and then the end of its input. So one that saves as it ends has to survive SIGHUP, or have a last step such as `quit`. When the console ends, its foreground process group gets SIGHUP too, but a daemon or a job with a group of its own, as under `timeout`, doesn't. All of them get `--patience` to end, so a process that never does costs that long in every trial.
+After its last step, a session is hung up, as when a real terminal is closed: the console gets SIGHUP, and then the end of its input. So one that saves as it ends has to survive SIGHUP, or have a last step such as `quit`. When the console ends, its foreground process group gets SIGHUP too, but a daemon doesn't, and nor does a background job with a group of its own, as under `timeout`. All of them get `--patience` to end, so a process that never does costs that long in every trial.
 
 If the console itself is still there by then, it's killed, and it *didn't end in time*. That ending is shown and compared like any other, and doesn't stop the search, even in a serial run. A session that gave no prompt in time keeps that ending. What an ended console left running is killed with no remark.
 
