@@ -1,8 +1,5 @@
 # Notes
 
-## Open questions
-- **Should a foreground job be stopped during the hang-up of a console that has job control and catches SIGHUP?** It is, so that a console that passes the signal on, as interactive bash does, has the same outcome every time. But one that carries on instead sees its job stop, and may end without it, which sends the job a SIGHUP that a real terminal wouldn't have. The tester can't tell the two apart beforehand. The alternative is to leave the job running, and let its SIGHUP race with the end of its input.
-
 ## Rules that must always hold
 1. My steps are typed in the order I wrote them, and none is skipped or typed twice.
 2. Nothing is typed into my session while it's blocked, whether or not I name my prompts.
@@ -22,7 +19,7 @@
 
 ## Other rules that a user would notice
 - An outcome is the exchange's final state, and how each session ended. What the operators were told counts only with `--replies`.
-- A step is one line of a script, with its Enter. Races inside one step aren't explored.
+- A step is one line of a script, with its Enter.
 - All sessions open before the first step, in a serial run too, and stay open between their commands. So a console that misbehaves merely because another is open isn't reported.
 - The simplest schedule has the fewest turns, where a turn is a stretch of one operator's steps, and then the fewest steps. With `--divider`, the fewest overlaps come before both. Of equals, the first found is kept. Anomalies are listed with the simplest first, and serial outcomes in the order that they were found.
 - Among the serial runs, and then among the rest, the schedules with the fewest interruptions come first. Leaving an operator at a divider counts as one.

@@ -123,23 +123,44 @@ If `show` fails after a schedule was played, as it may on a corrupt state, the s
 
 `replay` of that schedule prints the transcript and any overlaps, with no final state, and stops with the same code and message.
 
-Output that ends in `> ` is a *prompt* only if the console is asleep, and one of its threads is waiting for the terminal. So a pause after `90 -> ` isn't one. The tester finds that thread by nudging the terminal several times, so one whose timer fired at just those moments could pass for it, though that's very unlikely. And a console that listens even in the middle of a step, as an event loop may, looks just the same in a pause, so it may get its next step early, and have it while it's blocked. The remedy is to name the real prompts with `--prompt`. Only output that ends in one of those then counts, and the console still has to be asleep and waiting for its terminal.
+Output that ends in `> ` is a *prompt* only if the console is asleep, and one of its threads is waiting for the terminal. So a pause after `90 -> ` isn't one.
 
 A console may leave its prompt by itself, as when a question times out, so it's checked again just before each step. If it's no longer waiting for its terminal, the step waits `--patience` for another prompt. If none comes, or the session is blocked first, the run stops with code 2. A console that has only printed a notice gets its step, unless its prompts are named, when it has to prompt again. If the console has ended by then, the step keeps its place in the schedule, but isn't typed, and counts among the steps left.
 
-A session is its console and every process that it starts, even a daemon, so consoles can't share one. It's *blocked* when /proc shows one of those processes waiting for an flock or fcntl lock that another session holds. They're all stopped until the lock changes hands, so only one console runs at a time, and a schedule repeats. This has two costs:
-- A stopped process can't be rescued by a timeout, or by the kernel's check for fcntl deadlocks. So every cycle of waits is reported as a deadlock, even if the console would have backed out of it.
-- The clock runs on meanwhile. So a wait with a short limit, such as `flock -w 1`, may time out as it's woken, depending on how long the others took.
+A session is its console and every process that it starts, even a daemon, so consoles can't share one. It's *blocked* when /proc shows one of those processes waiting for an flock or fcntl lock that another session holds. They're all stopped until the lock changes hands, so only one console runs at a time, and a schedule repeats.
 
-A console may also wait by sleeping and trying again, as SQLite's busy timeout does. That can't surely be told from a hang, so one rule decides: a session whose patience runs out in a step is blocked by the sessions that hold flock or fcntl locks on files that it has open. It's woken when those locks change, and gets its whole patience again. With no such lock, it *gave no prompt in time*. So a console that really hangs ends up with that remark, or deadlocked. The limits are:
-- Each such wait costs `--patience`, and so does each wake that leaves it waiting, so choose a short one.
-- A console that closes its file between tries isn't seen to wait, and gives no prompt in time. The same goes for one that waits for anything but those locks.
-- A console that retries after it's hung up isn't seen to wait, and doesn't end in time.
-- Wakes aren't limited. Two sessions that never prompt, and change their locks whenever they run, may wake each other until Ctrl-C.
+A console may also wait by sleeping and trying again, as SQLite's busy timeout does. That can't surely be told from a hang, so one rule decides: a session whose patience runs out in a step is blocked by the sessions that hold flock or fcntl locks on files that it has open. It's woken when those locks change, and gets its whole patience again. With no such lock, it *gave no prompt in time*. So a console that really hangs ends up with that remark, or deadlocked.
 
 After its last step, a session is hung up, as when a real terminal is closed: the console gets SIGHUP, and then the end of its input. So one that saves as it ends has to survive SIGHUP, or have a last step such as `quit`. When the console ends, its foreground process group gets SIGHUP too, but a daemon doesn't, and nor does a background job with a group of its own, as under `timeout`. All of them get `--patience` to end, so a process that never does costs that long in every trial.
 
 If the console itself is still there by then, it's killed, and it *didn't end in time*. That ending is shown and compared like any other, and doesn't stop the search, even in a serial run. A session that gave no prompt in time keeps that ending. What an ended console left running is killed with no remark.
+
+## Known limits
+**Prompts**
+- A console that listens in the middle of a step, as an event loop may, looks just as it does at a prompt when it pauses after `90 -> `. It may get its next step early, and have it while it's blocked. The remedy is `--prompt`. A timer could also make a pause pass for a prompt, though that's very unlikely.
+- A prompt isn't seen while one of the session's processes waits for that session's own lock, and may be missed if a hundred or so threads keep waking. The session then gives no prompt in time.
+
+**Waits**
+- A blocked session is stopped, so neither a timeout, nor a signal, nor the kernel's check for fcntl deadlocks can rescue it. Every cycle of waits is reported as a deadlock, so a signal to a blocked session can make a false one.
+- The clock runs on while a session is stopped, so a wait such as `flock -w 1` may time out as it's woken.
+- A wait that sleeps and tries again costs `--patience`, and so does each wake that leaves it waiting. It isn't seen as a wait if the console closes its file between tries, has been hung up, or waits for anything but an flock or fcntl lock.
+- Two sessions that never prompt, and change their locks whenever they run, may wake each other until Ctrl-C.
+
+**Hang-ups**
+- A crash after the hang-up isn't an ending.
+- A Java console answers its hang-up with code 129, so as a setup it needs a last step such as `quit`.
+- If a console has job control, and catches SIGHUP and carries on, its foreground job can lose a save that it would make on a real terminal.
+
+**The exchange's `init` and `show`**
+- `--patience` also limits `init` and `show`.
+- They may fail with "its output may be truncated" if their output goes through a process that outlives them, such as `tee` or `sort`. So does an `init` that leaves a daemon.
+
+**Scripts and reports**
+- Races inside one step aren't explored.
+- A script has to be UTF-8. One under /tmp is refused if a link leads from it to a place outside /tmp.
+- The report drops spaces at the end of a line, so two different outcomes can look alike.
+- A console's last words are left out of the transcript if they have no newline and it exits with code 0 at its last step.
+- Suspending the tester with Ctrl-Z for longer than `--patience` can make a sound console look hung.
 
 ## What's proved, and what's tested
 Proved:
