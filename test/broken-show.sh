@@ -37,6 +37,16 @@ bob | sh> n=$(wc -l < state); echo $n >> state
 ann | sh> echo $n >> state
 END
 
+# With dividers, the story has its overlaps, and the message has the rest of the schedule.
+expect_stop replay --divider --- ann:1,bob:1 ann bob
+diff message err
+expect_output <<'END'
+ann | sh> n=$(wc -l < state)
+bob | sh> n=$(wc -l < state); echo $n >> state
+ann | sh> echo $n >> state
+Overlap: ann 1 (n=$(wc -l < state)) and bob 1 (n=$(wc -l < state); echo $n >> state)
+END
+
 # Checks that a search stops at the schedule $1, and that a replay of it stops in the same words,
 # having printed all but the final state. The options and scripts follow.
 expect_found_again() {

@@ -45,6 +45,30 @@ explore 0 ann ann
 explore 1 --replies ann ann
 test "$(grep -c '| won' out)" = 2
 
+# Serial outcomes that differ only in their replies are listed apart, with the same state.
+cp ann bob
+explore 1 --replies ann bob
+expect_output <<'END'
+Serial outcome 1, from 1 schedule. Simplest: ann:2,bob:2
+  sold
+
+Serial outcome 2, from 1 schedule. Simplest: bob:2,ann:2
+  sold
+
+Anomaly 1, from 4 schedules. Simplest: ann:1,bob:2,ann:1
+  ann | sh> taken=$(cat state)
+  bob | sh> taken=$(cat state)
+  bob | sh> test -z "$taken" && echo won; echo sold > state
+  bob | won
+  ann | sh> test -z "$taken" && echo won; echo sold > state
+  ann | won
+  Final state:
+    sold
+
+Schedules: 6 in all, 6 tried, 0 impossible, 0 untried.
+1 outcome differs from every serial run.
+END
+
 # States that differ only in bytes that aren't UTF-8 are different outcomes.
 steps ann 'printf "\376" >> state' 'printf "\376" >> state'
 steps bob 'printf "\377" >> state'

@@ -3,6 +3,21 @@
 set -eu
 . "$(dirname "$0")/helpers"
 
+# Bob's question times out during ann's step, and his own waits for his next prompt.
+work=': > go; until test -e left; do sleep 0.01; done'
+question="printf 'Sure?> '; until test -e go; do read -t 0.1; done; echo Too late; : > left; sleep 2"
+steps ann "$work"
+steps bob "$question" 'echo bob >> state'
+expect_exit 0 "$PROGRAM" replay --exchange ./shell-exchange bob:1,ann:1,bob:1 ann bob
+expect_output <<END
+bob | sh> $question
+ann | sh> $work
+bob | Sure?> Too late
+bob | sh> echo bob >> state
+Final state:
+  bob
+END
+
 # Bob's question times out while ann works, and his console then waits for her lock.
 steps ann 'flock 9' 'sleep 1' 'echo ann >> state'
 steps bob \

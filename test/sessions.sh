@@ -23,7 +23,8 @@ replay ann:1,bob:1 ann bob
 expect_text out 'bob | [blocked by ann]'
 test "$(tail -n 3 out | tr -d ' \n')" = Finalstate:annbob
 expect_exit 2 "$PROGRAM" replay --exchange ./shell-exchange ann:1,bob:2 ann bob
-expect_text err "bob can't take step 3"
+expect_text err "bob can't take step 3: that session is blocked or has ended"
+test ! -s out
 
 # Printing a prompt doesn't hide a wait.
 steps bob 'printf "ok> "; flock 9' ':'
@@ -43,7 +44,28 @@ replay reader:1,reader-2:1,writer:1 reader reader writer
 expect_text out '[blocked by reader and reader-2]'
 test "$(grep -c 'reader.*\[blocked' out)" = 0
 
+# The writer is woken as each reader leaves.
+steps reader 'flock -s 9' 'echo read >> state'
+steps writer 'flock 9; echo written >> state'
+replay reader:1,reader-2:1,writer:1 reader reader writer
+expect_output <<'END'
+reader   | sh> flock -s 9
+reader-2 | sh> flock -s 9
+writer   | sh> flock 9; echo written >> state
+writer   | [blocked by reader and reader-2]
+reader   | sh> echo read >> state
+writer   | [woken]
+writer   | [blocked by reader-2]
+reader-2 | sh> echo read >> state
+writer   | [woken]
+Final state:
+  read
+  read
+  written
+END
+
 # A writer who turns into a reader lets a waiting reader in.
+steps reader 'flock -s 9' ':'
 steps writer 'flock 9' 'flock -s 9' ':'
 replay writer:1,reader:1,writer:1,reader:1 reader writer
 expect_text out 'reader | [blocked by writer]'

@@ -78,3 +78,15 @@ Serial outcome 1, from 2 schedules. Simplest: ann:1,bob:1
 Schedules: 2 in all, 2 tried, 0 impossible, 0 untried.
 Every outcome matches a serial run.
 END
+
+# It's listed after the state.
+steps bob 'echo bob >> state'
+expect_exit 0 "$PROGRAM" explore --exchange ./shell-exchange --patience 1s ann bob
+expect_output <<'END'
+Serial outcome 1, from 2 schedules. Simplest: ann:1,bob:1
+  bob
+  ann didn't end in time
+
+Schedules: 2 in all, 2 tried, 0 impossible, 0 untried.
+Every outcome matches a serial run.
+END

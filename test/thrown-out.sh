@@ -20,6 +20,29 @@ Schedules: 3 in all, 3 tried, 0 impossible, 0 untried.
 1 outcome differs from every serial run.
 END
 
+# To be thrown out between two commands is serial, but inside one it's an anomaly.
+steps ann 'echo $$ > pid; trap "exit 0" USR1' --- 'echo one >> state' 'rm pid'
+expect_exit 1 "$PROGRAM" explore --exchange ./shell-exchange --divider --- ann bob
+expect_output <<'END'
+Serial outcome 1, from 2 schedules. Simplest: ann:3,bob:1
+  one
+
+Serial outcome 2, from 1 schedule. Simplest: ann:1,bob:1,ann:1
+  ann exited with code 0 and 2 steps left
+
+Anomaly 1, from 1 schedule. Simplest: ann:2,bob:1,ann:1
+  ann | sh> echo $$ > pid; trap "exit 0" USR1
+  ann | sh> echo one >> state
+  bob | sh> test -e pid && kill -USR1 $(cat pid); sleep 0.2
+  ann | [exited with code 0 and 1 step left]
+  Overlap: ann 2 (echo one >> state) and bob 1 (test -e pid && kill -USR1 $(cat pid); sleep 0.2)
+  Final state:
+    one
+
+Schedules: 4 in all, 4 tried, 0 impossible, 0 untried.
+1 outcome differs from every serial run.
+END
+
 # Bob's step makes ann's console run $1, when she has two steps to go. The options follow.
 throw_out() {
   steps ann "echo \$\$ > pid; trap '$1' USR1" 'echo one >> state' 'echo two >> state'
