@@ -3,22 +3,17 @@
 import error
 import ./schedule { Operator }
 
-// Where a console came to rest.
+pub type ExitStatus = code(Int) | signal(Int)
+
+// Where a console came to rest. src/ending.stet decides what that means for its session.
 pub type Rest =
   | prompt
   | blocked(by: List<Operator>)
-  | exited(code: Int)
-  | killed(signal: Int)
+  | ended(ExitStatus)
   | silent  // It did none of those in the time allowed.
 
 // The output needn't be UTF-8, and may end in the middle of a character.
 pub data Reply { output: List<u8>, rest: Rest }
-
-// What came of waiting for a console that was hung up.
-pub type Departure =
-  | gone
-  | overdue  // The console itself was still there when its time ran out, and has been killed.
-  | blocked(by: List<Operator>)
 
 pub trait Consoles {
   // Starts the next operator's console.
@@ -40,7 +35,7 @@ pub trait Consoles {
   // Drops a session's line.
   hang_up(edit self, operator: Operator) fails error.Error
 
-  // Waits for a console that was hung up to go, which frees its locks. If it's blocked on its way,
-  // this is called again after `wake`.
-  see_off(edit self, operator: Operator) -> Departure fails error.Error
+  // Waits for a console that was hung up to come to rest. If it's blocked, this is called again
+  // after `wake`. Otherwise whatever is left of it is killed, which frees its locks.
+  see_off(edit self, operator: Operator) -> Rest fails error.Error
 }

@@ -108,8 +108,9 @@ fn Exchange.reset(edit self) {
 fn Exchange.set_up(self, setup: Script) {
   // All of it was played, by itself, and then its session was closed.
   claim if succeeds {
-    any trial.play(_, team, _) returned played {
+    any trial.play(_, team, _, role) returned played {
       team == [setup]
+        and role is :setup
         and played.count_steps(0) == setup.steps.size
         and played.endings[0] is :finished
     }
@@ -120,7 +121,7 @@ fn Exchange.set_up(self, setup: Script) {
   }
 
   var sessions = @new_sessions()
-  played = trial.play(edit sessions, [setup], []) catch e {
+  played = trial.play(edit sessions, [setup], [], :setup) catch e {
     sessions.close()
     match e {
       NotReady(_) => panic("an empty schedule can always be followed")
@@ -128,13 +129,8 @@ fn Exchange.set_up(self, setup: Script) {
     }
   }
 
-  // Unlike an operator's, its exit code counts even after it's hung up, as when it fails to save.
-  var ending = played.endings[0]
-  if ending is :finished and sessions.exit_code(0) is some(code) and code != 0 {
-    ending = :exited(code, 0)
-  }
-
   sessions.close()
+  ending = played.endings[0]
   if ending is not :finished {
     fail error.other(system.unquoted_line(transcript.describe(ending)))
   }

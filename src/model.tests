@@ -1,5 +1,5 @@
 // A tiny exchange in memory, with one number and two locks.
-import ./consoles { Consoles, Departure, Reply, Rest }
+import ./consoles { Consoles, Reply, Rest }
 import ./schedule { Operator }
 import ./script { Script }
 
@@ -62,7 +62,7 @@ pub Model is Consoles {
       :lock_a => @try_lock(operator, 0)
       :lock_b => @try_lock(operator, 1)
       :unlock => @unlock(operator)
-      :quit => @desks[operator].rest = :exited(0)
+      :quit => @desks[operator].rest = :ended(:code(0))
     }
   }
 
@@ -86,11 +86,11 @@ pub Model is Consoles {
     true
   }
 
-  fn hang_up(edit self, operator: Operator) { @desks[operator].rest = :killed(1) }
+  fn hang_up(edit self, operator: Operator) { @desks[operator].rest = :ended(:signal(1)) }
 
-  fn see_off(edit self, operator: Operator) -> Departure {
+  fn see_off(edit self, operator: Operator) -> Rest {
     @unlock(operator)
-    if @desks[operator].stays_on { :overdue } else { :gone }
+    if @desks[operator].stays_on { :silent } else { @desks[operator].rest }
   }
 }
 

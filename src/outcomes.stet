@@ -1,8 +1,8 @@
 // The distinct outcomes that the trials have had.
+import ./ending { Ending }
 import ./overlaps { Overlap }
 import ./schedule { Schedule, count_turns, is_one_at_a_time, turns }
 import ./script { Script }
-import ./seat { Ending }
 import ./trial { Event, Trial }
 
 // `replies` has all that each console printed, or is empty if that isn't being compared.

@@ -1,14 +1,7 @@
 // One operator's place in their script, and the state of their session.
 import ./consoles { Rest }
+import ./ending { Ending, Role }
 import ./script { Script }
-
-pub type Ending =
-  | finished
-  | exited(code: Int, steps_left: Int)
-  | killed(signal: Int)
-  | silent
-  | overdue  // It hung on its way out.
-  | deadlocked
 
 pub type State = working | ready | blocked | ended(Ending)
 
@@ -56,25 +49,24 @@ pub fn Seat.come_to_rest(edit self, rest: Rest) {
   claim @typed == old @typed and @scheduled == old @scheduled and @steps == old @steps
 
   if rest is :prompt and @typed < @scheduled { panic("a console that has ended gives no prompt") }
-  steps_left = @steps.size - @typed
-  @state = match rest {
-    :prompt if steps_left > 0 => :ready
-    :prompt => :ended(:finished)
-    :blocked(_) => :blocked
-    :exited(0) if steps_left == 0 => :ended(:finished)
-    :exited(code) => :ended(:exited(code, steps_left))
-    :killed(signal) => :ended(:killed(signal))
-    :silent => :ended(:silent)
+  @state = match ending.after_step(rest, @steps.size - @typed) {
+    some(how) => :ended(how)
+    none => if rest is :prompt { :ready } else { :blocked }
   }
 }
 
-// Its console outlasted the hang-up. Returns whether that's now its ending, as it is unless the
-// console had already hung in a step.
-pub fn Seat.overstay(edit self) -> Bool {
+// Takes note of where its console came to rest after the hang-up. Returns its new ending, if that
+// has changed.
+pub fn Seat.depart(edit self, rest: Rest, role: Role) -> Ending? {
   proved require @state is :ended(_)
   claim @typed == old @typed and @scheduled == old @scheduled and @steps == old @steps
 
-  if @state is :ended(:silent) { return false }
-  @state = :ended(:overdue)
-  true
+  so_far = @ending() else panic("only a session that has ended is hung up")
+  revised = ending.after_hang_up(so_far, rest, role)
+  @state = :ended(revised)
+  if revised == so_far { none } else { revised }
+}
+
+pub fn Seat.ending(self) -> Ending? {
+  if @state is :ended(how) { how } else { none }
 }

@@ -5,6 +5,7 @@ import io
 import net
 import tasks
 import unix
+import ./consoles { ExitStatus }
 import ./jobs
 import ./polling { retry, wait_until }
 import ./procfs { LockWait, Processor, Sleeper, Thread }
@@ -25,11 +26,8 @@ pub type Session {
   frozen: List<Int> = [],           // The processes that we've stopped, with parents first.
   at_prompt: List<Thread>? = none,  // Its threads, as they were left at its latest prompt.
   readers: List<Thread> = [],       // Those of them that were waiting for the terminal.
-  ending: Activity? = none,         // Its exit status, which can only be collected once.
+  status: ExitStatus? = none,       // Kept, since it can only be collected once.
 }
-
-// What a console was doing at one moment.
-pub type Activity = busy | at_prompt | waiting(List<LockWait>) | exited(Int) | killed(Int)
 
 // A moment at which all of a session's threads were still, and all of its output had been read.
 pub data Lull { threads: List<Thread>, sleepers: List<Sleeper>, waits: List<LockWait> }
@@ -62,7 +60,7 @@ pub fn Session.open(command: Command) -> Session {
   Session { child, console, keeper: procfs.parent_of(console), terminal }
 }
 
-// Types a line and presses Enter. If the console has gone, the next `look` says so. Output that
+// Types a line and presses Enter. If the console has gone, `exit_status` says so. Output that
 // hasn't been taken becomes part of the line's answer.
 pub fn Session.send(edit self, line: Str, patience: Duration) {
   @answer.remove_range(0, @reported)
@@ -72,27 +70,27 @@ pub fn Session.send(edit self, line: Str, patience: Duration) {
   }
 }
 
-pub fn Session.look(edit self, processor: Processor, prompts: Prompts) -> Activity {
-  if @has_ended() {
-    while @read_output() {}
-    ending = @ending else @exit_status()
-    @ending = ending
-    return ending
-  }
+// Returns none until the console has gone, with all that it started. All of its output has been
+// read by then.
+pub fn Session.exit_status(edit self) -> ExitStatus? {
+  if not @has_ended() { return none }
+  while @read_output() {}
+  if @status is none { @status = @collect_status() }
+  @status
+}
 
-  lull = @find_lull(processor) else return :busy
-  if not lull.waits.is_empty() { return :waiting(lull.waits) }
-  if not prompts.recognize(@answer) or @own(lull.threads).is_empty() { return :busy }
+pub fn Session.is_at_prompt(edit self, lull: Lull, processor: Processor, prompts: Prompts) -> Bool {
+  if not prompts.recognize(@answer) or @own(lull.threads).is_empty() { return false }
   readers = @terminal_readers(lull.sleepers, processor).map(reader => reader.thread)
-  if readers.is_empty() or @read_output() { return :busy }
+  if readers.is_empty() or @read_output() { return false }
 
   // The nudges made the readers run.
   @at_prompt = lull.threads.map(was => readers.first_where(now => now.id == was.id) else was)
   @readers = readers
-  :at_prompt
+  true
 }
 
-// Whether it's just as `look` left it at a prompt. Only those threads could have started another.
+// Whether it's just as it was left at a prompt. Only those threads could have started another.
 pub fn Session.is_undisturbed(self) -> Bool {
   @at_prompt is some(threads) and procfs.are_unchanged(threads)
 }
@@ -178,8 +176,8 @@ fn Session.own(self, threads: [Thread]) -> List<Thread> {
   threads.filter(thread => thread.process == @console and thread.state is not :dead)
 }
 
-// Returns whether the console has ended. If so, this kills what it left running, since `look` can't
-// say how it ended until that has gone too.
+// Returns whether the console has ended. If so, this kills what it left running, since it has no
+// exit status until that has gone too.
 pub fn Session.kill_leftovers(edit self, patience: Duration) -> Bool {
   if @has_console() { return false }
   @freeze(patience)
@@ -274,10 +272,10 @@ fn Session.read_output(edit self) -> Bool {
   Net.read_some(@terminal, edit @answer, 1 << 16) is :ok(count) and count > 0
 }
 
-fn Session.exit_status(self) -> Activity {
+fn Session.collect_status(self) -> ExitStatus {
   match exec.wait_for_end(@child) {
-    :exited(code) => :exited(code)
-    :killed(signal) => :killed(signal)
+    :exited(code) => :code(code)
+    :killed(signal) => :signal(signal)
     :gone | :timed_out => fail error.other("a console's exit status was lost")
   }
 }

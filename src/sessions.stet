@@ -7,7 +7,7 @@
 // A console may also wait by sleeping and trying again, which looks just like a hang. So one that
 // runs out of time in a step is blocked too, if others have locks on the files that it has open.
 import error
-import ./consoles { Consoles, Departure, Reply, Rest }
+import ./consoles { Consoles, Reply, Rest }
 import ./polling { poll, retry }
 import ./procfs { HeldLock, Lock, LockWait, Processor }
 import ./prompts { Prompts }
@@ -28,7 +28,6 @@ type Line {
   session: Session?,
   time_used: Duration = 0s,  // How long it has run since its last step. Time spent blocked is free.
   wait: Wait? = none,
-  exit_code: Int? = none,
 }
 
 pub type Sessions {
@@ -92,23 +91,16 @@ pub Sessions is Consoles {
     @lines[operator].time_used = Clock.monotonic() - started
   }
 
-  fn see_off(edit self, operator: Operator) -> Departure {
+  fn see_off(edit self, operator: Operator) -> Rest {
     rest = @await_rest(operator)
-    if rest is :exited(code) { @lines[operator].exit_code = code }
-    departure: Departure = match rest {
-      :blocked(holders) => return :blocked(holders)
-      :exited(_) | :killed(_) => :gone
-      :prompt | :silent => :overdue
+    if rest is not :blocked(_) {
+      @session(operator).freeze(@patience)
+      @lines[operator].close()
     }
 
-    @session(operator).freeze(@patience)
-    @lines[operator].close()
-    departure
+    rest
   }
 }
-
-// Returns the code of a console that has been seen off, or none if it was killed.
-pub fn Sessions.exit_code(self, operator: Operator) -> Int? { @lines[operator].exit_code }
 
 // Kills the consoles that are still open, and returns once their processes are gone.
 pub fn Sessions.close(take self) {
@@ -149,13 +141,10 @@ fn Sessions.await_rest(edit self, operator: Operator) -> Rest {
 }
 
 fn Sessions.find_rest(edit self, operator: Operator) -> Rest? {
-  match @session(operator).look(@processor, @prompts) {
-    :busy => none
-    :at_prompt => :prompt
-    :exited(code) => :exited(code)
-    :killed(number) => :killed(number)
-    :waiting(waits) => @hold(operator, waits)
-  }
+  if @session(operator).exit_status() is some(status) { return :ended(status) }
+  lull = try @session(operator).find_lull(@processor)
+  if not lull.waits.is_empty() { return @hold(operator, lull.waits) }
+  if @session(operator).is_at_prompt(lull, @processor, @prompts) { :prompt } else { none }
 }
 
 // Says what has become of a session whose time has run out.

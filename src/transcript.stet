@@ -1,7 +1,7 @@
 // Tells a trial as the operators saw it, with the tester's own remarks in brackets.
 import printf
+import ./ending { Ending }
 import ./script { Script }
-import ./seat { Ending }
 import ./trial { Event }
 
 pub fn lines(events: [Event], scripts: [Script]) -> List<Text> {

@@ -3,10 +3,11 @@ import error
 import system
 import ./consoles { Consoles, Rest }
 import ./course { Course, Move }
+import ./ending { Ending, Role, after_trial }
 import ./overlaps { Overlap, Overlaps }
 import ./schedule { Operator, Schedule }
 import ./script { Script, are_divided, sizes_of }
-import ./seat { Ending, Seat }
+import ./seat { Seat }
 
 pub type Happening =
   | typed(Text)
@@ -62,7 +63,12 @@ spec fn shows_splits(found: [Overlap], moves: [Move], scripts: [Script]) -> Bool
 }
 
 // Follows `prefix`, and from there stays with each operator for as long as they can go on.
-pub fn play<C: Consoles>(edit consoles: C, scripts: [Script], prefix: [Operator]) -> Trial {
+pub fn play<C: Consoles>(
+  edit consoles: C,
+  scripts: [Script],
+  prefix: [Operator],
+  role: Role = :operator,
+) -> Trial {
   claim if succeeds { result.is_play_of(scripts, prefix.size) }
   claim if succeeds {
     result.endings.size == scripts.size and every operator, ending in result.endings {
@@ -82,7 +88,7 @@ pub fn play<C: Consoles>(edit consoles: C, scripts: [Script], prefix: [Operator]
     }
   }
 
-  var room = Room { seats: scripts.map(Seat.new) }
+  var room = Room { seats: scripts.map(Seat.new), role }
   for operator in 0..scripts.size {
     invariant room.has_played(scripts, []) and room.waiting.is_empty()
 
@@ -125,7 +131,7 @@ pub fn play<C: Consoles>(edit consoles: C, scripts: [Script], prefix: [Operator]
   for operator in copy room.waiting {
     invariant every at, seat in room.seats { seat.typed == count_typed(room.events, at) }
 
-    room.note(operator, :ended(:deadlocked))
+    room.note(operator, :ended(endings[operator]))
   }
 
   Trial { moves, events: room.events, endings, overlaps: overlaps.found }
@@ -146,6 +152,7 @@ fn choose(prefix: [Operator], moves: [Move], ready: [Operator]) -> Operator? {
 
 type Room {
   seats: List<Seat>,
+  role: Role,
   waiting: List<Operator> = [],  // The blocked sessions, with the longest wait first.
   events: List<Event> = [],
 }
@@ -269,12 +276,9 @@ fn Room.follow_rest<C: Consoles>(edit self, edit consoles: C, operator: Operator
 fn Room.see_off<C: Consoles>(edit self, edit consoles: C, operator: Operator) {
   proved require operator < @seats.size and @seats[operator].state is :ended(_)
 
-  match consoles.see_off(operator) {
-    :blocked(holders) => return @join_queue(operator, holders)
-    :overdue => if @seats[operator].overstay() { @note(operator, :ended(:overdue)) }
-    :gone => {}
-  }
-
+  rest = consoles.see_off(operator)
+  if rest is :blocked(holders) { return @join_queue(operator, holders) }
+  if @seats[operator].depart(rest, @role) is some(revised) { @note(operator, :ended(revised)) }
   @leave_queue(operator)
 }
 
@@ -318,11 +322,8 @@ fn Room.wake_waiters<C: Consoles>(edit self, edit consoles: C) {
   }
 }
 
-// Once the steps are over, nobody is left to free a session that's still blocked.
 fn Room.ending_of(self, operator: Operator) -> Ending {
-  if @waiting.has(operator) { return :deadlocked }
-  :ended(ending) = @seats[operator].state else panic("a session that isn't blocked has ended")
-  ending
+  after_trial(@seats[operator].ending(), is_blocked: @waiting.has(operator))
 }
 
 fn Room.note(edit self, operator: Operator, take happening: Happening) {

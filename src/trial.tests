@@ -80,7 +80,7 @@ test "whenever and however a console ends, just the steps that it got count as t
   choices: List<u8>,
   fates: [(u8, u8); 3],
 ) {
-  ways: List<Rest> = [:exited(0), :exited(3), :killed(15)]
+  ways: List<Rest> = [:ended(:code(0)), :ended(:code(3)), :ended(:signal(15))]
   var evicting = Model.new(team.size), quitting = scripts_for(team, cuts)
   for operator, steps in team {
     (after_steps, way) = (Int(fates[operator].0) % 4, Int(fates[operator].1) % ways.size)
