@@ -7,4 +7,4 @@ limits src/main.stet
   // The user names the exchange to test. Under a narrower line, one in /tmp would be refused.
   may run anything
   only src/main, src/exchange, src/toy/ may use files except files.read
-  only src/sessions may use src/session.stet
+  only src/sessions, src/sessions/ may use src/sessions/

@@ -12,7 +12,8 @@ import ./polling { poll, retry }
 import ./procfs { HeldLock, Lock, LockWait, Processor }
 import ./prompts { Prompts }
 import ./schedule { Operator }
-import ./session { Session }
+import ./sessions/hang_up { hang_up }
+import ./sessions/session { Session }
 
 // How long a console may run without printing, and still be taken to be printing a notice.
 const longest_notice = 250ms
@@ -56,45 +57,45 @@ pub Sessions is Consoles {
 
     @lines[operator].time_used = Clock.monotonic() - started
     rest = @await_rest(operator)
-    if rest is :blocked(_) | :silent and @session(operator).has_console() {
+    if rest is :blocked(_) | :silent and @session(operator).processes.has_console() {
       fail error.other(
         "console {operator + 1} left its prompt by itself, and didn't come back to one"
       )
     }
 
-    Reply { output: @session(operator).take_output(), rest }
+    Reply { output: @session(operator).terminal.take_output(), rest }
   }
 
   fn send(edit self, operator: Operator, line: Str) {
     @lines[operator].time_used = 0s
-    @session(operator).send(line, @patience)
+    @session(operator).terminal.send(line, @patience)
   }
 
   fn settle(edit self, operator: Operator) -> Reply {
     var rest = @await_rest(operator)
     if rest is :silent { rest = @hold_silent(operator) }
-    Reply { output: @session(operator).take_output(), rest }
+    Reply { output: @session(operator).terminal.take_output(), rest }
   }
 
   fn wake(edit self, operator: Operator) -> Bool {
     wait = @lines[operator].wait else panic("only a blocked session is woken")
     if retry(() => @is_unchanged(operator, wait)) { return false }
     if wait is :retrying(_) { @lines[operator].time_used = 0s }
-    @session(operator).thaw()
+    @session(operator).processes.thaw()
     @lines[operator].wait = none
     true
   }
 
   fn hang_up(edit self, operator: Operator) {
     started = Clock.monotonic()
-    @session(operator).hang_up(@patience)
+    hang_up(edit @session(operator), @patience)
     @lines[operator].time_used = Clock.monotonic() - started
   }
 
   fn see_off(edit self, operator: Operator) -> Rest {
     rest = @await_rest(operator)
     if rest is not :blocked(_) {
-      @session(operator).freeze(@patience)
+      @session(operator).processes.freeze(@patience)
       @lines[operator].close()
     }
 
@@ -108,7 +109,7 @@ pub fn Sessions.close(take self) {
 }
 
 fn Line.close(edit self) {
-  if @session.take() is some(session) { session.kill() }
+  if @session.take() is some(session) { session.processes.kill() }
 }
 
 fn Sessions.session(self, operator: Operator) -> edit Session {
@@ -127,7 +128,7 @@ fn Sessions.is_still_waiting(edit self, operator: Operator) -> Bool {
       if @session(operator).was_listening(lull, @processor) is some(answer) { return answer }
     }
 
-    if not @session(operator).has_console() { return false }
+    if not @session(operator).processes.has_console() { return false }
     if @session(operator).is_printing_or_reading(@processor) { last_sign = Clock.monotonic() }
     if Clock.monotonic() - last_sign > longest_notice { false } else { none }
   }) else false
@@ -149,7 +150,7 @@ fn Sessions.find_rest(edit self, operator: Operator) -> Rest? {
 
 // Says what has become of a session whose time has run out.
 fn Sessions.give_up(edit self, operator: Operator) -> Rest {
-  if not @session(operator).kill_leftovers(@patience) { return :silent }
+  if not @session(operator).processes.kill_leftovers(@patience) { return :silent }
   poll(@patience, () => @find_rest(operator)) else fail error.other("a console couldn't be killed")
 }
 
@@ -157,7 +158,7 @@ fn Sessions.give_up(edit self, operator: Operator) -> Rest {
 fn Sessions.hold(edit self, operator: Operator, waits: [LockWait]) -> Rest? {
   blocks = @blocks(operator, waits)
   if blocks.is_empty() { return none }
-  @session(operator).freeze(@patience)
+  @session(operator).processes.freeze(@patience)
 
   var holders = blocks.flat_map(block => block.holders).sorted()
   holders.dedup()
@@ -180,7 +181,7 @@ fn Sessions.blocks(self, waiter: Operator, waits: [LockWait]) -> List<Block> {
 // Takes a silent session to be waiting, if there are locks that it could be waiting for. It's
 // frozen first, so that its files stay as they are, and stays so until it's woken or hung up.
 fn Sessions.hold_silent(edit self, operator: Operator) -> Rest {
-  @session(operator).freeze(@patience)
+  @session(operator).processes.freeze(@patience)
   var locks = retry(() => @locks_on_open_files(operator))
   if not locks.is_empty() {
     @session(operator).finish_try(@patience)
@@ -204,12 +205,12 @@ fn Sessions.is_unchanged(self, waiter: Operator, wait: Wait) -> Bool {
 // Returns the other operators who have locks on the files that the waiter has open, with those
 // locks.
 fn Sessions.locks_on_open_files(self, waiter: Operator) -> Map<Operator, Set<HeldLock>> {
-  files = procfs.open_files(@session(waiter).threads())
+  files = procfs.open_files(@session(waiter).processes.threads())
   var locks = Map<Operator, Set<HeldLock>>()
   for holder, line in @lines {
     session = line.session else continue
     if holder == waiter { continue }
-    held = procfs.all_held_by(session.threads()).filter(each => files.has(each.file))
+    held = procfs.all_held_by(session.processes.threads()).filter(each => files.has(each.file))
     if not held.is_empty() { locks[holder] = held }
   }
 
@@ -222,7 +223,7 @@ fn Sessions.holders(self, waiter: Operator, wait: LockWait, wanted: [Lock]) -> L
   for holder, line in @lines {
     session = line.session else continue
     if holder == waiter { continue }
-    held = procfs.held_by(session.threads(), wait.file)
+    held = procfs.held_by(session.processes.threads(), wait.file)
     if held.any(lock => wanted.any(each => lock.keeps_out(each))) { holders.push(holder) }
   }
 
