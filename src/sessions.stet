@@ -6,17 +6,17 @@
 //
 // A console may also wait by sleeping and trying again, which looks just like a hang. So one that
 // runs out of time in a step is blocked too, if others have locks on the files that it has open.
+part sessions/prompt_check
+
 import error
 import ./consoles { Consoles, Reply, Rest }
 import ./polling { poll, retry }
-import ./procfs { HeldLock, Lock, LockWait, Processor }
+import ./procfs { HeldLock, Lock, LockWait, Processor, Thread }
 import ./prompts { Prompts }
 import ./schedule { Operator }
 import ./sessions/hang_up { hang_up }
-import ./sessions/session { Session }
-
-// How long a console may run without printing, and still be taken to be printing a notice.
-const longest_notice = 250ms
+import ./sessions/readers { readers_of }
+import ./sessions/session { Lull, Session }
 
 data Block { wait: LockWait, wanted: List<Lock>, holders: List<Operator> }
 
@@ -28,6 +28,7 @@ type Wait =
 type Line {
   session: Session?,
   time_used: Duration = 0s,  // How long it has run since its last step. Time spent blocked is free.
+  prompt: PromptSighting? = none,  // The latest.
   wait: Wait? = none,
 }
 
@@ -47,22 +48,11 @@ pub fn Sessions.new(take command: Command, patience: Duration, take prompts: Pro
 pub Sessions is Consoles {
   fn open(edit self) { @lines.push(Line { session: Session.open(@command) }) }
 
-  // A console isn't frozen at its prompt, so it may have left it, as when a question times out.
-  // Only a named prompt has to be repeated after a notice.
   fn confirm_prompt(edit self, operator: Operator) -> Reply {
     started = Clock.monotonic()
-    if not @prompts.are_named() and @is_still_waiting(operator) {
-      return Reply { output: [], rest: :prompt }
-    }
-
+    if @is_still_at_prompt(operator) { return Reply { output: [], rest: :prompt } }
     @lines[operator].time_used = Clock.monotonic() - started
-    rest = @await_rest(operator)
-    if rest is :blocked(_) | :silent and @session(operator).processes.has_console() {
-      fail error.other(
-        "console {operator + 1} left its prompt by itself, and didn't come back to one"
-      )
-    }
-
+    rest = @await_another_prompt(operator)
     Reply { output: @session(operator).terminal.take_output(), rest }
   }
 
@@ -116,24 +106,6 @@ fn Sessions.session(self, operator: Operator) -> edit Session {
   @lines[operator].session else panic("a session that has gone isn't used")
 }
 
-// Whether a console that was at a prompt is waiting for its terminal yet, and isn't blocked. One
-// look may not tell, since it may be printing a notice, or have a timer that keeps waking it.
-fn Sessions.is_still_waiting(edit self, operator: Operator) -> Bool {
-  if @session(operator).is_undisturbed() { return true }
-
-  var last_sign = Clock.monotonic()
-  poll(@patience, () => {
-    if @session(operator).find_lull(@processor) is some(lull) {
-      if not @blocks(operator, lull.waits).is_empty() { return false }
-      if @session(operator).was_listening(lull, @processor) is some(answer) { return answer }
-    }
-
-    if not @session(operator).processes.has_console() { return false }
-    if @session(operator).is_printing_or_reading(@processor) { last_sign = Clock.monotonic() }
-    if Clock.monotonic() - last_sign > longest_notice { false } else { none }
-  }) else false
-}
-
 fn Sessions.await_rest(edit self, operator: Operator) -> Rest {
   started = Clock.monotonic()
   rest = poll(@patience - @lines[operator].time_used, () => @find_rest(operator))
@@ -145,7 +117,8 @@ fn Sessions.find_rest(edit self, operator: Operator) -> Rest? {
   if @session(operator).exit_status() is some(status) { return :ended(status) }
   lull = try @session(operator).find_lull(@processor)
   if not lull.waits.is_empty() { return @hold(operator, lull.waits) }
-  if @session(operator).is_at_prompt(lull, @processor, @prompts) { :prompt } else { none }
+  @lines[operator].prompt = try @find_prompt(operator, lull)
+  :prompt
 }
 
 // Says what has become of a session whose time has run out.
