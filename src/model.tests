@@ -53,10 +53,10 @@ pub Model is Consoles {
     Reply { output: [], rest: @desks[operator].rest }
   }
 
-  fn send(edit self, operator: Operator, line: Str) {
-    if @desks[operator].rest is not :prompt { panic("a console that wasn't ready was sent a line") }
-    @desks[operator].typed.push(line)
-    match Step.from_name(line) else panic("a script has only steps") {
+  fn send(edit self, operator: Operator, step: Str) {
+    if @desks[operator].rest is not :prompt { panic("a console that wasn't ready was sent a step") }
+    @desks[operator].typed.push(step)
+    match Step.from_name(step) else panic("a script has only steps") {
       :read => @desks[operator].seen = @number
       :write => @number = @desks[operator].seen * 5 + operator + 1
       :lock_a => @try_lock(operator, 0)

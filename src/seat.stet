@@ -22,7 +22,7 @@ pub fn Seat.new(script: Script) -> Seat {
   Seat { steps: script.steps }
 }
 
-// Returns the line to type next.
+// Returns the step to type next.
 pub fn Seat.take_step(edit self) -> Text {
   proved require @state is :ready
   claim result == @steps[old @typed] and @typed == old @typed + 1 and @steps == old @steps

@@ -14,6 +14,7 @@ import ./polling { poll, retry }
 import ./procfs { HeldLock, Lock, LockWait, Processor, Thread }
 import ./prompts { Prompts }
 import ./schedule { Operator }
+import ./sessions/countdown { Countdown }
 import ./sessions/hang_up { hang_up }
 import ./sessions/readers { readers_of }
 import ./sessions/session { Lull, Session }
@@ -25,9 +26,10 @@ type Wait =
   | in_kernel(List<Block>)  // One for each thread that another console is holding up.
   | retrying(locks: Map<Operator, Set<HeldLock>>)  // What the others had locked, of its open files.
 
-type Line {
-  session: Session?,
-  time_used: Duration = 0s,  // How long it has run since its last step. Time spent blocked is free.
+// An operator's session, and what's known of it.
+type Slot {
+  session: Session?,  // None once it has been closed.
+  countdown: Countdown,
   prompt: PromptSighting? = none,  // The latest.
   wait: Wait? = none,
 }
@@ -37,28 +39,31 @@ pub type Sessions {
   patience: Duration,
   prompts: Prompts,
   processor: Processor,
-  lines: List<Line>,
+  slots: List<Slot>,
 }
 
-// `command` starts a console, and `patience` is how long one may take over a step.
+// `command` starts a console. `patience` is how long one may take to come to rest: as it opens, in
+// a step, after it has left a prompt, and after its hang-up. It also limits each wait for the
+// kernel, as for a process to stop.
 pub fn Sessions.new(take command: Command, patience: Duration, take prompts: Prompts) -> Sessions {
-  Sessions { command, patience, prompts, processor: Processor.of_this_machine(), lines: [] }
+  Sessions { command, patience, prompts, processor: Processor.of_this_machine(), slots: [] }
 }
 
 pub Sessions is Consoles {
-  fn open(edit self) { @lines.push(Line { session: Session.open(@command) }) }
+  fn open(edit self) {
+    @slots.push(Slot { session: Session.open(@command), countdown: Countdown.start(@patience) })
+  }
 
   fn confirm_prompt(edit self, operator: Operator) -> Reply {
-    started = Clock.monotonic()
+    @slots[operator].countdown.restart()
     if @is_still_at_prompt(operator) { return Reply { output: [], rest: :prompt } }
-    @lines[operator].time_used = Clock.monotonic() - started
     rest = @await_another_prompt(operator)
     Reply { output: @session(operator).terminal.take_output(), rest }
   }
 
-  fn send(edit self, operator: Operator, line: Str) {
-    @lines[operator].time_used = 0s
-    @session(operator).terminal.send(line, @patience)
+  fn send(edit self, operator: Operator, step: Str) {
+    @session(operator).terminal.send(step, @patience)
+    @slots[operator].countdown.restart()
   }
 
   fn settle(edit self, operator: Operator) -> Reply {
@@ -68,25 +73,23 @@ pub Sessions is Consoles {
   }
 
   fn wake(edit self, operator: Operator) -> Bool {
-    wait = @lines[operator].wait else panic("only a blocked session is woken")
+    wait = @slots[operator].wait else panic("only a blocked session is woken")
     if retry(() => @is_unchanged(operator, wait)) { return false }
-    if wait is :retrying(_) { @lines[operator].time_used = 0s }
     @session(operator).processes.thaw()
-    @lines[operator].wait = none
+    @slots[operator].end_wait()
     true
   }
 
   fn hang_up(edit self, operator: Operator) {
-    started = Clock.monotonic()
+    @slots[operator].countdown.restart()
     hang_up(edit @session(operator), @patience)
-    @lines[operator].time_used = Clock.monotonic() - started
   }
 
   fn see_off(edit self, operator: Operator) -> Rest {
     rest = @await_rest(operator)
     if rest is not :blocked(_) {
       @session(operator).processes.freeze(@patience)
-      @lines[operator].close()
+      @slots[operator].close()
     }
 
     rest
@@ -95,29 +98,36 @@ pub Sessions is Consoles {
 
 // Kills the consoles that are still open, and returns once their processes are gone.
 pub fn Sessions.close(take self) {
-  for edit line in @lines { line.close() }
+  for edit slot in @slots { slot.close() }
 }
 
-fn Line.close(edit self) {
+fn Slot.begin_wait(edit self, take wait: Wait) {
+  @wait = wait
+  @countdown.pause()
+}
+
+// One that was retrying had used all of its time to show that, so it gets it again.
+fn Slot.end_wait(edit self) {
+  if @wait.take() is some(:retrying(_)) { @countdown.restart() } else { @countdown.resume() }
+}
+
+fn Slot.close(edit self) {
   if @session.take() is some(session) { session.processes.kill() }
 }
 
 fn Sessions.session(self, operator: Operator) -> edit Session {
-  @lines[operator].session else panic("a session that has gone isn't used")
+  @slots[operator].session else panic("a session that has gone isn't used")
 }
 
 fn Sessions.await_rest(edit self, operator: Operator) -> Rest {
-  started = Clock.monotonic()
-  rest = poll(@patience - @lines[operator].time_used, () => @find_rest(operator))
-  @lines[operator].time_used += Clock.monotonic() - started
-  rest else @give_up(operator)
+  poll(@slots[operator].countdown.left(), () => @find_rest(operator)) else @give_up(operator)
 }
 
 fn Sessions.find_rest(edit self, operator: Operator) -> Rest? {
   if @session(operator).exit_status() is some(status) { return :ended(status) }
   lull = try @session(operator).find_lull(@processor)
   if not lull.waits.is_empty() { return @hold(operator, lull.waits) }
-  @lines[operator].prompt = try @find_prompt(operator, lull)
+  @slots[operator].prompt = try @find_prompt(operator, lull)
   :prompt
 }
 
@@ -135,7 +145,7 @@ fn Sessions.hold(edit self, operator: Operator, waits: [LockWait]) -> Rest? {
 
   var holders = blocks.flat_map(block => block.holders).sorted()
   holders.dedup()
-  @lines[operator].wait = :in_kernel(blocks)
+  @slots[operator].begin_wait(:in_kernel(blocks))
   :blocked(holders)
 }
 
@@ -162,7 +172,7 @@ fn Sessions.hold_silent(edit self, operator: Operator) -> Rest {
   }
 
   if locks.is_empty() { return :silent }
-  @lines[operator].wait = :retrying(locks)
+  @slots[operator].begin_wait(:retrying(locks))
   :blocked(locks.keys())
 }
 
@@ -180,8 +190,8 @@ fn Sessions.is_unchanged(self, waiter: Operator, wait: Wait) -> Bool {
 fn Sessions.locks_on_open_files(self, waiter: Operator) -> Map<Operator, Set<HeldLock>> {
   files = procfs.open_files(@session(waiter).processes.threads())
   var locks = Map<Operator, Set<HeldLock>>()
-  for holder, line in @lines {
-    session = line.session else continue
+  for holder, slot in @slots {
+    session = slot.session else continue
     if holder == waiter { continue }
     held = procfs.all_held_by(session.processes.threads()).filter(each => files.has(each.file))
     if not held.is_empty() { locks[holder] = held }
@@ -193,8 +203,8 @@ fn Sessions.locks_on_open_files(self, waiter: Operator) -> Map<Operator, Set<Hel
 // Returns the other operators whose locks are in the way.
 fn Sessions.holders(self, waiter: Operator, wait: LockWait, wanted: [Lock]) -> List<Operator> {
   var holders = List<Operator>()
-  for holder, line in @lines {
-    session = line.session else continue
+  for holder, slot in @slots {
+    session = slot.session else continue
     if holder == waiter { continue }
     held = procfs.held_by(session.processes.threads(), wait.file)
     if held.any(lock => wanted.any(each => lock.keeps_out(each))) { holders.push(holder) }

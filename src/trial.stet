@@ -247,9 +247,9 @@ fn Room.offer_step<C: Consoles>(edit self, edit consoles: C, operator: Operator)
     return @follow_rest(edit consoles, operator, reply.rest)
   }
 
-  line = @seats[operator].take_step()
-  consoles.send(operator, line)
-  @note(operator, :typed(line))
+  step = @seats[operator].take_step()
+  consoles.send(operator, step)
+  @note(operator, :typed(step))
   @watch(edit consoles, operator)
 }
 

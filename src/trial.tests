@@ -45,7 +45,7 @@ test "a console has to open at a prompt" {
   expect play(edit model, scripts_of([[:read], [:read]]), []) fails error.Error { .. }
 }
 
-// The model panics if it's sent a line while it's blocked.
+// The model panics if it's sent a step while it's blocked.
 test "whatever the schedule asks, a console gets its own steps in order" (
   team: Team,
   choices: List<u8>,
@@ -70,7 +70,7 @@ fn play_choices(model: Model, scripts: [Script], choices: [u8]) -> (Trial, Model
 
 fn shown_as_typed(trial: Trial, operator: Operator) -> List<Text> {
   trial.events.filter_map(event => {
-    if event.operator == operator and event.happening is :typed(line) { copy line } else { none }
+    if event.operator == operator and event.happening is :typed(step) { copy step } else { none }
   })
 }
 

@@ -27,7 +27,7 @@ fn Sessions.is_still_at_prompt(edit self, operator: Operator) -> Bool {
   if @prompts.are_named() { return false }
 
   // Only those threads could have started another.
-  seen = copy @lines[operator].prompt else panic("a step is offered only after a prompt")
+  seen = copy @slots[operator].prompt else panic("a step is offered only after a prompt")
   if procfs.are_unchanged(seen.threads) { return true }
 
   // One look may not tell, since it may be printing a notice, or have a timer that keeps waking it.
