@@ -11,7 +11,9 @@ part sessions/prompt_check
 import error
 import ./consoles { Consoles, Reply, Rest }
 import ./polling { poll, retry }
-import ./procfs { HeldLock, Lock, LockWait, Processor, Thread }
+import ./procfs/calls { Processor, sleepers_in }
+import ./procfs/locks { HeldLock, Lock, LockWait, all_held_by, held_by, open_files, wanted_by }
+import ./procfs/threads { Thread, are_unchanged }
 import ./prompts { Prompts }
 import ./schedule { Operator }
 import ./sessions/countdown { Countdown }
@@ -153,7 +155,7 @@ fn Sessions.hold(edit self, operator: Operator, waits: [LockWait]) -> Rest? {
 fn Sessions.blocks(self, waiter: Operator, waits: [LockWait]) -> List<Block> {
   var blocks = List<Block>()
   for wait in waits {
-    wanted = procfs.wanted_by(wait)
+    wanted = wanted_by(wait)
     holders = @holders(waiter, wait, wanted)
     if not holders.is_empty() { blocks.push(Block { wait, wanted, holders }) }
   }
@@ -188,12 +190,12 @@ fn Sessions.is_unchanged(self, waiter: Operator, wait: Wait) -> Bool {
 // Returns the other operators who have locks on the files that the waiter has open, with those
 // locks.
 fn Sessions.locks_on_open_files(self, waiter: Operator) -> Map<Operator, Set<HeldLock>> {
-  files = procfs.open_files(@session(waiter).processes.threads())
+  files = open_files(@session(waiter).processes.threads())
   var locks = Map<Operator, Set<HeldLock>>()
   for holder, slot in @slots {
     session = slot.session else continue
     if holder == waiter { continue }
-    held = procfs.all_held_by(session.processes.threads()).filter(each => files.has(each.file))
+    held = all_held_by(session.processes.threads()).filter(each => files.has(each.file))
     if not held.is_empty() { locks[holder] = held }
   }
 
@@ -206,7 +208,7 @@ fn Sessions.holders(self, waiter: Operator, wait: LockWait, wanted: [Lock]) -> L
   for holder, slot in @slots {
     session = slot.session else continue
     if holder == waiter { continue }
-    held = procfs.held_by(session.processes.threads(), wait.file)
+    held = held_by(session.processes.threads(), wait.file)
     if held.any(lock => wanted.any(each => lock.keeps_out(each))) { holders.push(holder) }
   }
 

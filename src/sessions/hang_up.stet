@@ -1,6 +1,7 @@
 // Ends a session as an operator would by closing their window, and in the same way every time.
 import /src/polling { retry, wait_until }
-import /src/procfs { Standing }
+import /src/procfs/jobs { Standing, standings }
+import /src/procfs/threads { are_unchanged }
 import ./processes { Processes }
 import ./session { Session }
 
@@ -15,7 +16,7 @@ pub fn hang_up(edit session: Session, patience: Duration) {
 
   // Linux continues the console, unless it has given up its terminal. To do so again would undo a
   // stop of its own.
-  if procfs.are_unchanged(stopped) {
+  if are_unchanged(stopped) {
     processes.thaw_one(processes.console)
   } else {
     processes.note_thawed(processes.console)
@@ -31,9 +32,9 @@ pub fn hang_up(edit session: Session, patience: Duration) {
 // Thaws the jobs that a hang-up would harm just because they're frozen.
 fn thaw_jobs(edit processes: Processes) {
   if processes.frozen.all(process => process == processes.console) { return }
-  standings = retry(() => procfs.standings(processes.threads()))
-  console = standings.first_where(each => each.process == processes.console) else return
-  for job in reverse must_run(console, standings) { processes.thaw_one(job.process) }
+  members = retry(() => standings(processes.threads()))
+  console = members.first_where(each => each.process == processes.console) else return
+  for job in reverse must_run(console, members) { processes.thaw_one(job.process) }
 }
 
 // When the last parent of a background job ends, Linux sends the job SIGHUP if any of it is

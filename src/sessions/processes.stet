@@ -5,7 +5,7 @@ import io
 import unix
 import /src/consoles { ExitStatus }
 import /src/polling { retry, wait_until }
-import /src/procfs { Thread }
+import /src/procfs/threads { Thread, descendants_of, has_stopped, parent_of }
 
 pub type Processes {
   child: exec.Child,
@@ -17,11 +17,11 @@ pub type Processes {
 
 pub fn Processes.new(take child: exec.Child) -> Processes {
   console = Exec.pid(child)
-  Processes { child, console, keeper: procfs.parent_of(console) }
+  Processes { child, console, keeper: parent_of(console) }
 }
 
 pub fn Processes.threads(self) -> List<Thread> {
-  if @keeper is some(keeper) and not @have_ended() { procfs.descendants_of(keeper) } else { [] }
+  if @keeper is some(keeper) and not @have_ended() { descendants_of(keeper) } else { [] }
 }
 
 // Picks the living threads of the console's first process.
@@ -58,7 +58,7 @@ pub fn Processes.freeze(edit self, patience: Duration) {
       process = siblings[0].process
       signal(process, :stop)
       @frozen.push_unique(process)
-      await_stop(patience, () => procfs.has_stopped(process))
+      await_stop(patience, () => has_stopped(process))
     }
 
     movers.is_empty()
@@ -97,8 +97,8 @@ fn Processes.kill_frozen(edit self) {
   while @frozen.pop() is some(process) { signal(process, :kill) }
 }
 
-fn await_stop(patience: Duration, has_stopped: fn() -> Bool fails io.Error | error.Error) {
-  if not wait_until(patience, has_stopped) { fail error.other("a console couldn't be stopped") }
+fn await_stop(patience: Duration, is_stopped: fn() -> Bool fails io.Error | error.Error) {
+  if not wait_until(patience, is_stopped) { fail error.other("a console couldn't be stopped") }
 }
 
 // A process that has gone needs no signal, and its console is then seen to go on or to end.

@@ -28,7 +28,7 @@ fn Sessions.is_still_at_prompt(edit self, operator: Operator) -> Bool {
 
   // Only those threads could have started another.
   seen = copy @slots[operator].prompt else panic("a step is offered only after a prompt")
-  if procfs.are_unchanged(seen.threads) { return true }
+  if are_unchanged(seen.threads) { return true }
 
   // One look may not tell, since it may be printing a notice, or have a timer that keeps waking it.
   var last_sign = Clock.monotonic()
@@ -57,7 +57,7 @@ fn Sessions.is_listening(edit self, operator: Operator, seen: PromptSighting) ->
 fn Sessions.is_printing_or_reading(edit self, operator: Operator) -> Bool {
   edit session = @session(operator)
   if session.terminal.read_output() { return true }
-  sleepers = procfs.sleepers_in(session.processes.threads(), @processor)
+  sleepers = sleepers_in(session.processes.threads(), @processor)
   sleepers.any(sleeper => sleeper.call is :input(_, _))
 }
 

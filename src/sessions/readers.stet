@@ -2,7 +2,8 @@
 // /proc doesn't list the files that a poll or a select waits for, so this nudges the terminal and
 // sees who stirs.
 import /src/polling
-import /src/procfs { Processor, Sleeper, Thread }
+import /src/procfs/calls { Processor, Sleeper, sleepers_in }
+import /src/procfs/threads { Thread, is_asleep }
 import ./terminal { Terminal }
 
 const pause_after_nudge = 50us
@@ -33,9 +34,9 @@ fn stirred_by_nudge(
   if not sleepers.any(sleeper => sleeper.call is :input(_, _)) or not terminal.nudge() { return [] }
   for _ in 0..max_looks_after_nudge {
     threads = sleepers.map(sleeper => sleeper.thread.look_again())
-    if procfs.is_asleep(threads) {
-      after = procfs.sleepers_in(threads, processor)
-      if not procfs.only_readers_stirred(sleepers, after) { break }
+    if is_asleep(threads) {
+      after = sleepers_in(threads, processor)
+      if not only_readers_stirred(sleepers, after) { break }
       return after.filter(sleeper => not sleepers.has(sleeper))
     }
 
@@ -43,4 +44,16 @@ fn stirred_by_nudge(
   }
 
   []
+}
+
+// Whether a thread that waits for input woke and went back to the same wait, and no other ran.
+fn only_readers_stirred(before: [Sleeper], after: [Sleeper]) -> Bool {
+  if before.size != after.size or before == after { return false }
+  for at, was in before {
+    now = after[at]
+    is_same_wait = now.thread.id == was.thread.id and now.call == was.call
+    if now != was and not (is_same_wait and was.call is :input(_, _)) { return false }
+  }
+
+  true
 }
