@@ -1,32 +1,20 @@
-// The real consoles of one trial.
-//
-// A console is blocked when the kernel has it waiting for a lock that another console holds. All
-// its processes are then frozen until `wake`. Otherwise they'd run as soon as the lock was free,
-// alongside the step that freed it, and a schedule wouldn't always have the same outcome.
-//
-// A console may also wait by sleeping and trying again, which looks just like a hang. So one that
-// runs out of time in a step is blocked too, if others have locks on the files that it has open.
-part sessions/prompt_check
+// The real consoles of one trial. Its two parts tell when a console is blocked, and when it's at a
+// prompt.
+part sessions/blocking, sessions/prompt_check
 
 import error
 import ./consoles { Consoles, Reply, Rest }
-import ./polling { poll, retry }
+import ./polling { poll, retry, wait_until }
 import ./procfs/calls { Processor, sleepers_in }
-import ./procfs/locks { HeldLock, Lock, LockWait, all_held_by, held_by, open_files, wanted_by }
-import ./procfs/threads { Thread, are_unchanged }
+import ./procfs/locks { HeldLock, Lock, LockWait, held_by, open_files, wanted_by }
+import ./procfs/threads { Thread, are_unchanged, is_asleep }
 import ./prompts { Prompts }
 import ./schedule { Operator }
 import ./sessions/countdown { Countdown }
 import ./sessions/hang_up { hang_up }
+import ./sessions/processes { Processes }
 import ./sessions/readers { readers_of }
 import ./sessions/session { Lull, Session }
-
-data Block { wait: LockWait, wanted: List<Lock>, holders: List<Operator> }
-
-// Why a console is frozen.
-type Wait =
-  | in_kernel(List<Block>)  // One for each thread that another console is holding up.
-  | retrying(locks: Map<Operator, Set<HeldLock>>)  // What the others had locked, of its open files.
 
 // An operator's session, and what's known of it.
 type Slot {
@@ -137,80 +125,4 @@ fn Sessions.find_rest(edit self, operator: Operator) -> Rest? {
 fn Sessions.give_up(edit self, operator: Operator) -> Rest {
   if not @session(operator).processes.kill_leftovers(@patience) { return :silent }
   poll(@patience, () => @find_rest(operator)) else fail error.other("a console couldn't be killed")
-}
-
-// Returns none if no other console is in the way, since the waits may then end by themselves.
-fn Sessions.hold(edit self, operator: Operator, waits: [LockWait]) -> Rest? {
-  blocks = @blocks(operator, waits)
-  if blocks.is_empty() { return none }
-  @session(operator).processes.freeze(@patience)
-
-  var holders = blocks.flat_map(block => block.holders).sorted()
-  holders.dedup()
-  @slots[operator].begin_wait(:in_kernel(blocks))
-  :blocked(holders)
-}
-
-// Picks the waits that another console is holding up.
-fn Sessions.blocks(self, waiter: Operator, waits: [LockWait]) -> List<Block> {
-  var blocks = List<Block>()
-  for wait in waits {
-    wanted = wanted_by(wait)
-    holders = @holders(waiter, wait, wanted)
-    if not holders.is_empty() { blocks.push(Block { wait, wanted, holders }) }
-  }
-
-  blocks
-}
-
-// Takes a silent session to be waiting, if there are locks that it could be waiting for. It's
-// frozen first, so that its files stay as they are, and stays so until it's woken or hung up.
-fn Sessions.hold_silent(edit self, operator: Operator) -> Rest {
-  @session(operator).processes.freeze(@patience)
-  var locks = retry(() => @locks_on_open_files(operator))
-  if not locks.is_empty() {
-    @session(operator).finish_try(@patience)
-    locks = retry(() => @locks_on_open_files(operator))
-  }
-
-  if locks.is_empty() { return :silent }
-  @slots[operator].begin_wait(:retrying(locks))
-  :blocked(locks.keys())
-}
-
-// Whether a blocked session still has the same things in its way.
-fn Sessions.is_unchanged(self, waiter: Operator, wait: Wait) -> Bool {
-  match wait {
-    :in_kernel(blocks) =>
-      blocks.all(block => @holders(waiter, block.wait, block.wanted) == block.holders)
-    :retrying(locks) => @locks_on_open_files(waiter) == locks
-  }
-}
-
-// Returns the other operators who have locks on the files that the waiter has open, with those
-// locks.
-fn Sessions.locks_on_open_files(self, waiter: Operator) -> Map<Operator, Set<HeldLock>> {
-  files = open_files(@session(waiter).processes.threads())
-  var locks = Map<Operator, Set<HeldLock>>()
-  for holder, slot in @slots {
-    session = slot.session else continue
-    if holder == waiter { continue }
-    held = all_held_by(session.processes.threads()).filter(each => files.has(each.file))
-    if not held.is_empty() { locks[holder] = held }
-  }
-
-  locks
-}
-
-// Returns the other operators whose locks are in the way.
-fn Sessions.holders(self, waiter: Operator, wait: LockWait, wanted: [Lock]) -> List<Operator> {
-  var holders = List<Operator>()
-  for holder, slot in @slots {
-    session = slot.session else continue
-    if holder == waiter { continue }
-    held = held_by(session.processes.threads(), wait.file)
-    if held.any(lock => wanted.any(each => lock.keeps_out(each))) { holders.push(holder) }
-  }
-
-  holders
 }

@@ -23,6 +23,8 @@ pub data Lock {
   last: Int,
 }
 
+// A lock and its file. Its process is left out, so it's the same lock whichever of a session's
+// processes took it, and however many share it.
 pub data HeldLock { file: FileId, lock: Lock }
 
 const end_of_file = Int.max_value()
@@ -55,39 +57,35 @@ pub fn wanted_by(wait: LockWait) -> List<Lock> {
     .filter(lock => lock.process is none or lock.process == wait.process)
 }
 
-// Returns the locks that the threads hold on a file.
-pub fn held_by(threads: [Thread], file: FileId) -> List<Lock> {
-  open_files(threads).get(file) else []
-}
-
-// Returns each file that the threads have open, with their locks on it. This asks each open file,
-// since /proc/locks names the process that took a lock, which may be long gone.
-pub fn open_files(threads: [Thread]) -> Map<FileId, List<Lock>> {
-  var locks = Map<FileId, List<Lock>>()
-  living = threads.filter(thread => thread.state is not :dead)
-  for siblings in living.chunks_by(thread => thread.process) {
-    // A process's threads share their files.
-    files: Path = "/proc/{siblings[0].process}/task/{siblings[0].id}/fdinfo"
-    for descriptor in io.list_names(files) {
-      info = read("{files}/{descriptor}")
-      locks.get_or_insert(parse_file_id(info), []).append(parse_held_locks(info))
-    }
-  }
-
-  locks
-}
-
-// Returns all that the threads have locked, without regard to which process took each lock, or how
-// many share it.
-pub fn all_held_by(threads: [Thread]) -> Set<HeldLock> {
+// Returns the locks that the threads hold. This asks each open file, since /proc/locks names the
+// process that took a lock, which may be long gone.
+pub fn held_by(threads: [Thread]) -> Set<HeldLock> {
   var held = Set<HeldLock>()
-  for file, locks in open_files(threads) {
-    for lock in locks {
+  for info in descriptor_infos(threads) {
+    file = parse_file_id(info)
+    for lock in parse_held_locks(info) {
       held.add(HeldLock { file, lock: Lock { ..lock, process: none } })
     }
   }
 
   held
+}
+
+pub fn open_files(threads: [Thread]) -> Set<FileId> {
+  Set.of(descriptor_infos(threads).map(info => parse_file_id(info)))
+}
+
+// Returns what /proc says of each descriptor that the threads have open.
+fn descriptor_infos(threads: [Thread]) -> List<Text> {
+  var infos = List<Text>()
+  living = threads.filter(thread => thread.state is not :dead)
+  for siblings in living.chunks_by(thread => thread.process) {
+    // A process's threads share their files.
+    folder: Path = "/proc/{siblings[0].process}/task/{siblings[0].id}/fdinfo"
+    for descriptor in io.list_names(folder) { infos.push(read("{folder}/{descriptor}")) }
+  }
+
+  infos
 }
 
 pub fn Lock.keeps_out(self, wanted: Lock) -> Bool {

@@ -13,9 +13,18 @@ test "a child's wait for a lock is traced to its holder"
   expect lock_waits(sleepers_in(holders, :x86_64)).is_empty()
 
   whole_file = Lock { ..record_lock(0, end_of_file), kind: :flock, process: 2475 }
-  expect held_by(holders, wait.file) == [whole_file]
+  expect parse_held_locks(read("/proc/20/task/20/fdinfo/3")) == [whole_file]
+  expect held_by(holders).keys().filter(held => held.file == wait.file)
+    == [HeldLock { file: wait.file, lock: Lock { ..whole_file, process: none } }]
   expect wanted_by(wait) == [Lock { ..whole_file, process: 11 }]
   expect not whole_file.keeps_out(record_lock(0, end_of_file))
+}
+
+test "a file is open whether or not it's locked" with Fs, Disk, FileInfo, FileControl = machine() {
+  expect open_files(descendants_of(19)).keys().map(file => file.inode) == ["977", "978"]
+
+  waiter = descendants_of(9)[1]
+  expect open_files([waiter]).size == 1 and held_by([waiter]).is_empty()
 }
 
 fn record_lock(first: Int, last: Int, is_exclusive: Bool = true) -> Lock {

@@ -2,14 +2,11 @@
 import error
 import exec
 import /src/consoles { ExitStatus }
-import /src/polling { retry, wait_until }
 import /src/procfs/calls { Processor, Sleeper, sleepers_in }
-import /src/procfs/locks { LockWait, all_held_by, lock_waits }
+import /src/procfs/locks { LockWait, lock_waits }
 import /src/procfs/threads { Thread, is_asleep }
 import ./processes { Processes }
 import ./terminal { Terminal }
-
-const longest_try = 250ms
 
 pub data Session { terminal: Terminal, processes: Processes }
 
@@ -61,20 +58,4 @@ pub fn Session.find_lull(edit self, processor: Processor) -> Lull? {
   sleepers = sleepers_in(threads, processor)
   waits = lock_waits(sleepers)
   if @processes.threads() == threads { Lull { threads, sleepers, waits } } else { none }
-}
-
-// Lets a frozen session run on to its next sleep, if that comes soon. One that's trying for a lock
-// may have taken others for a moment, and to hold it with those would make a false deadlock.
-pub fn Session.finish_try(edit self, patience: Duration) {
-  if retry(() => all_held_by(@processes.threads())).is_empty() { return }
-  _ = wait_until(longest_try, () => {
-    @processes.thaw()
-    threads = @processes.threads()
-    held_asleep = all_held_by(threads)
-    if not is_asleep(threads) or @processes.threads() != threads { return false }
-    @processes.freeze(patience)
-    all_held_by(@processes.threads()) == held_asleep
-  })
-
-  @processes.freeze(patience)
 }
