@@ -16,25 +16,23 @@ import ./trial { NotReady }
 
 // Tries operators' console scripts in every order, and reports what no serial run produces.
 type Action =
-  | explore(scripts: ScriptFiles, Explore)                // try the scripts' interleavings
-  | replay(schedule: Text, scripts: ScriptFiles, Replay)  // play one schedule, such as ann:1,bob:4
-  | toy(Toy)                                              // the toy exchange
+  // try the scripts' interleavings
+  | explore(scripts: ScriptFiles, SearchOptions, TrialOptions)
+  // play one schedule, such as ann:1,bob:4
+  | replay(schedule: Text, scripts: ScriptFiles, TrialOptions)
+  // the toy exchange
+  | toy(Toy)
 
 type ScriptFiles = List<cli.File> where it.size > 0, "give a script for each operator"
 type Patience = Duration where it > 0s, "has to be more than 0s"
 type PromptTexts = List<cli.AnyText> where it.all(each => each.text() != ""), "can't be empty"
 
-data Explore {
-  budget: Size = 1000,       // the most trials to run, including the serial ones
-  replies: Bool,             // also compare what each console printed
-  exchange: cli.Setting?,    // test this program in place of the toy exchange
-  patience: Patience = 10s,  // how long a console may take over a step
-  prompts: PromptTexts,      // what a prompt ends in, in place of "> "
-  divider: cli.AnyText?,     // the line that divides a script into commands
-  setup: cli.File?,          // a script to type before the operators' consoles open
+data SearchOptions {
+  budget: Size = 1000,  // the most trials to run, including the serial ones
+  replies: Bool,        // also compare what each console printed
 }
 
-data Replay {
+data TrialOptions {
   exchange: cli.Setting?,    // test this program in place of the toy exchange
   patience: Patience = 10s,  // how long a console may take over a step
   prompts: PromptTexts,      // what a prompt ends in, in place of "> "
@@ -48,15 +46,9 @@ type Toy =
   | show(folder: cli.File)     // print its state
 
 Action is cli.Cli
+SearchOptions is cli.Cli
 
-Explore is cli.Cli {
-  exchange as "--exchange PROGRAM",
-  prompts as "--prompt TEXT",
-  divider as "--divider TEXT",
-  setup as "--setup FILE"
-}
-
-Replay is cli.Cli {
+TrialOptions is cli.Cli {
   exchange as "--exchange PROGRAM",
   prompts as "--prompt TEXT",
   divider as "--divider TEXT",
@@ -83,26 +75,36 @@ fn read_scripts(files: [cli.File], divider: cli.AnyText?) -> List<Script> {
   scripts
 }
 
-// It's read by itself, so it takes no name from an operator.
-fn read_setup(file: cli.File?, divider: cli.AnyText?) -> Script? {
-  read_scripts([try file], divider)[0]
+// The setup is read by itself, so it takes no name from an operator.
+fn read_scripts_and_setup(files: ScriptFiles, options: TrialOptions) -> (List<Script>, Script?) {
+  scripts = read_scripts(files, options.divider)
+  file = options.setup else return (scripts, none)
+  (scripts, read_scripts([file], options.divider)[0])
 }
 
-fn exchange_program(chosen: cli.Setting?) -> Command {
-  if chosen is some(program) { "{program.setting()}" } else { "/proc/self/exe toy" }
-}
+// Hands `use` the exchange that the options describe, in a folder that's removed afterward.
+fn with_exchange<T: Owned, E>(
+  options: TrialOptions,
+  setup: Script?,
+  use: fn(edit Exchange) -> T fails E,
+) -> T {
+  program: Command = if options.exchange is some(chosen) {
+    "{chosen.setting()}"
+  } else {
+    "/proc/self/exe toy"
+  }
 
-fn named_prompts(texts: PromptTexts) -> Prompts {
-  Prompts { named: texts.map(text => system.raw_name_bytes(text.text())) }
-}
-
-fn explore(scripts: List<Script>, options: Explore) -> u8 {
-  setup = read_setup(options.setup, options.divider)
-  var explored = Exploration.new(scripts, options.budget, options.replies)
+  prompts = Prompts { named: options.prompts.map(text => system.raw_name_bytes(text.text())) }
   io.with_temp_folder(scratch => {
-    program = exchange_program(options.exchange)
-    prompts = named_prompts(options.prompts)
     var exchange = Exchange.new(program, scratch, options.patience, prompts, setup)
+    use(edit exchange)
+  })
+}
+
+fn explore(files: ScriptFiles, search: SearchOptions, options: TrialOptions) -> u8 {
+  (scripts, setup) = read_scripts_and_setup(files, options)
+  var explored = Exploration.new(scripts, search.budget, search.replies)
+  with_exchange(options, setup, (edit exchange) => {
     explored.run((team, prefix) => {
       exchange.run(team, prefix) catch ShowFailed { reason, .. } { fail reason }
     })
@@ -121,26 +123,23 @@ fn print_report(explored: Exploration) {
   as_cleanup(() => io.write_stdout(report.of_exploration(explored)))
 }
 
-fn replay(turns: Str, scripts: [Script], options: Replay) -> u8 {
-  setup = read_setup(options.setup, options.divider)
+fn replay(turns: Str, files: ScriptFiles, options: TrialOptions) -> u8 {
+  (scripts, setup) = read_scripts_and_setup(files, options)
   prefix = schedule.parse(turns, scripts) catch problem {
     fail error.other("{system.unquoted_line(problem.message())}")
   }
 
-  played = io.with_temp_folder(scratch => {
-    program = exchange_program(options.exchange)
-    prompts = named_prompts(options.prompts)
-    var exchange = Exchange.new(program, scratch, options.patience, prompts, setup)
+  played = with_exchange(options, setup, (edit exchange) => {
     exchange.run(scripts, prefix) catch NotReady { operator, step } {
       name = system.unquoted_line(scripts[operator].name)
       fail error.other("{name} can't take step {step}: that session is blocked or has ended")
     }
   }) catch ShowFailed { trial: unshown, reason } {
-    io.write_stdout(report.of_story(unshown, scripts))
+    io.write_stdout(report.of_trial(unshown, scripts, final_state: none))
     fail reason
   }
 
-  io.write_stdout(report.of_trial(played, scripts))
+  io.write_stdout(report.of_trial(played.trial, scripts, played.final_state))
   0
 }
 
@@ -169,10 +168,8 @@ fn until_interrupted(test: fn() -> u8 fails error.Error | io.Error) -> u8 {
 
 fn run(action: Action) -> u8 {
   match action {
-    :explore(files, options) =>
-      until_interrupted(() => explore(read_scripts(files, options.divider), options))
-    :replay(turns, files, options) =>
-      until_interrupted(() => replay(turns, read_scripts(files, options.divider), options))
+    :explore(files, search, options) => until_interrupted(() => explore(files, search, options))
+    :replay(turns, files, options) => until_interrupted(() => replay(turns, files, options))
     :toy(toy) => run_toy(toy)
   }
 }

@@ -6,7 +6,7 @@ import ./overlaps { CommandId }
 import ./schedule
 import ./script { Script }
 import ./transcript
-import ./trial { Run, Trial }
+import ./trial { Trial }
 
 // The summary comes last, where it's still on the screen.
 pub fn of_exploration(explored: Exploration) -> Text {
@@ -27,7 +27,7 @@ pub fn of_exploration(explored: Exploration) -> Text {
   for index, finding in anomalies {
     lines.push(heading("Anomaly {index + 1}", finding, explored.scripts))
     shown = finding.sightings.simplest
-    lines.append(indented(trial_lines(shown, finding.outcome.final_state, explored.scripts)))
+    lines.append(indented(trial_lines(shown, explored.scripts, finding.outcome.final_state)))
     lines.push("")
   }
 
@@ -35,13 +35,9 @@ pub fn of_exploration(explored: Exploration) -> Text {
   lines.join("\n") + "\n"
 }
 
-pub fn of_trial(run: Run, scripts: [Script]) -> Text {
-  trial_lines(Example.of(run.trial), run.final_state, scripts).join("\n") + "\n"
-}
-
-// For a trial whose final state couldn't be shown.
-pub fn of_story(played: Trial, scripts: [Script]) -> Text {
-  story_lines(Example.of(played), scripts).join("\n") + "\n"
+// There's no final state if the exchange couldn't show it.
+pub fn of_trial(played: Trial, scripts: [Script], final_state: Str?) -> Text {
+  trial_lines(Example.of(played), scripts, final_state).join("\n") + "\n"
 }
 
 fn heading(title: Str, finding: Finding, scripts: [Script]) -> Text {
@@ -49,17 +45,14 @@ fn heading(title: Str, finding: Finding, scripts: [Script]) -> Text {
   "{title}, from {schedules(finding.sightings.count)}. Simplest: {simplest}"
 }
 
-fn trial_lines(shown: Example, final_state: Str, scripts: [Script]) -> List<Text> {
-  story_lines(shown, scripts) + ["Final state:"] + indented(state_lines(final_state))
-}
-
-fn story_lines(shown: Example, scripts: [Script]) -> List<Text> {
+fn trial_lines(shown: Example, scripts: [Script], final_state: Str?) -> List<Text> {
   var lines = transcript.lines(shown.events, scripts)
   for overlap in shown.overlaps {
     lines.push("Overlap: {label(overlap.earlier, scripts)} and {label(overlap.later, scripts)}")
   }
 
-  lines
+  state = final_state else return lines
+  lines + ["Final state:"] + indented(state_lines(state))
 }
 
 fn label(command: CommandId, scripts: [Script]) -> Text {
