@@ -4,6 +4,7 @@ import error
 import exec { any_argument }
 import io
 import system
+import ./ending { Role }
 import ./prompts { Prompts }
 import ./schedule { Operator }
 import ./script { Script }
@@ -56,13 +57,7 @@ pub fn Exchange.run(edit self, scripts: [Script], prefix: [Operator]) -> Run {
   }
 
   @reset()
-  var sessions = @new_sessions()
-  played = trial.play(edit sessions, scripts, prefix) catch e {
-    sessions.close()
-    fail e
-  }
-
-  sessions.close()
+  played = @play(scripts, prefix, :operator)
   final_state = @show() catch e {
     turns = system.unquoted_line(schedule.format(played.schedule(), scripts))
     fail ShowFailed { trial: played, reason: error.other("after the schedule {turns}, {e}") }
@@ -71,8 +66,17 @@ pub fn Exchange.run(edit self, scripts: [Script], prefix: [Operator]) -> Run {
   Run { trial: played, final_state }
 }
 
-fn Exchange.new_sessions(self) -> Sessions {
-  Sessions.new("{@program} console {any_argument(@folder)}", @patience, @prompts)
+// Plays the scripts on consoles of their own, which are closed however that goes.
+fn Exchange.play(self, scripts: [Script], prefix: [Operator], role: Role) -> Trial {
+  command: Command = "{@program} console {any_argument(@folder)}"
+  var sessions = Sessions.new(command, @patience, @prompts)
+  played = trial.play(edit sessions, scripts, prefix, role) catch e {
+    sessions.close()
+    fail e
+  }
+
+  sessions.close()
+  played
 }
 
 fn Exchange.reset(edit self) {
@@ -120,16 +124,10 @@ fn Exchange.set_up(self, setup: Script) {
     after trial.play returned _ { Sessions.close returned _ }
   }
 
-  var sessions = @new_sessions()
-  played = trial.play(edit sessions, [setup], [], :setup) catch e {
-    sessions.close()
-    match e {
-      NotReady(_) => panic("an empty schedule can always be followed")
-      else => fail e
-    }
+  played = @play([setup], [], :setup) catch NotReady(_) {
+    panic("an empty schedule can always be followed")
   }
 
-  sessions.close()
   ending = played.endings[0]
   if ending is not :finished {
     fail error.other(system.unquoted_line(transcript.describe(ending)))

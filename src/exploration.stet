@@ -86,9 +86,7 @@ pub fn Exploration.run(
     invariant are_confirmed(@outcomes, old @outcomes)
 
     prefix = course.schedule_of(plan.start)
-    run = play(@scripts, prefix) catch NotReady(_) {
-      fail @unrepeatable(prefix, "was possible once, but not again")
-    }
+    run = @follow(prefix, play)
 
     // What's counted as impossible or as serial rests on who was ready the first time.
     if not run.trial.moves.starts_with(plan.start) {
@@ -123,16 +121,24 @@ fn Exploration.check_repeats(
   }
 }
 
+// It has a name of its own so that `are_confirmed` can tell a second play from a first.
 fn Exploration.play_again(
   self,
   order: Schedule,
   play: fn([Script], [Operator]) -> Run fails error.Error | NotReady,
 ) -> Outcome {
-  run = play(@scripts, order) catch NotReady(_) {
-    fail @unrepeatable(order, "was possible once, but not again")
-  }
+  @outcome_of(@follow(order, play))
+}
 
-  @outcome_of(run)
+// Plays a trial that begins with steps that earlier trials have shown to be possible.
+fn Exploration.follow(
+  self,
+  prefix: [Operator],
+  play: fn([Script], [Operator]) -> Run fails error.Error | NotReady,
+) -> Run {
+  play(@scripts, prefix) catch NotReady(_) {
+    fail @unrepeatable(prefix, "was possible once, but not again")
+  }
 }
 
 fn Exploration.unrepeatable(self, prefix: [Operator], how: Str) -> error.Error {
