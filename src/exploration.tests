@@ -1,4 +1,4 @@
-import ./model { Cuts, Model, Team, commands_for, scripts_for }
+import ./model { AnyCuts, Cuts, Model, Team, commands_for, scripts_for }
 import ./reference { Played }
 
 fn run_model(scripts: [Script], prefix: [Operator], take model: Model) -> Run {
@@ -95,7 +95,7 @@ test "lost updates and deadlocks are found among three operators" {
 
 test "with dividers, they're those that no order of commands has, from the least budget up" (
   team: Team,
-  cuts: u8,
+  cuts: AnyCuts,
   spare: u8,
 ) {
   set_time_limit(120s)
@@ -108,14 +108,15 @@ test "with dividers, they're those that no order of commands has, from the least
 test "a turn between two commands is no anomaly, but a turn inside one is" {
   team: Team = [[:read, :write, :write], [:read, :write]]
   expect explore(team).outcomes.anomalies().size == 2
-  expect explore(team, cuts: 0b0111).outcomes.anomalies().is_empty()
-  expect explore(team, cuts: 0b0010).outcomes.anomalies().size == 1
-  check_findings(team, each(3, 6, 10), 0b0010)
+  expect explore(team, cuts: [:after_both, :after_first]).outcomes.anomalies().is_empty()
+  expect explore(team, cuts: [:after_second, :nowhere]).outcomes.anomalies().size == 1
+  check_findings(team, each(3, 6, 10), [:after_second, :nowhere])
 }
 
 test "a lock that's kept across a divider stops the search" {
-  expect explore([[:lock_a, :unlock], [:lock_a]], cuts: 0b01) fails error.Error { .. }
-  expect explore([[:lock_a, :unlock], [:lock_a]], cuts: 0b00).tally.tried == 3
+  team: Team = [[:lock_a, :unlock], [:lock_a]]
+  expect explore(team, cuts: [:after_first, :nowhere]) fails error.Error { .. }
+  expect explore(team, cuts: [:nowhere, :nowhere]).tally.tried == 3
 }
 
 test "updates under a lock have no anomalies, and their waits are counted" {
@@ -285,6 +286,11 @@ test "a fluke in any play is never shown, even in a trial that replaces another"
 
 test "nor is one in a trial that replaces another by having fewer overlaps" {
   team: Team = [[:read, :write], [:unlock, :write, :unlock]]
-  expect check_plays(team, :state, fluke_at: -1, compares_replies: false, cuts: 0b1100) > 0
-  for fluke_at in 0..15 { _ = check_plays(team, :state, fluke_at, false, 0b1100) }
+  expect check_plays(team, :state, fluke_at: -1, compares_replies: false, cuts: [
+    :nowhere,
+    :after_both,
+  ]) > 0
+  for fluke_at in 0..15 {
+    _ = check_plays(team, :state, fluke_at, false, [:nowhere, :after_both])
+  }
 }

@@ -98,18 +98,26 @@ pub Model is Consoles {
 pub type Steps = List<Step> where 1 <= it.size <= 3
 pub type Team = List<Steps> where 1 <= it.size <= 3
 
-// Says where a team's scripts are divided, with a bit for each gap between two of an operator's
-// steps. None stands for running without a divider, which leaves each script as one command.
-pub type Cuts = u8?
+// Which of an operator's steps a divider follows, and so which command each step is in.
+pub table Dividers | commands: [Size; 3] {
+  nowhere          | [1, 1, 1]
+  after_first      | [1, 2, 2]
+  after_second     | [1, 1, 2]
+  after_both       | [1, 2, 3]
+}
+
+// Each operator's dividers. None stands for running without `--divider`.
+pub type Cuts = [Dividers]?
+
+// What a test draws, which is enough for any team.
+pub type AnyCuts = [Dividers; 3]
+
+pub const uncut: AnyCuts = [:nowhere, :nowhere, :nowhere]
 
 pub fn commands_for(team: Team, cuts: Cuts) -> List<List<Size>> {
   List.filled_by(team.size, operator => {
-    var commands: List<Size> = [1]
-    for gap in 0..team[operator].size - 1 {
-      commands.push(commands[gap] + ((Int(cuts else 0) >> (operator * 2 + gap)) & 1))
-    }
-
-    commands
+    dividers: Dividers = if cuts is some(given) { given[operator] } else { :nowhere }
+    copy dividers.commands[..team[operator].size]
   })
 }
 

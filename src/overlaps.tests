@@ -1,4 +1,4 @@
-import ./model { Model, Team, commands_for, scripts_for }
+import ./model { AnyCuts, Model, Team, commands_for, scripts_for, uncut }
 import ./reference
 import ./trial
 
@@ -13,7 +13,7 @@ fn overlaps_in(scripts: [Script], order: [Int]) -> List<(Int, Int, Int, Int)> {
   })
 }
 
-fn check_overlaps(team: Team, cuts: u8) {
+fn check_overlaps(team: Team, cuts: AnyCuts) {
   scripts = scripts_for(team, cuts)
   commands = commands_for(team, cuts)
   for played in reference.play_all(team).filter(each => each.is_possible) {
@@ -21,20 +21,29 @@ fn check_overlaps(team: Team, cuts: u8) {
   }
 }
 
-test "every schedule has just the overlaps of the reference, in its order" (team: Team, cuts: u8) {
+test "every schedule has just the overlaps of the reference, in its order" (
+  team: Team,
+  cuts: AnyCuts,
+) {
   set_time_limit(120s)
   check_overlaps(team, cuts)
 }
 
 test "overlaps are right in queues, in deadlocks and after early exits" {
-  cuts = u8(each(0b000000, 0b010110, 0b101001, 0b111111))
+  cuts: AnyCuts = each(
+    uncut,
+    [:after_second, :after_first, :after_first],
+    [:after_first, :after_second, :after_second],
+    [:after_both, :after_both, :after_both],
+  )
+
   check_overlaps([[:lock_a, :unlock, :write], [:lock_a, :read], [:lock_a, :write]], cuts)
   check_overlaps([[:lock_a, :lock_b, :write], [:lock_b, :lock_a], [:read, :write]], cuts)
   check_overlaps([[:read, :quit, :write], [:quit, :read], [:read, :write]], cuts)
 }
 
 test "a command that began earlier is on the left, whoever's it is" {
-  scripts = scripts_for([[:read], [:read, :write], [:read, :write]], 0)
+  scripts = scripts_for([[:read], [:read, :write], [:read, :write]], uncut)
   expect overlaps_in(scripts, [2, 1, 0]) == [(2, 1, 1, 1), (2, 1, 0, 1), (1, 1, 0, 1)]
 }
 

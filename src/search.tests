@@ -1,4 +1,4 @@
-import ./model { Cuts, Model, Team, commands_for, scripts_for }
+import ./model { AnyCuts, Cuts, Model, Team, commands_for, scripts_for }
 import ./reference
 import ./tally { Tally }
 import ./trial
@@ -62,7 +62,7 @@ test "the search tries each possible schedule once, and the serial runs first" (
 
 test "so it does with dividers, where any order of whole commands is serial" (
   team: Team,
-  cuts: u8,
+  cuts: AnyCuts,
 ) {
   set_time_limit(120s)
   check_search(team, cuts)
@@ -75,7 +75,16 @@ test "the search copes with deadlocks, queues and early exits" {
 }
 
 test "it copes with those between dividers too" {
-  check_search([[:read, :lock_a, :lock_b], [:read, :lock_b, :lock_a], [:write]], 0b0101)
-  check_search([[:lock_a, :unlock, :write], [:lock_a, :unlock, :read], [:read, :write]], 0b011010)
-  check_search([[:read, :quit, :write], [:quit, :read, :write], [:read, :write]], 0b011010)
+  check_search(
+    [[:read, :lock_a, :lock_b], [:read, :lock_b, :lock_a], [:write]],
+    [:after_first, :after_first, :nowhere],
+  )
+  check_search(
+    [[:lock_a, :unlock, :write], [:lock_a, :unlock, :read], [:read, :write]],
+    [:after_second, :after_second, :after_first],
+  )
+  check_search(
+    [[:read, :quit, :write], [:quit, :read, :write], [:read, :write]],
+    [:after_second, :after_second, :after_first],
+  )
 }

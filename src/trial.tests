@@ -1,4 +1,4 @@
-import ./model { Eviction, Model, Step, Team, scripts_for, scripts_of }
+import ./model { AnyCuts, Eviction, Model, Step, Team, scripts_for, scripts_of, uncut }
 
 fn play_model(team: [List<Step>], prefix: [Operator]) -> Trial {
   var model = Model.new(team.size)
@@ -76,7 +76,7 @@ fn shown_as_typed(trial: Trial, operator: Operator) -> List<Text> {
 
 test "whenever and however a console ends, just the steps that it got count as typed" (
   team: Team,
-  cuts: u8,
+  cuts: AnyCuts,
   choices: List<u8>,
   fates: [(u8, u8); 3],
 ) {
@@ -106,7 +106,7 @@ test "a console that hangs on its way out changes its own ending, and nothing el
   choices: List<u8>,
   stays_on: [Bool; 3],
 ) {
-  scripts = scripts_for(team, 0)
+  scripts = scripts_for(team, uncut)
   var model = Model.new(team.size)
   (sound, _) = play_choices(model, scripts, choices)
   var endings = copy sound.endings
