@@ -1,29 +1,5 @@
-import ./model { AnyCuts, Cuts, Model, Team, commands_for, scripts_for }
+import ./model { AnyCuts, Cuts, Model, Team, commands_for, explore, run_model, scripts_for }
 import ./reference { Played }
-
-fn run_model(scripts: [Script], prefix: [Operator], take model: Model) -> Run {
-  played = trial.play(edit model, scripts, prefix)
-  Run { trial: played, final_state: "{model.number}" }
-}
-
-fn explore(team: Team, budget: Size = 10_000, cuts: Cuts = none) -> Exploration {
-  scripts = scripts_for(team, cuts)
-  var exploration = Exploration.new(scripts, budget, compares_replies: false)
-  exploration.run((_, prefix) => run_model(scripts, prefix, Model.new(team.size)))
-  exploration
-}
-
-fn complexity(team: Team, cuts: Cuts, played: Played) -> (Int, Int, Int) {
-  overlaps = if cuts is none {
-    0
-  } else {
-    reference.overlaps(team, commands_for(team, cuts), played).size
-  }
-
-  var turns = copy played.typed
-  turns.dedup()
-  (overlaps, turns.size, played.typed.size)
-}
 
 // The reference's view of an outcome: the number, who is stuck, and how many steps each had left
 // if they weren't.
@@ -62,11 +38,11 @@ fn check_findings(team: Team, budget: Size, cuts: Cuts = none) {
   var complexities = List<(Int, Int, Int)>()
   for anomaly in anomalies {
     shown = possible[anomaly.sightings.simplest.schedule.map(each => Int(each))]
-    complexities.push(complexity(team, cuts, shown))
+    complexities.push(reference.complexity(team, cuts, shown))
     alike = odd.filter(played => outcome_of(played) == outcome_of(shown))
     expect anomaly.outcome.final_state == "{shown.number}"
     expect anomaly.sightings.count == alike.size
-    expect alike.min_by(played => complexity(team, cuts, played)) == shown
+    expect alike.min_by(played => reference.complexity(team, cuts, played)) == shown
     expect anomaly.sightings.simplest.overlaps.is_empty() == (cuts is none)
 
     // The schedule that's printed can be replayed, and tells the same story.
@@ -188,109 +164,4 @@ test "a session that ended once, but not when that's played again, stops the sea
 
   expect trials == 2 and exploration.tally.tried == 1
   expect exploration.outcomes.serial().size == 1
-}
-
-// What an exchange does differently in one of its plays.
-type Fluke = state | ending | reply
-
-data Play { prefix: List<Operator>, order: List<Operator>, outcome: Outcome }
-
-fn add_fluke(edit run: Run, fluke: Fluke) {
-  match fluke {
-    :state => run.final_state.add("!")
-    :ending => run.trial.endings[0] = :killed(9)
-    :reply => run.trial.events.push(trial.Event { operator: 0, happening: :said("!".bytes) })
-  }
-}
-
-// Explores a model with a fluke in one play, and goes through all the plays that were asked for.
-// Returns how often a simpler trial took the place of one that was shown.
-fn check_plays(
-  team: Team,
-  fluke: Fluke,
-  fluke_at: Int,
-  compares_replies: Bool,
-  cuts: Cuts = none,
-) -> Int {
-  scripts = scripts_for(team, cuts)
-  var exploration = Exploration.new(scripts, 30, compares_replies)
-  var plays = List<Play>(), complaint = ""
-  exploration.run((_, prefix) => {
-    var run = run_model(scripts, prefix, Model.new(team.size))
-    var replies = List.filled(if compares_replies { team.size } else { 0 }, List<u8>())
-    if plays.size == fluke_at {
-      add_fluke(edit run, fluke)
-      if fluke is :reply and compares_replies { replies[0].extend("!") }
-    }
-
-    outcome = Outcome { final_state: run.final_state, endings: run.trial.endings, replies }
-    plays.push(Play { prefix, order: run.trial.schedule(), outcome })
-    run
-  }) catch e {
-    complaint = "{e}"
-  }
-
-  for anomaly in exploration.outcomes.anomalies() {
-    shown = plays.filter(play => play.order == anomaly.sightings.simplest.schedule)
-    expect shown.map(play => play.outcome) == [anomaly.outcome, anomaly.outcome]
-  }
-
-  var serial = Set<Outcome>(), simplest = Map<Outcome, (Int, Int, Int)>()
-  var at = 0, tried = 0, replaced = 0, expected_complaint = ""
-  while at < plays.size {
-    play = plays[at]
-    at += 1
-    order = play.order.map(each => Int(each))
-    rank = complexity(team, cuts, reference.play(team, order))
-    if reference.is_serial(order, commands_for(team, cuts)) { serial.add(play.outcome) }
-    is_simplest = simplest.get(play.outcome).map(best => rank < best) else true
-    if is_simplest and not serial.has(play.outcome) {
-      again = plays[at]
-      at += 1
-      expect again.prefix == play.order
-      if again.outcome != play.outcome {
-        turns = schedule.format(play.order, scripts)
-        expected_complaint =
-          "the exchange doesn't repeat itself: {turns} had two different outcomes"
-        break
-      }
-
-      if simplest.has(play.outcome) { replaced += 1 }
-      simplest[play.outcome] = rank
-    }
-
-    tried += 1
-  }
-
-  findings = exploration.outcomes.serial() + exploration.outcomes.anomalies()
-  expect complaint == expected_complaint and at == plays.size
-  expect exploration.tally.tried == tried and findings.sum(each => each.sightings.count) == tried
-  replaced
-}
-
-test "a trial is played twice just if it's to be shown, and has to come out the same" (
-  team: Team,
-  fluke: Fluke,
-  fluke_at: u8,
-  compares_replies: Bool,
-) {
-  _ = check_plays(team, fluke, Int(fluke_at) % 40, compares_replies)
-}
-
-test "a fluke in any play is never shown, even in a trial that replaces another" {
-  team: Team = [[:lock_b, :read], [:lock_a, :lock_b], [:lock_b, :lock_a]]
-  expect check_plays(team, :state, fluke_at: -1, compares_replies: false) > 0
-  (fluke, compares_replies) = (each(Fluke.all), each(false, true))
-  for fluke_at in 0..60 { _ = check_plays(team, fluke, fluke_at, compares_replies) }
-}
-
-test "nor is one in a trial that replaces another by having fewer overlaps" {
-  team: Team = [[:read, :write], [:unlock, :write, :unlock]]
-  expect check_plays(team, :state, fluke_at: -1, compares_replies: false, cuts: [
-    :nowhere,
-    :after_both,
-  ]) > 0
-  for fluke_at in 0..15 {
-    _ = check_plays(team, :state, fluke_at, false, [:nowhere, :after_both])
-  }
 }

@@ -1,7 +1,9 @@
 // A tiny exchange in memory, with one number and two locks.
 import ./consoles { Consoles, Reply, Rest }
+import ./exploration { Exploration }
 import ./schedule { Operator }
 import ./script { Script }
+import ./trial { Run }
 
 pub type Step = read | write | lock_a | lock_b | unlock | quit
 
@@ -126,4 +128,16 @@ pub fn scripts_for(team: Team, cuts: Cuts = none) -> List<Script> {
   if cuts is none { return scripts }
   for operator, commands in commands_for(team, cuts) { scripts[operator].commands = commands }
   scripts
+}
+
+pub fn run_model(scripts: [Script], prefix: [Operator], take model: Model) -> Run {
+  played = trial.play(edit model, scripts, prefix)
+  Run { trial: played, final_state: "{model.number}" }
+}
+
+pub fn explore(team: Team, budget: Size = 10_000, cuts: Cuts = none) -> Exploration {
+  scripts = scripts_for(team, cuts)
+  var exploration = Exploration.new(scripts, budget, compares_replies: false)
+  exploration.run((_, prefix) => run_model(scripts, prefix, Model.new(team.size)))
+  exploration
 }

@@ -1,6 +1,6 @@
 // A slow and obvious account of the model exchange, which shares no code with the tester. It lists
 // every interleaving, and plays each for as long as that can be done.
-import ./model { Step, Team }
+import ./model { Cuts, Step, Team, commands_for }
 
 // `typed` is the part of an interleaving that could be typed. If the next step couldn't be, though
 // somebody else's could, then `is_possible` is false. `waiting` has those who were in a queue as
@@ -129,4 +129,13 @@ pub fn overlaps(team: Team, commands: [List<Size>], played: Played) -> List<(Int
 pub fn waits_in_serial_run(team: Team, commands: [List<Size>], played: Played) -> Bool {
   last = played.first_wait else return false
   overlaps(team, commands, Played { ..played, typed: played.typed[..last + 1] }).is_empty()
+}
+
+// The overlaps, turns and steps of a trial. The simplest has the least.
+pub fn complexity(team: Team, cuts: Cuts, played: Played) -> (Int, Int, Int) {
+  overlaps = if cuts is none { 0 } else { overlaps(team, commands_for(team, cuts), played).size }
+
+  var turns = copy played.typed
+  turns.dedup()
+  (overlaps, turns.size, played.typed.size)
 }

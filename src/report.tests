@@ -1,20 +1,8 @@
-import ./model { Model, Team, scripts_for }
-import ./trial { Run }
-
-fn report_on(team: Team, budget: Size) -> Text {
-  scripts = scripts_for(team)
-  var explored = Exploration.new(scripts, budget, compares_replies: false)
-  explored.run((_, prefix) => {
-    var model = Model.new(team.size)
-    played = trial.play(edit model, scripts, prefix)
-    Run { trial: played, final_state: "{model.number}" }
-  })
-
-  of_exploration(explored)
-}
+import ./model { explore }
 
 test "a report has the serial outcomes, each anomaly's story and the counts" {
-  expect report_on([[:read, :write], [:write, :quit, :read]], 100).lines() == [
+  explored = explore([[:read, :write], [:write, :quit, :read]], budget: 100)
+  expect of_exploration(explored).lines() == [
     "Serial outcome 1, from 1 schedule. Simplest: ann:2,bob:2",
     "  2",
     "  bob exited with code 0 and 1 step left",
@@ -38,7 +26,8 @@ test "a report has the serial outcomes, each anomaly's story and the counts" {
 }
 
 test "a search that was cut short says how much is left, and gives no all-clear" {
-  expect report_on([[:read, :write], [:read, :write]], 2).lines().last_items(2) == [
+  explored = explore([[:read, :write], [:read, :write]], budget: 2)
+  expect of_exploration(explored).lines().last_items(2) == [
     "Schedules: 6 in all, 2 tried, 0 impossible, 4 untried.",
     "Every outcome so far matches a serial run.",
   ]
