@@ -4,19 +4,13 @@ set -eu
 . "$(dirname "$0")/helpers"
 
 # This `show` runs $FAULT on a state with a repeated line.
-sed 's/show) /&test -z "$(sort state | uniq -d)" || eval "$FAULT"; /' shell-exchange > strict-exchange
-chmod +x strict-exchange
-
-expect_stop() {
-  command=$1
-  shift
-  expect_exit 2 "$PROGRAM" "$command" --exchange ./strict-exchange --patience 2s "$@"
-}
+use_strict_exchange() { use_edited_exchange 's/show) /&test -z "$(sort state | uniq -d)" || eval "$FAULT"; /'; }
+use_strict_exchange
 
 export FAULT='echo corrupt >&2; exit 1'
 steps ann 'n=$(wc -l < state)' 'echo $n >> state'
 steps bob 'n=$(wc -l < state); echo $n >> state'
-expect_stop explore ann bob
+explore 2 --patience 2s ann bob
 expect_text err ann:1,bob:1,ann:1
 expect_text err 'show failed with code 1: corrupt'
 expect_output <<'END'
@@ -29,7 +23,7 @@ Every outcome so far matches a serial run.
 END
 
 mv err message
-expect_stop replay ann:1,bob:1,ann:1 ann bob
+replay 2 --patience 2s ann:1,bob:1,ann:1 ann bob
 diff message err
 expect_output <<'END'
 ann | sh> n=$(wc -l < state)
@@ -38,7 +32,7 @@ ann | sh> echo $n >> state
 END
 
 # With dividers, the story has its overlaps, and the message has the rest of the schedule.
-expect_stop replay --divider --- ann:1,bob:1 ann bob
+replay 2 --patience 2s --divider --- ann:1,bob:1 ann bob
 diff message err
 expect_output <<'END'
 ann | sh> n=$(wc -l < state)
@@ -52,14 +46,16 @@ END
 expect_found_again() {
   schedule=$1
   shift
-  expect_stop explore "$@"
+  explore 2 --patience 2s "$@"
   expect_text err " $schedule, the exchange's show failed"
   mv err message
-  expect_exit 0 "$PROGRAM" replay --exchange ./shell-exchange "$schedule" "$@"
-  sed '/^Final state:$/,$d' out > story
-  expect_stop replay "$schedule" "$@"
+  use_shell_exchange
+  replay 0 "$schedule" "$@"
+  sed '/^Final state:$/,$d' out > transcript
+  use_strict_exchange
+  replay 2 --patience 2s "$schedule" "$@"
   diff message err
-  expect_output < story
+  expect_output < transcript
 }
 
 # That's so however `show` fails, and however much it has to say.
@@ -86,18 +82,18 @@ expect_text out '[deadlocked]'
 { cat cy; yes : | head -n 299; } > long
 cp long other
 turns=$(yes long:1,other:1 | head -n 299 | paste -s -d ,)
-expect_stop replay "$turns" long other
+replay 2 --patience 2s "$turns" long other
 expect_text err " ${turns%1}2,long:1, the exchange's show failed"
 
 # It's so in an anomaly's second play.
 FAULT="test ! -e $PWD/shown || exit 1; : > $PWD/shown"
-expect_stop explore ann bob
+explore 2 --patience 2s ann bob
 expect_text err " ann:1,bob:1,ann:1, the exchange's show failed"
 expect_text out '2 tried, 0 impossible, 1 untried.'
 
 # No schedule is blamed for the opening state.
 FAULT='exit 1'
 steps opening 'echo 0 >> state' 'echo 0 >> state'
-expect_stop replay --setup opening ann:1 ann
+replay 2 --patience 2s --setup opening ann:1 ann
 expect_text err "keystrokes: the exchange's show failed"
 test ! -s out

@@ -3,10 +3,11 @@
 # be the same, however the machine schedules the processes.
 set -eu
 . "$(dirname "$0")/helpers"
+use_toy
 set -- "$examples/match-acme.txt" "$examples/match-bolt.txt" "$examples/limits.txt" "$examples/halt.txt"
 
 "$PROGRAM" explore --budget 200 --replies "$@" > other || test $? = 1 &
-expect_exit 1 "$PROGRAM" explore --budget 200 --replies "$@"
+explore 1 --budget 200 --replies "$@"
 wait $!
 diff other out
 expect_text out 'Schedules: 1,201,200 in all, 200 tried'

@@ -3,17 +3,9 @@
 set -eu
 . "$(dirname "$0")/helpers"
 
-replay() { expect_exit 0 "$PROGRAM" replay --exchange ./shell-exchange "$@"; }
-
-explore() {
-  code=$1
-  shift
-  expect_exit "$code" "$PROGRAM" explore --exchange ./shell-exchange "$@"
-}
-
 # A divider is neither typed nor counted, but without the option it's a step like any other.
 steps ann '#' 'echo 1 >> state' '#' '#' '' 'echo 2 >> state' '#'
-replay --divider '#' ann:3 ann
+replay 0 --divider '#' ann:3 ann
 expect_output <<'END'
 ann | sh> echo 1 >> state
 ann | sh>
@@ -23,16 +15,16 @@ Final state:
   2
 END
 
-expect_exit 2 "$PROGRAM" replay --divider '#' ann:4 ann
+replay 2 --divider '#' ann:4 ann
 expect_text err "ann doesn't have that many steps"
-replay ann:7 ann
+replay 0 ann:7 ann
 test "$(grep -c 'sh> #' out)" = 4
 
 # A command is under way while its last step is blocked.
 steps ann 'flock 9' 'flock -u 9' --- 'echo ann >> state'
 steps bob 'flock 9; echo bob >> state' --- true
 steps cy 'echo cy >> state'
-replay --divider --- ann:1,bob:1,cy:1,ann:2,bob:1 ann bob cy
+replay 0 --divider --- ann:1,bob:1,cy:1,ann:2,bob:1 ann bob cy
 expect_output <<'END'
 ann | sh> flock 9
 bob | sh> flock 9; echo bob >> state
@@ -51,20 +43,21 @@ Final state:
   ann
 END
 
-replay ann:1,bob:1,cy:1 ann bob cy
+replay 0 ann:1,bob:1,cy:1 ann bob cy
 refuse_text out Overlap
 
 # It's over once that step is answered, even if its session then has to wait on its way out.
 steps bob "trap '' HUP; trap 'flock 9' EXIT"
-replay --divider --- ann:1,bob:1,cy:1 ann bob cy
+replay 0 --divider --- ann:1,bob:1,cy:1 ann bob cy
 expect_text out 'bob | [blocked by ann]'
 expect_text out 'Overlap: ann 1 (flock 9) and cy 1'
 refuse_text out 'Overlap: bob'
 
 # A turn between two commands is a serial run.
+use_toy
 steps ann 'limits ACME' 95 120 yes --- 'limits ACME' 80 130 yes
 steps bob 'match BOLT' ACME yes
-expect_exit 0 "$PROGRAM" explore --divider --- ann bob
+explore 0 --divider --- ann bob
 expect_output <<'END'
 Serial outcome 1, from 30 schedules. Simplest: ann:8,bob:3
   ACME trading 80..130
@@ -90,7 +83,7 @@ END
 # The least budget is spent on the serial runs alone. Here blank lines are the dividers.
 steps ann '' 'limits ACME' 95 120 yes '' '' 'limits BOLT' 45 65 yes ''
 steps bob 'limits ACME' 85 100 yes '' 'limits BOLT' 35 55 yes
-expect_exit 0 "$PROGRAM" explore --divider '' --budget 6 ann bob
+explore 0 --divider '' --budget 6 ann bob
 expect_output <<'END'
 Serial outcome 1, from 2 schedules. Simplest: ann:8,bob:8
   ACME trading 85..100
@@ -117,6 +110,7 @@ Every outcome so far matches a serial run.
 END
 
 # What the operators are told in such a run is no anomaly either.
+use_shell_exchange
 steps ann 'echo 1 > state' --- 'echo 2 > state'
 steps bob 'cat state'
 explore 0 --replies --divider --- ann bob
@@ -143,9 +137,10 @@ Every outcome so far matches a serial run.
 END
 
 # An anomaly names the commands that raced.
+use_toy
 steps ann 'match BOLT' ACME yes
 steps bob 'status CRUX' --- 'match ACME' BOLT yes
-expect_exit 1 "$PROGRAM" explore --divider --- ann bob
+explore 1 --divider --- ann bob
 expect_output <<'END'
 Serial outcome 1, from 7 schedules. Simplest: ann:3,bob:4
   ACME trading 90..110
@@ -183,9 +178,8 @@ END
 # The schedule with the fewest overlaps is shown, though ann:1,bob:3,ann:1 has fewer turns.
 steps ann 'n=$(cat state)' 'echo $((n+1)) > state'
 steps bob true '#' 'echo 5 > state' '#' true
-sed 's/: > state/echo 0 > state/' shell-exchange > counter-exchange
-chmod +x counter-exchange
-expect_exit 1 "$PROGRAM" explore --exchange ./counter-exchange --divider '#' ann bob
+use_edited_exchange 's/: > state/echo 0 > state/'
+explore 1 --divider '#' ann bob
 expect_output <<'END'
 Serial outcome 1, from 3 schedules. Simplest: ann:2,bob:3
   5
@@ -208,6 +202,7 @@ Schedules: 10 in all, 10 tried, 0 impossible, 0 untried.
 END
 
 # The README's example.
-expect_exit 0 "$PROGRAM" replay --divider --- ann:1,bob:5,ann:3,bob:3 "$examples/ann.txt" "$examples/bob.txt"
+use_toy
+replay 0 --divider --- ann:1,bob:5,ann:3,bob:3 "$examples/ann.txt" "$examples/bob.txt"
 test "$(grep Overlap out)" = 'Overlap: bob 2 (limits ACME) and ann 2 (halt ACME)'
 expect_state 'ACME halted 90..110' 'BOLT trading 45..65' 'CRUX trading 200..250'

@@ -4,42 +4,38 @@ set -eu
 . "$(dirname "$0")/helpers"
 cp "$examples"/*.txt .
 
-explore() {
-  code=$1
-  shift
-  expect_exit "$code" "$PROGRAM" explore --exchange ./shell-exchange "$@"
-}
-
 # The toy's lost update. The halt is blocked when it ends inside the amendment, which is in all 35
 # orders but the one where it goes first and the 15 where it has the last step.
-expect_exit 1 "$PROGRAM" explore halt.txt limits.txt
+use_toy
+explore 1 halt.txt limits.txt
 expect_text out 'Anomaly 1, from 33 schedules. Simplest: halt:1,limits:4,halt:2'
 expect_text out 'halt was blocked by limits in 19 schedules.'
 expect_text out 'Schedules: 35 in all, 35 tried, 0 impossible, 0 untried.'
 
 # Replaying the schedule tells the same story.
 sed -n '/^Anomaly 1/,/^$/s/^  //p' out > reported
-expect_exit 0 "$PROGRAM" replay halt:1,limits:4,halt:2 halt.txt limits.txt
+replay 0 halt:1,limits:4,halt:2 halt.txt limits.txt
 diff reported out
 
 # The toy's deadlock.
-expect_exit 1 "$PROGRAM" explore match-acme.txt match-bolt.txt
+explore 1 match-acme.txt match-bolt.txt
 expect_text out 'Simplest: match-acme:1,match-bolt:2,match-acme:1'
 expect_text out 'match-acme | [deadlocked]'
 expect_text out 'Schedules: 20 in all, 8 tried, 12 impossible, 0 untried.'
 
 # Two amendments take turns by their lock, so either may win, and neither is an anomaly.
 steps other 'limits ACME' 1 2 yes
-expect_exit 0 "$PROGRAM" explore limits.txt other
+explore 0 limits.txt other
 expect_text out 'Serial outcome 2'
 expect_text out 'Schedules: 70 in all, 8 tried, 62 impossible, 0 untried.'
 expect_text out 'Every outcome matches a serial run.'
 
-expect_exit 0 "$PROGRAM" explore --budget 2 halt.txt limits.txt
+explore 0 --budget 2 halt.txt limits.txt
 expect_text out 'Schedules: 35 in all, 2 tried, 0 impossible, 33 untried.'
 expect_text out 'Every outcome so far matches a serial run.'
 
 # Both operators are told that they won, though the state is that of a serial run.
+use_shell_exchange
 steps ann 'taken=$(cat state)' 'test -z "$taken" && echo won; echo sold > state'
 explore 0 ann ann
 explore 1 --replies ann ann
@@ -109,12 +105,12 @@ test "$(fold -w 6 log | uniq -d | wc -l)" = 84
 test "$(fold -w 6 log | sort -u | wc -l)" = 90
 
 # An exchange that keeps state outside its folder is caught.
-sed "s|: > state|echo x >> $PWD/kept; cp $PWD/kept state|" shell-exchange > leaky-exchange
-chmod +x leaky-exchange
-expect_exit 2 "$PROGRAM" explore --exchange ./leaky-exchange a b
+use_edited_exchange "s|: > state|echo x >> $PWD/kept; cp $PWD/kept state|"
+explore 2 a b
 expect_text err "didn't start in the same state"
 expect_text out '1 tried, 0 impossible, 5 untried.'
 
+use_shell_exchange
 steps slow 'sleep 600'
 explore 2 --patience 2s a slow
 expect_text err 'slow gave no prompt in time in the serial run a:2,slow:1'

@@ -3,58 +3,52 @@
 set -eu
 . "$(dirname "$0")/helpers"
 
-expect_one_outcome() {
-  expect_exit 0 "$PROGRAM" explore --exchange "$@"
-  refuse_text out 'Serial outcome 2'
-}
-
 # This console writes when its input ends, unless SIGHUP has killed it by then.
-sed 's/done ;;/done; echo bye >> state ;;/' shell-exchange > polite-exchange
-chmod +x polite-exchange
+use_edited_exchange 's/done ;;/done; echo bye >> state ;;/'
 steps ann : : : :
-expect_one_outcome ./polite-exchange ann ann
+explore 0 ann ann
+refuse_text out 'Serial outcome 2'
 
 # This one saves its work, but was started by a script that SIGHUP kills.
-printf '#!/bin/sh\n./shell-exchange "$@"\nexit\n' > wrapped-exchange
-chmod +x wrapped-exchange
+use_wrapped_exchange
 steps ann "trap '' HUP; trap 'sleep 0.05; echo saved >> state' EXIT"
-expect_exit 0 "$PROGRAM" replay --exchange ./wrapped-exchange ann:1 ann
+replay 0 ann:1 ann
 expect_state saved
 
 # A console's exit code is reported even if it leaves something running, whose lock is then freed.
+use_shell_exchange
 steps ann "trap '' HUP; flock 9; sleep 600 & exit 3" :
 steps bob 'flock -n 9 && echo bob >> state'
-expect_exit 0 "$PROGRAM" replay --patience 3s --exchange ./shell-exchange ann:1 ann bob
+replay 0 --patience 3s ann:1 ann bob
 expect_text out 'ann | [exited with code 3 and 1 step left]'
 expect_state bob
 
 # Ann's console needs bob's lock to save her work, and waits for it like any other.
 steps ann "trap '' HUP; trap 'flock 9; echo saved >> state' EXIT"
 steps bob 'flock 9' 'flock -u 9'
-expect_one_outcome ./shell-exchange ann bob
+explore 0 ann bob
+refuse_text out 'Serial outcome 2'
 expect_text out 'ann was blocked by bob in 1 schedule.'
 
 # Whatever bob does, it goes the same way after his last step as it does in that step.
-make_python_exchange
+use_python_exchange
 steps ann 'flock(book, LOCK_EX)' 'flock(ledger, LOCK_EX); log("ann")'
 steps cy 'flock(ledger, LOCK_EX)' 'log("cy")'
-story() {
-  expect_exit 0 "$PROGRAM" replay --exchange ./python-exchange "$1" ann bob cy
-  grep -v 'py>' out
-}
-
 for locks in book 'book, ledger' 'ledger, book'; do
   work="[flock(file, LOCK_EX) for file in [$locks]]; log('bob')"
   for schedule in ann:1,bob:1 ann:1,cy:1,bob:1 ann:1,bob:1,cy:1; do
     steps bob "$work"
-    story $schedule > in-step
+    replay 0 $schedule ann bob cy
+    without_steps > in-step
     steps bob "ignore_hang_up(); farewell = \"$work\""
-    story $schedule > after-step
+    replay 0 $schedule ann bob cy
+    without_steps > after-step
     diff in-step after-step
   done
 done
 
 # A console that has given up its terminal gets no signal, and ends with its input.
 steps ann 'ignore_hang_up(); import termios; ioctl(0, termios.TIOCNOTTY); farewell = "log(1)"'
-expect_remarks '' ann:1 ann
+replay 0 ann:1 ann
+expect_no_remarks
 expect_state 1

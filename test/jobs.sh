@@ -7,7 +7,7 @@ set -eu
 job='timeout 60 sh -c "sleep 0.2; echo $n >> state" &'
 steps ann 'n=$(wc -l < state)' "$job"
 steps bob "n=\$(wc -l < state); $job"
-expect_exit 1 "$PROGRAM" explore --exchange ./shell-exchange ann bob
+explore 1 ann bob
 expect_output <<END
 Serial outcome 1, from 2 schedules. Simplest: ann:2,bob:1
   0
@@ -26,10 +26,11 @@ Schedules: 3 in all, 3 tried, 0 impossible, 0 untried.
 END
 
 # A setup's job is over before the operators begin.
-expect_exit 0 "$PROGRAM" replay --exchange ./shell-exchange --setup ann bob:1 bob
+replay 0 --setup ann bob:1 bob
 expect_state 0 1
 
-make_python_exchange
+use_python_exchange  # Only to find Python, which plays the plain terminal.
+use_shell_exchange
 
 # A job says whether it got SIGHUP. Its work takes until a while after the hang-up.
 cat > job <<'END'
@@ -52,17 +53,14 @@ sleep 0.3
 echo saved >> state
 END
 
-printf '#!/bin/sh\n./shell-exchange "$@"\nexit\n' > wrapped-exchange
-chmod +x job editor wrapped-exchange
+chmod +x job editor
 
 # Checks that the steps leave the same state as on a terminal that's just closed.
 compare() {
-  exchange=$1
-  shift
   echo "$exchange: $*"
   steps ann "$@"
   "$python" "$(dirname "$0")/plain_terminal.py" "$exchange" ann > real &
-  expect_exit 0 "$PROGRAM" replay --exchange "$exchange" ann:1 ann
+  replay 0 ann:1 ann
   wait $!
   expect_state "$(cat real)"
 }
@@ -72,26 +70,28 @@ job=$PWD/job
 for console in : 'trap "" HUP' 'trap "sleep 0.05; exit" HUP'; do
   for start in "$job &" "timeout 60 $job &" "set -m; $job &" "set -m; $job | cat &" \
     "set -m; ($job &) &" "setsid $job &" "setsid timeout 60 $job &"; do
-    compare ./shell-exchange "$start" "$started; $console"
+    compare "$start" "$started; $console"
   done
 done
 
-compare ./wrapped-exchange "timeout 60 $job &" "$started"
-compare ./wrapped-exchange "$job &" "$started"
+use_wrapped_exchange
+compare "timeout 60 $job &" "$started"
+compare "$job &" "$started"
+use_shell_exchange
 
 # A job that the console had stopped does get SIGHUP, as nobody is left to continue it.
-compare ./shell-exchange "set -m; $job &" "$started; kill -STOP \$!; sleep 0.05"
+compare "set -m; $job &" "$started; kill -STOP \$!; sleep 0.05"
 
 # A console that ignores SIGHUP goes on waiting for its foreground job.
-compare ./shell-exchange 'trap "" HUP' "$PWD/editor"
-compare ./shell-exchange 'trap "" HUP; set -m' "$PWD/editor"
+compare 'trap "" HUP' "$PWD/editor"
+compare 'trap "" HUP; set -m' "$PWD/editor"
 
 # So does a shell between the two, which isn't in the foreground and gets no signal.
 steps inner "trap 'echo hung up >> state' HUP; env --ignore-signal=HUP $PWD/editor; echo \$? >> state"
-compare ./shell-exchange "bash --norc -i $PWD/inner"
+compare "bash --norc -i $PWD/inner"
 
 # The job also lives if its session gave no prompt in time.
 steps ann "timeout 60 $job & $started; sleep 60"
-expect_exit 0 "$PROGRAM" replay --exchange ./shell-exchange --patience 3s ann:1 ann
+replay 0 --patience 3s ann:1 ann
 expect_text out 'ann | [gave no prompt in time]'
 expect_state done

@@ -8,7 +8,7 @@ work=': > go; until test -e left; do sleep 0.01; done'
 question="printf 'Sure?> '; until test -e go; do read -t 0.1; done; echo Too late; : > left; sleep 2"
 steps ann "$work"
 steps bob "$question" 'echo bob >> state'
-expect_exit 0 "$PROGRAM" replay --exchange ./shell-exchange bob:1,ann:1,bob:1 ann bob
+replay 0 bob:1,ann:1,bob:1 ann bob
 expect_output <<END
 bob | sh> $question
 ann | sh> $work
@@ -23,7 +23,7 @@ steps ann 'flock 9' 'sleep 1' 'echo ann >> state'
 steps bob \
   'printf "Sure?> "; read -t 0.3 a || { flock 9; read -t 0 && echo "typed while blocked" >> state; }' \
   'echo bob >> state'
-expect_exit 2 "$PROGRAM" replay --exchange ./shell-exchange ann:1,bob:1,ann:1,bob:1 ann bob
+replay 2 ann:1,bob:1,ann:1,bob:1 ann bob
 expect_text err "console 2 left its prompt by itself, and didn't come back to one"
 test ! -s out
 
@@ -35,8 +35,7 @@ play_leaving() {
   steps bob "printf 'Sure?> '; until test -e go; do read -t 0.05; done; $2" 'echo ran >> state'
   echo "leaving for: $2"
   shift 2
-  expect_exit "$wanted" "$PROGRAM" replay --exchange ./shell-exchange --patience 3s "$@" \
-    ann:1,bob:1,ann:1,bob:1 ann bob
+  replay "$wanted" --patience 3s "$@" ann:1,bob:1,ann:1,bob:1 ann bob
 }
 
 # Checks that the run goes the same way whether or not the prompts are named.
@@ -47,7 +46,7 @@ play_both_ways() {
   cat out err | diff named -
 }
 
-expect_stop() {
+expect_no_step() {
   play_both_ways 2 "$1"
   expect_text err "console 2 left its prompt by itself, and didn't come back to one"
 }
@@ -55,7 +54,7 @@ expect_stop() {
 # However it's blocked, it gets no step, even if it prompts or listens meanwhile.
 for wait in 'flock 9' 'printf "Wait> "; flock 9' 'sleep 0.2; flock 9' 'flock 9 & read' \
   'until flock -n 9; do sleep 0.05; done'; do
-  expect_stop ": > left; $wait"
+  expect_no_step ": > left; $wait"
 done
 
 # However it spends its time away, its step waits for another prompt. Listening isn't enough.
@@ -66,7 +65,7 @@ for away in 'sleep 1.5' 'x=$(sleep 1.5)' 'timeout 1.5 sh -c "while :; do :; done
   expect_text out 'bob | sh> echo ran >> state'
 done
 
-expect_stop 'echo Too late; : > left; sleep 1.5; read'
+expect_no_step 'echo Too late; : > left; sleep 1.5; read'
 
 # One that's still waiting for its terminal gets its step, whatever it has printed, and whatever
 # else it has going on that doesn't block it.
@@ -79,7 +78,7 @@ done
 # Its notice is shown once, with the step's answer.
 steps ann 'tty > terminal' 'rm terminal; echo ann >> state'
 steps bob 'test -e terminal && echo "ACME was halted" > $(cat terminal)'
-expect_exit 0 "$PROGRAM" replay --exchange ./shell-exchange ann:1,bob:1,ann:1 ann bob
+replay 0 ann:1,bob:1,ann:1 ann bob
 expect_output <<'END'
 ann | sh> tty > terminal
 bob | sh> test -e terminal && echo "ACME was halted" > $(cat terminal)
@@ -89,7 +88,7 @@ Final state:
   ann
 END
 
-expect_exit 0 "$PROGRAM" explore --exchange ./shell-exchange ann bob
+explore 0 ann bob
 expect_output <<'END'
 Serial outcome 1, from 3 schedules. Simplest: ann:2,bob:1
   ann
@@ -99,11 +98,12 @@ Every outcome matches a serial run.
 END
 
 # The same goes for a console whose timers keep waking it, even if they print.
-make_python_exchange
+use_python_exchange
 steps ann 'open("go", "w"); time.sleep(0.3)'
 for seconds in 0.005 0.1; do
   wait="select([0], [], [], $seconds)[0] or os.path.exists('go') and print('tick')"
   steps bob "say('name> '); any($wait for _ in range(9999)); log(input())" bob
-  expect_remarks '' bob:1,ann:1,bob:1 ann bob
+  replay 0 bob:1,ann:1,bob:1 ann bob
+  expect_no_remarks
   expect_state bob
 done

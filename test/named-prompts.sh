@@ -4,13 +4,11 @@ set -eu
 . "$(dirname "$0")/helpers"
 export CONSOLE_PROMPT='desk> '
 
-replay() { expect_exit 0 "$PROGRAM" replay --exchange ./shell-exchange "$@"; }
-
 # Bob's console listens to its terminal while it pauses after "90 -> ".
 amend='printf "90 -> "; read -r -t 0.5 early && echo "early $early" >> state; flock 9; echo 95'
 steps ann 'flock 9' 'echo ann >> state'
 steps bob "$amend" 'echo bob >> state'
-replay --prompt 'desk> ' ann:1,bob:1 ann bob
+replay 0 --prompt 'desk> ' ann:1,bob:1 ann bob
 expect_output <<END
 ann | desk> flock 9
 bob | desk> $amend
@@ -25,14 +23,14 @@ Final state:
   bob
 END
 
-expect_exit 0 "$PROGRAM" explore --exchange ./shell-exchange --prompt 'desk> ' ann bob
+explore 0 --prompt 'desk> ' ann bob
 refuse_text out early
 expect_text out 'Schedules: 6 in all, 4 tried, 2 impossible, 0 untried.'
 
 # There may be several prompts, and they needn't end in "> ".
 CONSOLE_PROMPT='desk$ '
 steps ann "printf 'Sure? [y/n] '; read -r a; echo \$a >> state" y
-replay --prompt '$ ' --prompt '[y/n] ' ann:2 ann
+replay 0 --prompt '$ ' --prompt '[y/n] ' ann:2 ann
 expect_output <<'END'
 ann | desk$ printf 'Sure? [y/n] '; read -r a; echo $a >> state
 ann | Sure? [y/n] y
@@ -44,7 +42,7 @@ END
 CONSOLE_PROMPT='desk> '
 listen_after() {
   steps ann "printf -- '$1'; read -r -t $2 line && echo heard >> state" 'echo ran >> state'
-  replay --prompt 'desk> ' --prompt '--More--' --prompt '[y/n]*' --prompt 'é: ' \
+  replay 0 --prompt 'desk> ' --prompt '--More--' --prompt '[y/n]*' --prompt 'é: ' \
     --prompt "$(printf '\377?')" --prompt "$(printf 'ok\n#')" ann:2 ann
 }
 
@@ -61,19 +59,18 @@ done
 
 # A named prompt is one only if the console then waits for its terminal.
 steps ann 'printf "desk> "; sleep 0.2; read -t 0 && echo early >> state' 'echo ran >> state'
-replay --prompt 'desk> ' ann:2 ann
+replay 0 --prompt 'desk> ' ann:2 ann
 expect_state ran
 
 # The first step waits for one too.
-expect_exit 2 "$PROGRAM" replay --exchange ./shell-exchange --patience 2s --prompt '$ ' ann:1 ann
+replay 2 --patience 2s --prompt '$ ' ann:1 ann
 expect_text err "console 1 didn't open at a prompt"
 
 # Bob's console gives up on its question during ann's step, and then does something else.
 leave_prompt() {
   steps ann ': > go; until test -e left; do sleep 0.01; done'
   steps bob "printf 'Sure? '; until test -e go; do read -t 0.1; done; $2" 'echo ran >> state'
-  expect_exit "$1" "$PROGRAM" replay --exchange ./shell-exchange --patience 3s \
-    --prompt 'desk> ' --prompt 'Sure? ' bob:1,ann:1 ann bob
+  replay "$1" --patience 3s --prompt 'desk> ' --prompt 'Sure? ' bob:1,ann:1 ann bob
 }
 
 # His next step waits until it's at a prompt again, whether or not it said that it had left.

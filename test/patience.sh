@@ -3,36 +3,34 @@
 set -eu
 . "$(dirname "$0")/helpers"
 
-replay() { expect_exit 0 timeout 40 "$PROGRAM" replay --patience 3s --exchange ./shell-exchange "$@"; }
-
 # Ann's script takes longer than that in all, and bob is blocked for the whole of it.
 steps ann 'flock 9' 'sleep 0.8' 'sleep 0.8' 'sleep 0.8' 'sleep 0.8; echo ann >> state'
 steps bob 'flock 9; sleep 0.1; echo bob >> state'
-replay ann:1,bob:1 ann bob
+replay 0 --patience 3s ann:1,bob:1 ann bob
 refuse_text out 'no prompt'
 expect_state ann bob
 
 # A step's time before a wait and after it is added up.
 steps ann 'flock 9' ':'
 steps bob 'sleep 1; flock 9; sleep 2.9'
-replay ann:1,bob:1 ann bob
+replay 0 --patience 3s ann:1,bob:1 ann bob
 expect_text out 'bob | [woken]'
 expect_text out 'bob | [gave no prompt in time]'
 
 # A console that's hung up has time to save its work, before anyone else goes on.
 steps ann "trap '' HUP; trap 'sleep 0.3; echo saved >> state' EXIT"
 steps bob 'echo bob >> state'
-replay ann:1 ann bob
+replay 0 --patience 3s ann:1 ann bob
 expect_state saved bob
 
 # One that stays on is killed, which frees its lock.
 steps ann "flock 9; trap '' HUP; trap 'sleep 600' EXIT"
 steps bob 'flock -n 9 && echo bob >> state'
-replay ann:1 ann bob
+replay 0 --patience 3s ann:1 ann bob
 expect_state bob
 
 # A session that was blocked when its patience ran out gets all of it again.
 steps ann 'flock 9' ':'
 steps bob 'until flock -n 9; do sleep 0.05; done; sleep 2; echo bob >> state'
-replay ann:1,bob:1 ann bob
+replay 0 --patience 3s ann:1,bob:1 ann bob
 expect_state bob

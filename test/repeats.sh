@@ -3,18 +3,16 @@
 set -eu
 . "$(dirname "$0")/helpers"
 
-explore() { expect_exit "$1" "$PROGRAM" explore --exchange ./shell-exchange ann bob; }
-
 steps ann 'echo $$ > state' :
 steps bob : :
-explore 2
+explore 2 ann bob
 expect_text err "the exchange doesn't repeat itself: ann:1,bob:2,ann:1 "
 refuse_text out Anomaly
 
 # The serial runs are played once, and the trial that doesn't repeat stays untried.
 steps ann "echo >> $PWD/plays; wc -l < $PWD/plays > state" true
 steps bob true
-explore 2
+explore 2 ann bob
 expect_text err "the exchange doesn't repeat itself: ann:1,bob:1,ann:1 "
 expect_output <<END
 Serial outcome 1, from 1 schedule. Simplest: ann:2,bob:1
@@ -28,13 +26,14 @@ Every outcome so far matches a serial run.
 END
 
 # A replay is played once too.
-expect_exit 0 "$PROGRAM" replay --exchange ./shell-exchange ann:1,bob:1 ann bob
+replay 0 ann:1,bob:1 ann bob
 test "$(wc -l < plays)" = 5
 
 # The second play uses none of the budget, and adds to no number.
+use_toy
 steps halt 'halt ACME' news yes
 steps limits 'limits ACME' 95 120 yes
-expect_exit 1 "$PROGRAM" explore --budget 35 halt limits
+explore 1 --budget 35 halt limits
 expect_output <<END
 Serial outcome 1, from 2 schedules. Simplest: halt:3,limits:4
   ACME halted 95..120

@@ -2,20 +2,21 @@
 # A wait that sleeps and tries again tells the same story as one in the kernel.
 set -eu
 . "$(dirname "$0")/helpers"
-make_python_exchange
+use_python_exchange
 
 # In these scripts, `take(FILE)` waits for a lock. The argument says how.
-story() {
+play_with() {
   mkdir -p team
   for name in ann bob cy; do sed "s/take(\([a-z]*\))/$1/g" $name > team/$name; done
-  expect_exit 0 "$PROGRAM" replay --exchange ./python-exchange --patience 2s "$schedule" team/*
-  grep -v 'py>' out
+  replay 0 --patience 2s "$schedule" team/*
 }
 
 expect_same_story() {
   schedule=$2
-  story "$1(\\1, LOCK_EX)" > in-kernel
-  story "retry($1, \\1)" > retried
+  play_with "$1(\\1, LOCK_EX)"
+  without_steps > in-kernel
+  play_with "retry($1, \\1)"
+  without_steps > retried
   expect_text in-kernel '[blocked by'
   diff in-kernel retried
 }

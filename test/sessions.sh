@@ -3,51 +3,51 @@
 set -eu
 . "$(dirname "$0")/helpers"
 
-replay() { expect_exit 0 "$PROGRAM" replay --exchange ./shell-exchange "$@"; }
-
 # The toy's halt waits for the amendment, and then undoes it.
-expect_exit 0 "$PROGRAM" replay halt:1,limits:1,halt:2 "$examples/halt.txt" "$examples/limits.txt"
+use_toy
+replay 0 halt:1,limits:1,halt:2 "$examples/halt.txt" "$examples/limits.txt"
 expect_text out 'halt   | [blocked by limits]'
 expect_text out 'ACME halted 90..110'
 
 # Each session has a terminal of its own, which takes the longest step whole.
+use_shell_exchange
 steps ann 'test -t 0 && tty >> state' "x=$(printf '%04093d' 0)" 'echo "size ${#x}"'
-replay ann:1,ann-2:1 ann ann
+replay 0 ann:1,ann-2:1 ann ann
 test "$(grep '^  /dev/pts/' out | sort -u | wc -l)" = 2
 expect_text out 'size 4093'
 
 # A blocked session has no input waiting when it wakes, and can't be given a step.
 steps ann 'flock 9' 'echo ann >> state'
 steps bob 'flock 9; read -t 0 && echo early >> state' 'echo bob >> state'
-replay ann:1,bob:1 ann bob
+replay 0 ann:1,bob:1 ann bob
 expect_text out 'bob | [blocked by ann]'
 test "$(tail -n 3 out | tr -d ' \n')" = Finalstate:annbob
-expect_exit 2 "$PROGRAM" replay --exchange ./shell-exchange ann:1,bob:2 ann bob
+replay 2 ann:1,bob:2 ann bob
 expect_text err "bob can't take step 3: that session is blocked or has ended"
 test ! -s out
 
 # Printing a prompt doesn't hide a wait.
 steps bob 'printf "ok> "; flock 9' ':'
-replay ann:1,bob:1 ann bob
+replay 0 ann:1,bob:1 ann bob
 expect_text out 'bob | [blocked by ann]'
 
 # A session that's slow or busy isn't blocked, and nor is one that waits for its own child.
 steps bob 'sleep 0.2' 'for i in $(seq 20000); do :; done' \
   'flock 8; (sleep 0.2; flock -u 8) & flock lock8 true' 'echo bob >> state'
-replay ann:1,bob:4 ann bob
+replay 0 ann:1,bob:4 ann bob
 refuse_text out blocked
 
 # Readers don't block each other, and both are in a writer's way.
 steps reader 'flock -s 9' ':'
 steps writer 'flock 9'
-replay reader:1,reader-2:1,writer:1 reader reader writer
+replay 0 reader:1,reader-2:1,writer:1 reader reader writer
 expect_text out '[blocked by reader and reader-2]'
 test "$(grep -c 'reader.*\[blocked' out)" = 0
 
 # The writer is woken as each reader leaves.
 steps reader 'flock -s 9' 'echo read >> state'
 steps writer 'flock 9; echo written >> state'
-replay reader:1,reader-2:1,writer:1 reader reader writer
+replay 0 reader:1,reader-2:1,writer:1 reader reader writer
 expect_output <<'END'
 reader   | sh> flock -s 9
 reader-2 | sh> flock -s 9
@@ -67,32 +67,32 @@ END
 # A writer who turns into a reader lets a waiting reader in.
 steps reader 'flock -s 9' ':'
 steps writer 'flock 9' 'flock -s 9' ':'
-replay writer:1,reader:1,writer:1,reader:1 reader writer
+replay 0 writer:1,reader:1,writer:1,reader:1 reader writer
 expect_text out 'reader | [blocked by writer]'
 
 # A waiter doesn't run until the step that frees it has ended, and waiters wake in order.
 steps ann 'flock 9' 'flock -u 9; sleep 0.1; echo ann >> state' ':'
 steps bob 'flock 9; echo bob >> state'
 steps cy 'flock 9; echo cy >> state'
-replay ann:1,cy:1,bob:1 ann bob cy
+replay 0 ann:1,cy:1,bob:1 ann bob cy
 test "$(tail -n 3 out | tr -d ' \n')" = anncybob
 
 # That goes for each of a session's waiting processes.
 steps ann 'flock 8; flock 9' 'flock -u 8; flock -u 9; sleep 0.2; echo ann >> state' ':'
 steps bob '(flock 8; echo bob >> state) & (flock 9; echo bob >> state) & wait'
-replay ann:1,bob:1 ann bob
+replay 0 ann:1,bob:1 ann bob
 expect_state ann bob bob
 
 # A wait for the session's own lock doesn't hide one for somebody else's.
 steps ann 'flock 9' ':'
 steps bob 'flock 8; (flock 9; flock -u 8) & flock lock8 true; echo bob >> state'
-replay ann:1,bob:1 ann bob
+replay 0 ann:1,bob:1 ann bob
 expect_text out 'bob | [blocked by ann]'
 expect_state bob
 
 steps ann 'flock 8' 'flock 9' 'echo ann >> state'
 steps bob 'flock 9' 'flock 8; echo bob >> state'
-replay ann:1,bob:1,ann:1 ann bob
+replay 0 ann:1,bob:1,ann:1 ann bob
 expect_text out 'ann | [deadlocked]'
 expect_text out 'bob | [deadlocked]'
 test "$(tail -n 1 out)" = 'Final state:'
@@ -101,20 +101,20 @@ test "$(tail -n 1 out)" = 'Final state:'
 steps ann 'flock 8' 'timeout 600 bash -c "flock 9; echo ann >> state"'
 steps bob 'flock 9' 'timeout 600 bash -c "flock 8; echo bob >> state"'
 for round in 1 2 3 4 5; do
-  replay ann:1,bob:1,ann:1 ann bob
+  replay 0 ann:1,bob:1,ann:1 ann bob
   expect_state
 done
 
 # A blocked session's parent process doesn't run in the middle of somebody else's step.
 steps ann 'flock 9' 'sleep 2; echo ann >> state'
 steps bob 'timeout -s KILL --foreground 1.5 flock 9; echo bob >> state'
-replay ann:1,bob:1 ann bob
+replay 0 ann:1,bob:1 ann bob
 expect_state ann bob
 
 steps ann 'echo bye; exit 3' ':'
 steps bob 'kill -SEGV $$'
 steps cy 'sleep 600' ':'
-replay --patience 2s ann:1 ann bob cy
+replay 0 --patience 2s ann:1 ann bob cy
 expect_text out 'ann | bye'
 expect_text out 'ann | [exited with code 3 and 1 step left]'
 expect_text out 'bob | [killed by signal 11]'
@@ -123,7 +123,7 @@ expect_text out 'cy  | [gave no prompt in time]'
 # A lock is still ann's when the process that holds it has lost its parent.
 steps ann "(flock lock9 sh -c ': > held; exec sleep 600' &); until test -e held; do sleep 0.01; done" ':'
 steps bob 'flock 9; echo bob >> state'
-replay ann:1,bob:1 ann bob
+replay 0 ann:1,bob:1 ann bob
 expect_text out 'bob | [blocked by ann]'
 expect_state bob
 
@@ -131,22 +131,24 @@ expect_state bob
 steps ann 'echo $$ > ann' ':'
 steps bob 'flock 9; kill $(cat ann); while test -e /proc/$(cat ann); do sleep 0.01; done' ':'
 steps cy 'flock 9'
-replay ann:1,bob:1,cy:1 ann bob cy
+replay 0 ann:1,bob:1,cy:1 ann bob cy
 expect_text out 'cy  | [blocked by bob]'
 expect_text out 'ann | [killed by signal 15]'
 
 # A job that's stopped doesn't keep its console from being at a prompt.
 steps ann 'sleep 600 & kill -STOP $!' 'echo ann >> state'
-replay ann:1 ann
+replay 0 ann:1 ann
 expect_state ann
 
 # Nothing that a console starts outlives the trial.
 steps ann "(setsid sh -c 'echo \$\$ > $PWD/stray; exec sleep 600' &)" \
   "until test -s $PWD/stray; do sleep 0.01; done"
-replay --patience 3s ann:1 ann
+replay 0 --patience 3s ann:1 ann
 test ! -e "/proc/$(cat stray)"
 
-expect_exit 2 "$PROGRAM" replay --exchange ./missing ann:1 ann
+exchange=./missing
+replay 2 ann:1 ann
 expect_text err "the exchange's init failed"
-expect_exit 2 "$PROGRAM" replay --exchange true ann:1 ann
+exchange=true
+replay 2 ann:1 ann
 expect_text err "console 1 didn't open at a prompt"

@@ -3,17 +3,11 @@
 set -eu
 . "$(dirname "$0")/helpers"
 
-# Runs a command with the setup named opening, on the shell exchange, and checks its exit code.
-with_setup() {
-  wanted=$1 command=$2
-  shift 2
-  expect_exit "$wanted" "$PROGRAM" "$command" --exchange ./shell-exchange --setup opening "$@"
-}
-
+use_toy
 steps opening 'limits ACME' 80 100 yes --- 'halt ACME' news yes
 steps ann 'resume ACME' 'news out' yes
 steps bob 'limits ACME' 95 120 yes
-expect_exit 1 "$PROGRAM" explore --setup opening --divider --- ann bob
+explore 1 --setup opening --divider --- ann bob
 expect_output <<'END'
 Serial outcome 1, from 2 schedules. Simplest: ann:3,bob:4
   ACME trading 95..120
@@ -43,7 +37,7 @@ END
 
 steps opening 'halt BOLT' news yes quit
 steps ann 'status BOLT'
-expect_exit 0 "$PROGRAM" replay --setup opening ann:1 ann
+replay 0 --setup opening ann:1 ann
 expect_output <<'END'
 ann | exchange> status BOLT
 ann | BOLT halted 40..60
@@ -54,10 +48,11 @@ Final state:
 END
 
 # Its lock is freed, its replies aren't compared, and it uses none of the budget.
+use_shell_exchange
 steps opening 'flock 9; echo $$' 'echo 10 > state'
 steps ann 'flock 9; n=$(cat state)' 'echo $((n+1)) > state'
 steps bob 'flock 9; n=$(cat state)' 'echo $((n*2)) > state'
-with_setup 0 explore --budget 2 --replies ann bob
+explore 0 --setup opening --budget 2 --replies ann bob
 expect_output <<'END'
 Serial outcome 1, from 1 schedule. Simplest: ann:2,bob:2
   22
@@ -73,17 +68,18 @@ END
 # too, which makes seven plays of these six schedules.
 steps opening 'flock 9; echo $$' "echo >> $PWD/plays"
 steps ann 'n=$(cat state)' 'echo $((n+1)) > state'
-expect_exit 1 "$PROGRAM" explore --exchange ./shell-exchange --divider --- --replies ann ann
+explore 1 --divider --- --replies ann ann
 mv out without-setup
-with_setup 1 explore --divider --- --replies --budget 6 ann ann
+explore 1 --setup opening --divider --- --replies --budget 6 ann ann
 expect_output < without-setup
 test "$(wc -l < plays)" = 7
 
 # It has the operators' prompts and divider, and takes no name.
 steps ann 'echo one >> state' 'exit 7' 'echo two >> state'
 steps bob 'echo bob >> state'
-expect_exit 0 env CONSOLE_PROMPT='desk$ ' "$PROGRAM" replay --exchange ./shell-exchange \
-  --setup ann --prompt '$ ' --divider 'exit 7' ann:1,bob:1 ann bob
+export CONSOLE_PROMPT='desk$ '
+replay 0 --setup ann --prompt '$ ' --divider 'exit 7' ann:1,bob:1 ann bob
+unset CONSOLE_PROMPT
 expect_output <<'END'
 ann | desk$ echo one >> state
 bob | desk$ echo bob >> state
@@ -97,17 +93,17 @@ Final state:
 END
 
 # This console reads the state as it opens, by when the setup's slow save has to be over.
-sed 's/exec 8>/seen=$(cat state); &/' shell-exchange > reading-exchange
-chmod +x reading-exchange
+use_edited_exchange 's/exec 8>/seen=$(cat state); &/'
 steps opening "trap '' HUP; trap 'sleep 0.3; /bin/echo saved >> state' EXIT"
 steps ann 'echo "ann saw $seen" >> state'
-expect_exit 0 "$PROGRAM" replay --exchange ./reading-exchange --setup opening ann:1 ann
+replay 0 --setup opening ann:1 ann
 expect_state saved 'ann saw saved'
 
 # What it leaves running has gone by then too.
+use_shell_exchange
 steps opening "trap '' HUP; flock 9; sleep 600 & echo \$! > leftover"
 steps ann 'test ! -e /proc/$(cat leftover) && flock -n 9 && echo alone > state'
-with_setup 0 replay --patience 2s ann:1 ann
+replay 0 --setup opening --patience 2s ann:1 ann
 expect_state alone
 
 # Checks the message for a setup that fails, whose steps follow it.
@@ -115,7 +111,7 @@ expect_failure() {
   message=$1
   shift
   steps opening "$@"
-  with_setup 2 replay --patience 2s ann:1 ann
+  replay 2 --setup opening --patience 2s ann:1 ann
   expect_text err "keystrokes: the setup failed: $message"
   test ! -s out
   test ! -e typed
@@ -130,11 +126,12 @@ expect_failure 'exited with code 3' : 'exit 3'
 expect_failure 'exited with code 5' "trap '' HUP; trap 'exit 5' EXIT"
 expect_failure 'exited with code 6' "trap '' HUP; trap 'sleep 0.1; exit 6' EXIT"
 
-with_setup 2 replay --patience 2s --prompt 'desk$ ' ann:1 ann
+replay 2 --setup opening --patience 2s --prompt 'desk$ ' ann:1 ann
 expect_text err "the setup failed: console 1 didn't open at a prompt. It printed: sh>"
 
+use_toy
 steps opening quit 'halt ACME' news yes
-expect_exit 2 "$PROGRAM" explore --setup opening ann bob
+explore 2 --setup opening ann bob
 expect_text err 'the setup failed: exited with code 0 and 3 steps left'
 test ! -s out
 
@@ -142,10 +139,11 @@ test ! -s out
 stop_third_trial() {
   rm plays
   steps opening "echo >> $PWD/plays" "if test \$(wc -l < $PWD/plays) = 3; then $1; fi"
-  with_setup 2 explore ann ann
+  explore 2 --setup opening ann ann
   expect_text out 'Schedules: 6 in all, 2 tried, 0 impossible, 4 untried.'
 }
 
+use_shell_exchange
 steps ann : :
 stop_third_trial 'exit 4'
 expect_text err 'the setup failed: exited with code 4'

@@ -14,10 +14,11 @@ case $1 in
 esac
 END
 chmod +x sqlite-exchange
+exchange=./sqlite-exchange
 
 steps ann 'begin immediate;' 'update t set n=n+1;' 'commit;'
 cp ann bob
-expect_exit 0 "$PROGRAM" explore --exchange ./sqlite-exchange --patience 2s ann bob
+explore 0 --patience 2s ann bob
 expect_output <<END
 Serial outcome 1, from 6 schedules. Simplest: ann:3,bob:3
   2

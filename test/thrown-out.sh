@@ -6,7 +6,7 @@ set -eu
 # Bob's step makes ann's console exit with code 0 while it waits for her last step.
 steps ann 'echo $$ > pid; trap "exit 0" USR1' 'rm pid; echo confirmed'
 steps bob 'test -e pid && kill -USR1 $(cat pid); sleep 0.2'
-expect_exit 1 "$PROGRAM" explore --exchange ./shell-exchange ann bob
+explore 1 ann bob
 expect_output <<'END'
 Serial outcome 1, from 2 schedules. Simplest: ann:2,bob:1
 
@@ -22,7 +22,7 @@ END
 
 # To be thrown out between two commands is serial, but inside one it's an anomaly.
 steps ann 'echo $$ > pid; trap "exit 0" USR1' --- 'echo one >> state' 'rm pid'
-expect_exit 1 "$PROGRAM" explore --exchange ./shell-exchange --divider --- ann bob
+explore 1 --divider --- ann bob
 expect_output <<'END'
 Serial outcome 1, from 2 schedules. Simplest: ann:3,bob:1
   one
@@ -43,36 +43,30 @@ Schedules: 4 in all, 4 tried, 0 impossible, 0 untried.
 1 outcome differs from every serial run.
 END
 
-# Bob's step makes ann's console run $1, when she has two steps to go. The options follow.
+# Bob's step makes ann's console run $1, when she has two steps to go. Checks all that's shown of
+# her after her first step against the other arguments, whether or not the prompts are named.
 throw_out() {
   steps ann "echo \$\$ > pid; trap '$1' USR1" 'echo one >> state' 'echo two >> state'
   steps bob 'flock 9; kill -USR1 $(cat pid)' 'echo bob >> state'
   shift
-  expect_exit 0 "$PROGRAM" replay --exchange ./shell-exchange --patience 2s "$@" \
-    ann:1,bob:1,ann:1,bob:1 ann bob
-  refuse_text out 'echo one'
-}
-
-# Checks all that's shown of ann after her first step, whether or not the prompts are named.
-expect_story() {
   for prompt in '' 'sh> '; do
-    throw_out "$1" ${prompt:+--prompt "$prompt"}
-    story=$(sed -n '2,$s/^ann | //p' out | paste -s -d ,)
-    test "$story" = "$2" || { echo "expected '$2', but got: $(cat out)"; exit 1; }
+    replay 0 --patience 2s ${prompt:+--prompt "$prompt"} ann:1,bob:1,ann:1,bob:1 ann bob
+    refuse_text out 'echo one'
+    expect_part "ann's lines" '2,$s/^ann | //p' "$@"
   done
 }
 
 left='[exited with code 0 and 2 steps left]'
-expect_story 'exit 0' "$left"
-expect_story 'exit 3' '[exited with code 3 and 2 steps left]'
-expect_story 'kill -KILL $$' '[killed by signal 9]'
-expect_story 'sleep 0.5; exit 0' "$left"
-expect_story 'echo Thrown out; exit 0' "sh> Thrown out,$left"
-expect_story 'printf Bye; exit 0' "sh> Bye,$left"
+throw_out 'exit 0' "$left"
+throw_out 'exit 3' '[exited with code 3 and 2 steps left]'
+throw_out 'kill -KILL $$' '[killed by signal 9]'
+throw_out 'sleep 0.5; exit 0' "$left"
+throw_out 'echo Thrown out; exit 0' 'sh> Thrown out' "$left"
+throw_out 'printf Bye; exit 0' 'sh> Bye' "$left"
 
 # What it leaves running doesn't get the step either, and may be blocked like any other.
-expect_story 'trap "" HUP; head -n 1 <&1 >> state & exit 0' "$left"
+throw_out 'trap "" HUP; head -n 1 <&1 >> state & exit 0' "$left"
 expect_state bob
-expect_story 'trap "" HUP; (sleep 0.2; flock 9; echo job >> state) & exit 0' \
-  "[blocked by bob],[woken],$left"
+throw_out 'trap "" HUP; (sleep 0.2; flock 9; echo job >> state) & exit 0' \
+  '[blocked by bob]' '[woken]' "$left"
 expect_state bob job
