@@ -4,7 +4,10 @@ set -eu
 . "$(dirname "$0")/helpers"
 
 # This `show` runs $FAULT on a state with a repeated line.
-use_strict_exchange() { use_edited_exchange 's/show) /&test -z "$(sort state | uniq -d)" || eval "$FAULT"; /'; }
+use_strict_exchange() {
+  use_edited_exchange 's/show) /&test -z "$(sort state | uniq -d)" || eval "$FAULT"; /'
+}
+
 use_strict_exchange
 
 export FAULT='echo corrupt >&2; exit 1'

@@ -55,6 +55,9 @@ use_python_exchange() {
   chmod +x $exchange
 }
 
+# What $SHAPE may be for that exchange.
+shapes='thread last-thread child job orphan daemon plain'
+
 use_shell_exchange
 
 ## Running the tester

@@ -97,7 +97,32 @@ Schedules: 3 in all, 3 tried, 0 impossible, 0 untried.
 Every outcome matches a serial run.
 END
 
-# The same goes for a console whose timers keep waking it, even if they print.
+export CONSOLE_PROMPT='desk> '
+
+# Bob's console gives up on a named prompt during ann's step, and then does something else.
+leave_named_prompt() {
+  steps ann ': > go; until test -e left; do sleep 0.01; done'
+  steps bob "printf 'Sure? '; until test -e go; do read -t 0.1; done; $2" 'echo ran >> state'
+  replay "$1" --patience 3s --prompt 'desk> ' --prompt 'Sure? ' bob:1,ann:1 ann bob
+}
+
+# His next step waits until it's at a prompt again, whether or not it said that it had left.
+leave_named_prompt 0 'echo Too late; : > left; read -t 0.5 && echo early >> state'
+expect_state ran
+expect_text out 'bob | Sure? Too late'
+expect_text out 'bob | desk> echo ran >> state'
+leave_named_prompt 0 ': > left; sleep 0.5; read -t 0 && echo early >> state'
+expect_state ran
+
+# It may end instead, or never come back.
+leave_named_prompt 0 ': > left; exit 3'
+expect_text out 'bob | [exited with code 3 and 1 step left]'
+leave_named_prompt 2 "echo Too late; : > left; read && echo early > $PWD/heard"
+expect_text err "console 2 left its prompt by itself, and didn't come back to one"
+test ! -e heard
+unset CONSOLE_PROMPT
+
+# A console whose timers keep waking it is still at its prompt, even if they print.
 use_python_exchange
 steps ann 'open("go", "w"); time.sleep(0.3)'
 for seconds in 0.005 0.1; do

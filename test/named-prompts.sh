@@ -65,25 +65,3 @@ expect_state ran
 # The first step waits for one too.
 replay 2 --patience 2s --prompt '$ ' ann:1 ann
 expect_text err "console 1 didn't open at a prompt"
-
-# Bob's console gives up on its question during ann's step, and then does something else.
-leave_prompt() {
-  steps ann ': > go; until test -e left; do sleep 0.01; done'
-  steps bob "printf 'Sure? '; until test -e go; do read -t 0.1; done; $2" 'echo ran >> state'
-  replay "$1" --patience 3s --prompt 'desk> ' --prompt 'Sure? ' bob:1,ann:1 ann bob
-}
-
-# His next step waits until it's at a prompt again, whether or not it said that it had left.
-leave_prompt 0 'echo Too late; : > left; read -t 0.5 && echo early >> state'
-expect_state ran
-expect_text out 'bob | Sure? Too late'
-expect_text out 'bob | desk> echo ran >> state'
-leave_prompt 0 ': > left; sleep 0.5; read -t 0 && echo early >> state'
-expect_state ran
-
-# It may end instead, or never come back.
-leave_prompt 0 ': > left; exit 3'
-expect_text out 'bob | [exited with code 3 and 1 step left]'
-leave_prompt 2 "echo Too late; : > left; read && echo early > $PWD/heard"
-expect_text err "console 2 left its prompt by itself, and didn't come back to one"
-test ! -e heard

@@ -1,5 +1,5 @@
 #!/bin/sh
-# --patience is for each step, and for the end of a session.
+# Each step has all of --patience, and time spent blocked is free.
 set -eu
 . "$(dirname "$0")/helpers"
 
@@ -16,18 +16,6 @@ steps bob 'sleep 1; flock 9; sleep 2.9'
 replay 0 --patience 3s ann:1,bob:1 ann bob
 expect_text out 'bob | [woken]'
 expect_text out 'bob | [gave no prompt in time]'
-
-# A console that's hung up has time to save its work, before anyone else goes on.
-steps ann "trap '' HUP; trap 'sleep 0.3; echo saved >> state' EXIT"
-steps bob 'echo bob >> state'
-replay 0 --patience 3s ann:1 ann bob
-expect_state saved bob
-
-# One that stays on is killed, which frees its lock.
-steps ann "flock 9; trap '' HUP; trap 'sleep 600' EXIT"
-steps bob 'flock -n 9 && echo bob >> state'
-replay 0 --patience 3s ann:1 ann bob
-expect_state bob
 
 # A session that was blocked when its patience ran out gets all of it again.
 steps ann 'flock 9' ':'

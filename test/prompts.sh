@@ -27,6 +27,11 @@ steps cy 'sleep 600 &' 'printf "tty> "; read a < /dev/tty' one 'printf "child> "
 replay 0 cy:1 cy
 expect_state 'one two'
 
+# A job that's stopped doesn't keep its console from being at a prompt.
+steps ann 'sleep 600 & kill -STOP $!' 'echo ann >> state'
+replay 0 ann:1 ann
+expect_state ann
+
 # Each of these calls is a pause when it waits for a pipe, and a prompt when it's for the terminal.
 use_python_exchange
 steps ann 'lockf(book, LOCK_EX)' pass

@@ -24,7 +24,7 @@ expect_same_story() {
 for name in ann bob cy; do steps $name 'take(book)' "log('$name')"; done
 expect_same_story flock ann:1,cy:1,bob:1
 
-for SHAPE in thread last-thread child job orphan daemon plain; do
+for SHAPE in $shapes; do
   export SHAPE
   expect_same_story lockf ann:1,bob:1
 done

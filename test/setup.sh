@@ -126,6 +126,10 @@ expect_failure 'exited with code 3' : 'exit 3'
 expect_failure 'exited with code 5' "trap '' HUP; trap 'exit 5' EXIT"
 expect_failure 'exited with code 6' "trap '' HUP; trap 'sleep 0.1; exit 6' EXIT"
 
+# One that doesn't end in time has left half of its save.
+expect_failure "didn't end in time" \
+  "trap '' HUP; trap 'echo one >> state; sleep 60; /bin/echo two >> state' EXIT"
+
 replay 2 --setup opening --patience 2s --prompt 'desk$ ' ann:1 ann
 expect_text err "the setup failed: console 1 didn't open at a prompt. It printed: sh>"
 

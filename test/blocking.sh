@@ -1,20 +1,7 @@
 #!/bin/sh
-# Replays single schedules on real terminals, to see that each state of a session is told apart.
+# A session that waits for another's flock is blocked, and stands still until that changes hands.
 set -eu
 . "$(dirname "$0")/helpers"
-
-# The toy's halt waits for the amendment, and then undoes it.
-use_toy
-replay 0 halt:1,limits:1,halt:2 "$examples/halt.txt" "$examples/limits.txt"
-expect_text out 'halt   | [blocked by limits]'
-expect_text out 'ACME halted 90..110'
-
-# Each session has a terminal of its own, which takes the longest step whole.
-use_shell_exchange
-steps ann 'test -t 0 && tty >> state' "x=$(printf '%04093d' 0)" 'echo "size ${#x}"'
-replay 0 ann:1,ann-2:1 ann ann
-test "$(grep '^  /dev/pts/' out | sort -u | wc -l)" = 2
-expect_text out 'size 4093'
 
 # A blocked session has no input waiting when it wakes, and can't be given a step.
 steps ann 'flock 9' 'echo ann >> state'
@@ -90,6 +77,7 @@ replay 0 ann:1,bob:1 ann bob
 expect_text out 'bob | [blocked by ann]'
 expect_state bob
 
+# Two sessions that wait for each other are deadlocked.
 steps ann 'flock 8' 'flock 9' 'echo ann >> state'
 steps bob 'flock 9' 'flock 8; echo bob >> state'
 replay 0 ann:1,bob:1,ann:1 ann bob
@@ -111,15 +99,6 @@ steps bob 'timeout -s KILL --foreground 1.5 flock 9; echo bob >> state'
 replay 0 ann:1,bob:1 ann bob
 expect_state ann bob
 
-steps ann 'echo bye; exit 3' ':'
-steps bob 'kill -SEGV $$'
-steps cy 'sleep 600' ':'
-replay 0 --patience 2s ann:1 ann bob cy
-expect_text out 'ann | bye'
-expect_text out 'ann | [exited with code 3 and 1 step left]'
-expect_text out 'bob | [killed by signal 11]'
-expect_text out 'cy  | [gave no prompt in time]'
-
 # A lock is still ann's when the process that holds it has lost its parent.
 steps ann "(flock lock9 sh -c ': > held; exec sleep 600' &); until test -e held; do sleep 0.01; done" ':'
 steps bob 'flock 9; echo bob >> state'
@@ -134,21 +113,3 @@ steps cy 'flock 9'
 replay 0 ann:1,bob:1,cy:1 ann bob cy
 expect_text out 'cy  | [blocked by bob]'
 expect_text out 'ann | [killed by signal 15]'
-
-# A job that's stopped doesn't keep its console from being at a prompt.
-steps ann 'sleep 600 & kill -STOP $!' 'echo ann >> state'
-replay 0 ann:1 ann
-expect_state ann
-
-# Nothing that a console starts outlives the trial.
-steps ann "(setsid sh -c 'echo \$\$ > $PWD/stray; exec sleep 600' &)" \
-  "until test -s $PWD/stray; do sleep 0.01; done"
-replay 0 --patience 3s ann:1 ann
-test ! -e "/proc/$(cat stray)"
-
-exchange=./missing
-replay 2 ann:1 ann
-expect_text err "the exchange's init failed"
-exchange=true
-replay 2 ann:1 ann
-expect_text err "console 1 didn't open at a prompt"

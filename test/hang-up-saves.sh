@@ -1,7 +1,13 @@
 #!/bin/sh
-# What a console does as it's hung up is part of the outcome, so it has to repeat.
+# A console may save its work as it's hung up. That's part of the outcome, so it has to repeat.
 set -eu
 . "$(dirname "$0")/helpers"
+
+# A console that's hung up has time to save its work, before anyone else goes on.
+steps ann "trap '' HUP; trap 'sleep 0.3; echo saved >> state' EXIT"
+steps bob 'echo bob >> state'
+replay 0 --patience 3s ann:1 ann bob
+expect_state saved bob
 
 # This console writes when its input ends, unless SIGHUP has killed it by then.
 use_edited_exchange 's/done ;;/done; echo bye >> state ;;/'
@@ -15,15 +21,8 @@ steps ann "trap '' HUP; trap 'sleep 0.05; echo saved >> state' EXIT"
 replay 0 ann:1 ann
 expect_state saved
 
-# A console's exit code is reported even if it leaves something running, whose lock is then freed.
-use_shell_exchange
-steps ann "trap '' HUP; flock 9; sleep 600 & exit 3" :
-steps bob 'flock -n 9 && echo bob >> state'
-replay 0 --patience 3s ann:1 ann bob
-expect_text out 'ann | [exited with code 3 and 1 step left]'
-expect_state bob
-
 # Ann's console needs bob's lock to save her work, and waits for it like any other.
+use_shell_exchange
 steps ann "trap '' HUP; trap 'flock 9; echo saved >> state' EXIT"
 steps bob 'flock 9' 'flock -u 9'
 explore 0 ann bob
@@ -52,3 +51,31 @@ steps ann 'ignore_hang_up(); import termios; ioctl(0, termios.TIOCNOTTY); farewe
 replay 0 ann:1 ann
 expect_no_remarks
 expect_state 1
+
+# It makes no difference which of a console's threads or processes does the work.
+for SHAPE in $shapes; do
+  export SHAPE
+  echo "shape: $SHAPE"
+
+  # A wait is the same if it comes after the session is hung up.
+  for lock in flock lockf; do
+    steps ann "$lock(book, LOCK_EX)" 'log("ann")'
+    steps bob "ignore_hang_up(); farewell = '$lock(book, LOCK_EX); log(\"bob\")'"
+    replay 0 ann:1,bob:1 ann bob
+    expect_remarks 'bob blocked by ann' 'bob woken'
+    expect_state ann bob
+  done
+
+  # SIGHUP comes before the end of the input, though not to a daemon, which has left the terminal.
+  steps ann "state = os.open('state', os.O_WRONLY | os.O_APPEND); farewell = 'os.write(state, b\"late\")'"
+  replay 0 ann:1 ann ann ann
+  expect_no_remarks
+  if [ $SHAPE = daemon ]; then expect_state latelatelate; else expect_state; fi
+
+  # A console that survives it can finish before anyone else goes on.
+  steps ann "ignore_hang_up(); farewell = 'time.sleep(0.1); log(\"saved\")'"
+  steps bob 'log("bob")'
+  replay 0 ann:1 ann bob
+  expect_no_remarks
+  expect_state saved bob
+done

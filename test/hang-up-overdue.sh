@@ -21,12 +21,11 @@ Schedules: 3 in all, 3 tried, 0 impossible, 0 untried.
 1 outcome differs from every serial run.
 END
 
-# A setup that ends so has left half of its save.
-steps opening "trap '' HUP; trap 'echo one >> state; sleep 60; /bin/echo two >> state' EXIT"
-steps ann true
-replay 2 --patience 2s --setup opening ann:1 ann
-expect_text err "the setup failed: didn't end in time"
-test ! -s out
+# A console that stays on is killed, which frees its lock.
+steps ann "flock 9; trap '' HUP; trap 'sleep 600' EXIT"
+steps bob 'flock -n 9 && echo bob >> state'
+replay 0 --patience 3s ann:1 ann bob
+expect_state bob
 
 # Replays ann's only step, $1, while bob has the lock for a time.
 play_ann() {

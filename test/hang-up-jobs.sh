@@ -29,6 +29,12 @@ END
 replay 0 --setup ann bob:1 bob
 expect_state 0 1
 
+# Nothing that a console starts outlives the trial.
+steps ann "(setsid sh -c 'echo \$\$ > $PWD/stray; exec sleep 600' &)" \
+  "until test -s $PWD/stray; do sleep 0.01; done"
+replay 0 --patience 3s ann:1 ann
+test ! -e "/proc/$(cat stray)"
+
 use_python_exchange  # Only to find Python, which plays the plain terminal.
 use_shell_exchange
 
