@@ -4,6 +4,7 @@ These scripts try the built program on real terminals, and `stet test --scripts`
 | Subject | Script | Its rule |
 |-|-|-|
 | The search | explore.sh | The toy's faults are found, and the schedules are counted |
+| | readme.sh | The first example in the project's README.md prints what it shows |
 | | outcomes.sh | What makes two outcomes differ, with and without `--replies` |
 | | repeats.sh | An anomaly has to come out the same twice |
 | | dividers.sh | Commands, their serial runs and their overlaps |
