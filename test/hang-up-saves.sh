@@ -9,6 +9,13 @@ steps bob 'echo bob >> state'
 replay 0 --patience 3s ann:1 ann bob
 expect_state saved bob
 
+# Unlike a setup's, an operator's exit code no longer counts by then, and nor does a crash.
+for leave in 'exit 5' 'kill -SEGV $$'; do
+  steps ann "trap '' HUP; trap '$leave' EXIT"
+  replay 0 ann:1 ann
+  expect_no_remarks
+done
+
 # This console writes when its input ends, unless SIGHUP has killed it by then.
 use_edited_exchange 's/done ;;/done; echo bye >> state ;;/'
 steps ann : : : :
